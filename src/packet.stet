@@ -1,0 +1,18 @@
+// What the geometry unit tells the painter. A packet has everything that's needed to draw one
+// triangle, so the caller's models are free to change while it waits.
+
+import ./picture { Color }
+
+// A corner between pixels, from the top left of the screen. It has no fraction and no depth.
+pub data Point { x: i16, y: i16 }
+
+pub type Paint = flat(Color)
+
+// A higher bucket is farther away.
+pub data Packet { bucket: u16, corners: [Point; 3], paint: Paint }
+
+// Returns twice a triangle's area, which is negative if its corners run counterclockwise.
+pub fn doubled_area(corners: [Point; 3]) -> Int {
+  [a, b, c] = corners
+  (Int(b.x) - a.x) * (Int(c.y) - a.y) - (Int(c.x) - a.x) * (Int(b.y) - a.y)
+}

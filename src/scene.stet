@@ -1,0 +1,83 @@
+// What a caller gives the console: meshes, the models that place them, and a camera.
+// Everywhere, x is to the right, y is up and z is ahead.
+
+import ./fixed { Matrix, Rotation, Vector }
+import ./packet { Paint }
+
+// A point of a mesh, measured from the mesh's own origin.
+pub data Vertex { x: i16, y: i16, z: i16 }
+
+pub fn Vertex.new(x: i16, y: i16, z: i16) -> Vertex { Vertex { x, y, z } }
+
+internal fn Vertex.vector(self) -> Vector { Vector { x: @x, y: @y, z: @z } }
+
+// A point in the world.
+pub data Position { x: i32, y: i32, z: i32 }
+
+pub fn Position.new(x: i32, y: i32, z: i32) -> Position { Position { x, y, z } }
+
+internal fn Position.vector(self) -> Vector { Vector { x: @x, y: @y, z: @z } }
+
+// A triangle, whose corners index its mesh's vertices. They run clockwise when it's seen from the
+// front, and unless it's two-sided, it can't be seen from behind.
+pub data Face { corners: [u16; 3], paint: Paint, is_two_sided: Bool = false }
+
+// A mesh can't change, and its copies share their memory, so any number of models can have one.
+pub type Mesh { shape: Frozen<Shape> }
+
+type Shape { vertices: List<Vertex>, faces: List<Face>, middle: Vector }
+
+pub data MissingVertex { face: Size, vertex: u16 }
+
+MissingVertex is Shown {
+  fn text(self) -> Text {
+    "face {@face} uses vertex {@vertex}, which the mesh doesn't have"
+  }
+}
+
+pub fn Mesh.new(take vertices: List<Vertex>, take faces: List<Face>) -> Mesh fails MissingVertex {
+  for index, face in faces {
+    if face.corners.first_where(corner => corner >= vertices.size) is some(vertex) {
+      fail MissingVertex { face: index, vertex }
+    }
+  }
+
+  middle = Vector {
+    x: midrange(vertices.map(vertex => vertex.x)),
+    y: midrange(vertices.map(vertex => vertex.y)),
+    z: midrange(vertices.map(vertex => vertex.z)),
+  }
+
+  Mesh { shape: Frozen.of(Shape { vertices, faces, middle }) }
+}
+
+// An empty mesh's middle is its origin.
+fn midrange(values: [i16]) -> Int { (Int(values.min() else 0) + (values.max() else 0)) / 2 }
+
+pub fn Mesh.vertices(self) -> [Vertex] { @shape.vertices }
+
+pub fn Mesh.faces(self) -> [Face] { @shape.faces }
+
+// A mesh that's turned about its origin, and then moved. Only an optional model can be dropped.
+pub data Model {
+  mesh: Mesh,
+  position: Position = Position(0, 0, 0),
+  rotation: Rotation = Rotation {},
+  is_optional: Bool = false,
+}
+
+pub data Camera {
+  position: Position = Position(0, 0, 0),
+  rotation: Rotation = Rotation {},
+  focal_length: u16 = 256,  // At this depth, one unit is one pixel wide.
+  near: i32 = 16,           // Whatever is nearer is cut away.
+  far: i32 = 8192,          // The buckets divide the depths from 0 to here evenly.
+} where focal_length > 0 and 0 < near < far
+
+// Returns the square of the distance to the middle of a model's bounding box. That's used in place
+// of its position, since the pieces of a level often share one origin.
+pub fn Camera.squared_distance(self, model: Model) -> i128 {
+  middle = Matrix.rotating(model.rotation).apply(model.mesh.shape.middle)
+  Vector { x, y, z } = middle.plus(model.position.vector()).minus(@position.vector())
+  i128(x) * x + i128(y) * y + i128(z) * z
+}

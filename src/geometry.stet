@@ -1,0 +1,130 @@
+// The geometry unit, which turns a model into packets.
+
+import ./fixed { Matrix, Vector }
+import ./frustum { ClipPoint, Frustum, needs_cutting }
+import ./packet { Packet, Point, doubled_area }
+import ./picture { Side }
+import ./scene { Camera, Face, Model }
+
+// A packet holds its bucket in 16 bits.
+pub type BucketCount = Int where 1 <= it <= 1 << 16
+
+// What the unit has done in a frame, which decides how long it took.
+pub data Work { models: Int = 0, vertices: Int = 0, faces: Int = 0, packets: Int = 0 }
+
+// It's set up for one frame's camera. Its lists hold one model at a time.
+pub type GeometryUnit {
+  camera: Camera,
+  to_view: Matrix,
+  frustum: Frustum,
+  width: Side,
+  height: Side,
+  bucket_count: BucketCount,
+  vertices: List<Transformed> = [],
+  pub readonly packets: List<Packet> = [],
+  pub readonly work: Work = Work {},
+}
+
+// `on_screen` is only set for a vertex that needs no cutting.
+type Transformed { point: ClipPoint, on_screen: Point, outcode: u8, depth: Int }
+
+pub fn GeometryUnit.new(
+  camera: Camera,
+  width: Side,
+  height: Side,
+  bucket_count: BucketCount,
+) -> GeometryUnit {
+  to_view = Matrix.rotating(camera.rotation).transposed()
+  GeometryUnit {
+    camera,
+    to_view,
+    frustum: Frustum(camera, width, height),
+    width,
+    height,
+    bucket_count,
+  }
+}
+
+// Replaces `packets` with those of this model, in the order of its faces.
+pub fn GeometryUnit.process(edit self, model: Model) {
+  @packets.clear()
+  shared_outcode = @transform(model)
+  if shared_outcode == 0 {
+    for face in model.mesh.faces() { @add_face(face) }
+    @work.faces += model.mesh.faces().size
+  }
+
+  @work.models += 1
+  @work.vertices += @vertices.size
+  @work.packets += @packets.size
+}
+
+// Fills `vertices`, and returns the planes that all of them are outside.
+fn GeometryUnit.transform(edit self, model: Model) -> u8 {
+  rotation = @to_view.times(Matrix.rotating(model.rotation))
+  origin = @to_view.apply(model.position.vector().minus(@camera.position.vector()))
+
+  var shared_outcode = u8.max_value()
+  @vertices.clear()
+  for vertex in model.mesh.vertices() {
+    seen = rotation.apply(vertex.vector()).plus(origin)
+    point = @frustum.clip_point(seen)
+    outcode = @frustum.outcode(point)
+    on_screen = if (outcode & needs_cutting) == 0 {
+      @frustum.project(point)
+    } else {
+      Point { x: 0, y: 0 }
+    }
+
+    // A face that's only partly within range is sorted as if it ended there.
+    depth = seen.z.clamp(@camera.near, @camera.far - 1)
+    @vertices.push(Transformed { point, on_screen, outcode, depth })
+    shared_outcode &= outcode
+  }
+
+  shared_outcode
+}
+
+inline fn GeometryUnit.add_face(edit self, face: Face) {
+  a = @vertices[face.corners[0]]
+  b = @vertices[face.corners[1]]
+  c = @vertices[face.corners[2]]
+  if (a.outcode & b.outcode & c.outcode) != 0 { return }
+
+  total_depth = a.depth + b.depth + c.depth
+  if ((a.outcode | b.outcode | c.outcode) & needs_cutting) != 0 {
+    @add_cut_face(face, [a.point, b.point, c.point], @bucket_for(total_depth))
+    return
+  }
+
+  corners = [a.on_screen, b.on_screen, c.on_screen]
+  if @can_see(corners, face) {
+    @packets.push(Packet { bucket: @bucket_for(total_depth), corners, paint: face.paint })
+  }
+}
+
+// The pieces share one bucket, so that nothing is drawn between them.
+fn GeometryUnit.add_cut_face(edit self, face: Face, points: [ClipPoint; 3], bucket: u16) {
+  polygon = @frustum.cut(points[0], points[1], points[2])
+  for last in 2..polygon.size {
+    (a, b, c) = (polygon[0], polygon[last - 1], polygon[last])
+    corners = [@frustum.project(a.point), @frustum.project(b.point), @frustum.project(c.point)]
+    if @can_see(corners, face) { @packets.push(Packet { bucket, corners, paint: face.paint }) }
+  }
+}
+
+// A face's bucket comes from the mean depth of its three corners.
+fn GeometryUnit.bucket_for(self, total_depth: Int) -> u16 {
+  u16(total_depth * @bucket_count / (3 * Int(@camera.far)))
+}
+
+// A triangle gets no packet if it has no area, faces away or lies beyond one side of the screen.
+inline fn GeometryUnit.can_see(self, corners: [Point; 3], face: Face) -> Bool {
+  [a, b, c] = corners
+  area = doubled_area(corners)
+  (area > 0 or (area < 0 and face.is_two_sided))
+    and max(a.x, max(b.x, c.x)) > 0
+    and min(a.x, min(b.x, c.x)) < @width
+    and max(a.y, max(b.y, c.y)) > 0
+    and min(a.y, min(b.y, c.y)) < @height
+}

@@ -1,0 +1,132 @@
+import math { tau }
+import ./fixed { Rotation }
+import ./packet { Paint }
+import ./picture { Color }
+import ./scene { Mesh, Position, Vertex }
+
+const gray = Paint.flat(Color(99, 99, 99))
+const upright = [Vertex(0, 0, 0), Vertex(0, 100, 0), Vertex(100, 0, 0)]
+
+fn triangle(
+  vertices: [Vertex],
+  position: Position,
+  is_two_sided: Bool = false,
+  paint: Paint = gray,
+) -> Model {
+  Model { mesh: Mesh(vertices, [Face { corners: [0, 1, 2], paint, is_two_sided }]), position }
+}
+
+fn packets_of(model: Model, camera: Camera = Camera {}) -> List<Packet> {
+  var unit = GeometryUnit(camera, 320, 240, 1024)
+  unit.process(model)
+  unit.packets
+}
+
+fn coordinates(packet: Packet) -> List<(Int, Int)> {
+  packet.corners.map(point => (Int(point.x), Int(point.y)))
+}
+
+test "a face becomes a packet, in the bucket for its mean depth" {
+  leaning = [Vertex(0, 0, 0), Vertex(0, 100, 512), Vertex(100, 0, 0)]
+  [packet] = packets_of(triangle(leaning, Position(0, 0, 512))) else panic("it has one face")
+  expect coordinates(packet) == [(160, 120), (160, 95), (210, 120)]
+  expect packet.bucket == 85 and packet.paint == gray
+}
+
+test "only a two-sided face can be seen from behind" (is_two_sided: Bool) {
+  behind = Camera { position: Position(0, 0, 512), rotation: Rotation { yaw: 2048 } }
+  expect packets_of(triangle(upright, Position(0, 0, 0), is_two_sided), behind).size
+    == Int(is_two_sided)
+}
+
+test "a face that's out of view takes no packet" {
+  position = each(
+    Position(0, 0, -256),
+    Position(0, 0, 15),
+    Position(0, 0, 8192),
+    Position(160, 0, 256),
+    Position(-260, 0, 256),
+    Position(0, 120, 256),
+    Position(0, -220, 256),
+  )
+
+  expect packets_of(triangle(upright, position, is_two_sided: true)).is_empty()
+}
+
+test "the farthest face in view is in the last bucket" {
+  expect packets_of(triangle(upright, Position(0, 0, 8191))).map(packet => packet.bucket) == [1023]
+}
+
+test "a floor that passes under the camera is cut, and its pieces share a bucket" {
+  floor = [Vertex(0, 0, -1000), Vertex(-30, 0, 1024), Vertex(30, 0, 1024)]
+  packets = packets_of(triangle(floor, Position(0, -8, 0)))
+  expect packets.map(packet => packet.bucket) == [86, 86]
+  expect coordinates(packets[0]) == [(-81, 248), (153, 122), (168, 122)]
+}
+
+test "the faces of a model that's wholly out of view aren't looked at" {
+  var unit = GeometryUnit(Camera {}, 320, 240, 1024)
+  unit.process(triangle(upright, Position(0, 0, 500)))
+  unit.process(triangle(upright, Position(0, 0, -500)))
+  expect unit.work == Work { models: 2, vertices: 6, faces: 1, packets: 1 }
+}
+
+// Turns axis `from` toward axis `to`, in floating point.
+fn turn(edit point: [F64], from: Size, to: Size, angle: Int) {
+  radians = F64(angle) * tau / 4096.0
+  (a, b) = (point[from], point[to])
+  point[from] = a * radians.cos() - b * radians.sin()
+  point[to] = a * radians.sin() + b * radians.cos()
+}
+
+fn rotate(edit point: [F64], rotation: Rotation) {
+  turn(edit point, 1, 0, rotation.roll % 4096)
+  turn(edit point, 2, 1, rotation.pitch % 4096)
+  turn(edit point, 2, 0, rotation.yaw % 4096)
+}
+
+fn rotate_back(edit point: [F64], rotation: Rotation) {
+  turn(edit point, 0, 2, rotation.yaw % 4096)
+  turn(edit point, 1, 2, rotation.pitch % 4096)
+  turn(edit point, 0, 1, rotation.roll % 4096)
+}
+
+test "corners land within two pixels of where floating point puts them" (
+  look: Rotation,
+  spin: Rotation,
+  eye: Vertex,
+) {
+  var offset = [150.0, -90.0, 1000.0]
+  rotate(edit offset, look)
+  whole = offset.map(part => i32(part.to_int() else panic("it's finite")))
+  position = Position(whole[0] + eye.x, whole[1] + eye.y, whole[2] + eye.z)
+  camera = Camera { position: Position(eye.x, eye.y, eye.z), rotation: look }
+  vertices = [Vertex(200, 0, 0), Vertex(0, 200, 0), Vertex(0, 0, 200)]
+
+  var unit = GeometryUnit(camera, 320, 240, 1024)
+  unit.process(Model { ..triangle(vertices, position), rotation: spin })
+  for at, vertex in vertices {
+    var exact = [F64(vertex.x), F64(vertex.y), F64(vertex.z)]
+    rotate(edit exact, spin)
+    for axis in 0..3 { exact[axis] += F64(whole[axis]) }
+    rotate_back(edit exact, look)
+
+    point = unit.vertices[at].on_screen
+    expect (160.0 + 256.0 * exact[0] / exact[2] - F64(point.x)).abs() < 2.0
+    expect (120.0 - 256.0 * exact[1] / exact[2] - F64(point.y)).abs() < 2.0
+  }
+}
+
+test "no camera or model overflows the arithmetic" (
+  camera: Camera,
+  vertices: [Vertex; 3],
+  position: Position,
+  rotation: Rotation,
+  side: Side,
+  bucket_count: BucketCount,
+) {
+  model = triangle(vertices, each(position, camera.position), is_two_sided: true)
+  var unit = GeometryUnit(Camera { ..camera, near: each(1, camera.near) }, side, side, bucket_count)
+  unit.process(Model { ..model, rotation })
+  expect unit.packets.all(packet => packet.bucket < bucket_count)
+}

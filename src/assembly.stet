@@ -1,0 +1,147 @@
+// Fits a frame into one packet buffer, by dropping optional models.
+
+import ./buffer { PacketBuffer }
+import ./geometry { GeometryUnit }
+import ./scene { Camera, Model }
+
+// The required models alone take more packets than a buffer holds.
+pub data OutOfSpace { needed: Int, capacity: Size }
+
+OutOfSpace is Shown {
+  fn text(self) -> Text {
+    "the required models need {@needed} packets, but a buffer holds {@capacity}"
+  }
+}
+
+// Fills and seals a buffer, and returns the indexes of the models that it dropped, farthest first.
+//
+// It adds optional models from the nearest outward, and stops at the first that doesn't fit. That
+// leaves the same ones as dropping the farthest until the rest fit, and never transforms the rest.
+pub fn assemble(
+  edit buffer: PacketBuffer,
+  edit unit: GeometryUnit,
+  camera: Camera,
+  models: [Model],
+) -> List<Size> fails OutOfSpace {
+  proved require not buffer.is_sealed
+  claim buffer.is_sealed == succeeds and buffer.capacity == old buffer.capacity
+
+  // A model is either stored, or else it's optional, is reported and has no packet in the buffer.
+  claim if succeeds {
+    every index in 0..models.size {
+      result.has(index) or PacketBuffer.add(model: index) returned true
+    }
+  }
+
+  claim if succeeds {
+    every index in result {
+      index < models.size and models[index].is_optional and not buffer.owners.has(index)
+    }
+  }
+
+  // No optional model stays while a nearer one goes.
+  claim if succeeds {
+    every index, model in models {
+      if model.is_optional and not result.has(index) {
+        every gone in result {
+          camera.squared_distance(model) <= camera.squared_distance(models[gone])
+        }
+      }
+    }
+  }
+
+  // Nothing is dropped or refused while there's room.
+  claim if succeeds and result.last() is some(nearest) {
+    PacketBuffer.add(model: nearest) returned false
+  }
+
+  claim if fails {
+    any PacketBuffer.add(_, index, _) returned fits {
+      not fits and index < models.size and not models[index].is_optional
+    }
+  }
+
+  buffer.open(models.size)
+  var needed = 0, all_fit = true
+  for index, model in models {
+    invariant every owner in buffer.owners { owner < index and not models[owner].is_optional }
+    invariant if all_fit {
+      every done in 0..index {
+        models[done].is_optional or PacketBuffer.add(model: done) returned true
+      }
+    } else {
+      any PacketBuffer.add(_, tried, _) returned fits {
+        not fits and tried < models.size and not models[tried].is_optional
+      }
+    }
+
+    if model.is_optional { continue }
+    unit.process(model)
+    needed += unit.packets.size
+    if not buffer.add(index, unit.packets) { all_fit = false }
+  }
+
+  if not all_fit { fail OutOfSpace { needed, capacity: buffer.capacity } }
+
+  var waiting = farthest_first(camera, models)
+  spec ranked = waiting
+  while waiting.last() is some(nearest) {
+    invariant waiting.size <= ranked.size and waiting == ranked[..waiting.size]
+    invariant every index in waiting { not buffer.owners.has(index) }
+    invariant every index in 0..models.size {
+      waiting.has(index) or PacketBuffer.add(model: index) returned true
+    }
+
+    decreases waiting.size
+
+    unit.process(models[nearest])
+    if not buffer.add(nearest, unit.packets) { break }
+    _ = waiting.pop()
+  }
+
+  buffer.seal()
+  waiting
+}
+
+data Rank { squared_distance: i128, index: Size }
+
+// Returns the indexes of the optional models. Of two at one distance, the later counts as farther.
+fn farthest_first(camera: Camera, models: [Model]) -> List<Size> {
+  claim every index in result { index < models.size and models[index].is_optional }
+  claim every index, model in models {
+    if model.is_optional { result.has(index) }
+  }
+
+  claim every j in 0..result.size {
+    every i in 0..j {
+      result[i] != result[j]
+        and camera.squared_distance(models[result[i]]) >= camera.squared_distance(models[result[j]])
+    }
+  }
+
+  var ranks = List<Rank>()
+  for index, model in models {
+    invariant every rank in ranks {
+      rank.index < index
+        and models[rank.index].is_optional
+        and rank.squared_distance == camera.squared_distance(models[rank.index])
+    }
+
+    invariant every done in 0..index {
+      if models[done].is_optional {
+        any rank in ranks { rank.index == done }
+      }
+    }
+
+    invariant every j in 0..ranks.size {
+      every i in 0..j { ranks[i].index != ranks[j].index }
+    }
+
+    if model.is_optional {
+      ranks.push(Rank { squared_distance: camera.squared_distance(model), index })
+    }
+  }
+
+  ranks.sort_with((a, b) => (a.squared_distance, a.index) > (b.squared_distance, b.index))
+  ranks.map(rank => rank.index)
+}

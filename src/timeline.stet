@@ -24,24 +24,24 @@ pub data Costs {
   flat_pixel: u16 = 1,
 }
 
-internal fn Costs.of_geometry(self, work: geometry.Work, buckets: geometry.BucketCount) -> Size {
-  buckets * @bucket_clear
-    + work.models * @model
-    + work.vertices * @vertex
-    + work.faces * @face
-    + work.packets * @packet_write
+pub fn geometry_time(costs: Costs, work: geometry.Work, buckets: geometry.BucketCount) -> Size {
+  buckets * costs.bucket_clear
+    + work.models * costs.model
+    + work.vertices * costs.vertex
+    + work.faces * costs.face
+    + work.packets * costs.packet_write
 }
 
-internal fn Costs.of_painting(
-  self,
+pub fn painting_time(
+  costs: Costs,
   work: painter.Work,
   buckets: geometry.BucketCount,
   rows: Side,
 ) -> Size {
-  rows * @row_clear
-    + buckets * @bucket_walk
-    + work.packets * @packet_setup
-    + work.flat_pixels * @flat_pixel
+  rows * costs.row_clear
+    + buckets * costs.bucket_walk
+    + work.packets * costs.packet_setup
+    + work.flat_pixels * costs.flat_pixel
 }
 
 // How one unit has spent its time. `stalls` counts the times that it had to wait for the other.
@@ -61,24 +61,24 @@ pub type Timeline {
   claim @geometry.busy_cycles + @geometry.stall_cycles == @cycles
   claim @painter.busy_cycles + @painter.stall_cycles == @cycles
 
-internal fn Timeline.new() -> Timeline { Timeline {} }
+pub fn Timeline.new() -> Timeline { Timeline {} }
 
 // The cycles for which each unit waited in one round.
 pub data Stalls { geometry: Size, painter: Size }
 
 // Runs the two units side by side, until both have finished.
-internal fn Timeline.run_round(edit self, geometry_cycles: Size, painter_cycles: Size) -> Stalls {
+pub fn run_round(edit timeline: Timeline, geometry_cycles: Size, painter_cycles: Size) -> Stalls {
   // They finish together, and never both wait.
-  claim geometry_cycles + result.geometry == @cycles - old @cycles
-  claim painter_cycles + result.painter == @cycles - old @cycles
+  claim geometry_cycles + result.geometry == timeline.cycles - old timeline.cycles
+  claim painter_cycles + result.painter == timeline.cycles - old timeline.cycles
   claim result.geometry == 0 or result.painter == 0
-  claim records(old @geometry, @geometry, result.geometry)
-  claim records(old @painter, @painter, result.painter)
+  claim records(old timeline.geometry, timeline.geometry, result.geometry)
+  claim records(old timeline.painter, timeline.painter, result.painter)
 
   length = max(geometry_cycles, painter_cycles)
-  @cycles += length
-  @geometry.add_round(geometry_cycles, length)
-  @painter.add_round(painter_cycles, length)
+  timeline.cycles += length
+  timeline.geometry.add_round(geometry_cycles, length)
+  timeline.painter.add_round(painter_cycles, length)
   Stalls { geometry: length - geometry_cycles, painter: length - painter_cycles }
 }
 

@@ -13,7 +13,7 @@ const guard_band = 128
 const subunits = 256
 
 // The weight of a corner that hasn't been mixed with any other.
-pub const full_weight = 1 << 16
+const full_weight = 1 << 16
 
 // The planes are near, left, right, bottom and top.
 const plane_count = 5
@@ -29,6 +29,12 @@ pub type ClipPoint { x: Int, y: Int, z: Int }
 
 // A corner of a cut triangle. Its weights say how much it has of each original corner.
 pub data Corner { point: ClipPoint, weights: [Int; 3] }
+
+// Returns the value here of something that has these values at the original corners.
+pub fn Corner.blend(self, values: [u8; 3]) -> u8 {
+  total = @weights[0] * values[0] + @weights[1] * values[1] + @weights[2] * values[2]
+  u8((total + full_weight / 2) / full_weight)
+}
 
 pub fn Frustum.new(camera: Camera, width: Side, height: Side) -> Frustum {
   Frustum {

@@ -1,9 +1,10 @@
 // The geometry unit, which turns a model into packets.
 
+import arrays
 import ./fixed { Matrix, Vector }
-import ./frustum { ClipPoint, Frustum, needs_cutting }
-import ./packet { Packet, Point, doubled_area }
-import ./picture { Side }
+import ./frustum { ClipPoint, Corner, Frustum, needs_cutting }
+import ./packet { Packet, Paint, Point, doubled_area }
+import ./picture { Color, Side }
 import ./scene { Camera, Face, Model }
 
 // A packet holds its bucket in 16 bits.
@@ -107,9 +108,22 @@ inline fn GeometryUnit.add_face(edit self, face: Face) {
 fn GeometryUnit.add_cut_face(edit self, face: Face, points: [ClipPoint; 3], bucket: u16) {
   polygon = @frustum.cut(points[0], points[1], points[2])
   for last in 2..polygon.size {
-    (a, b, c) = (polygon[0], polygon[last - 1], polygon[last])
-    corners = [@frustum.project(a.point), @frustum.project(b.point), @frustum.project(c.point)]
-    if @can_see(corners, face) { @packets.push(Packet { bucket, corners, paint: face.paint }) }
+    piece = [polygon[0], polygon[last - 1], polygon[last]]
+    corners = arrays.map(piece, corner => @frustum.project(corner.point))
+    if @can_see(corners, face) {
+      @packets.push(Packet { bucket, corners, paint: paint_for_piece(face.paint, piece) })
+    }
+  }
+}
+
+fn paint_for_piece(whole: Paint, piece: [Corner; 3]) -> Paint {
+  match whole {
+    :flat(_) => whole
+    :smooth([a, b, c]) => :smooth(arrays.map(piece, corner => Color {
+      red: corner.blend([a.red, b.red, c.red]),
+      green: corner.blend([a.green, b.green, c.green]),
+      blue: corner.blend([a.blue, b.blue, c.blue]),
+    }))
   }
 }
 

@@ -64,6 +64,18 @@ test "a floor that passes under the camera is cut, and its pieces share a bucket
   expect coordinates(packets[0]) == [(-81, 248), (153, 122), (168, 122)]
 }
 
+// Returns the paint of a piece of a face whose first corner is cut off, three quarters of the way
+// to the other two.
+fn paint_after_cut(paint: Paint) -> Paint {
+  floor = [Vertex(0, 0, -284), Vertex(-8, 0, 116), Vertex(8, 0, 116)]
+  packets_of(triangle(floor, Position(0, -4, 0), paint: paint))[0].paint
+}
+
+test "a cut corner gets the color that the face has there" {
+  (a, b, c) = (Color(200, 0, 255), Color(0, 200, 255), Color(9, 9, 9))
+  expect paint_after_cut(:smooth([a, b, c])) == :smooth([Color(50, 150, 255), b, c])
+}
+
 test "the faces of a model that's wholly out of view aren't looked at" {
   var unit = GeometryUnit(Camera {}, 320, 240, 1024)
   unit.process(triangle(upright, Position(0, 0, 500)))

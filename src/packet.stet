@@ -6,7 +6,8 @@ import ./picture { Color }
 // A corner between pixels, from the top left of the screen. It has no fraction and no depth.
 pub data Point { x: i16, y: i16 }
 
-pub type Paint = flat(Color)
+// A smooth triangle blends the colors of its corners, and is dithered.
+pub type Paint = flat(Color) | smooth([Color; 3])
 
 // A higher bucket is farther away.
 pub data Packet { bucket: u16, corners: [Point; 3], paint: Paint }

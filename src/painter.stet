@@ -1,14 +1,30 @@
 // The polygon painter. It has no depth memory, so each packet covers whatever was drawn before it.
 
-import ./packet { Packet, Point }
+import ./gradient { Gradient }
+import ./packet { Packet, Point, doubled_area }
 import ./picture { Color, Picture, Side }
 import ./spans { each_span }
 
 // Pixels are painted in blocks of this many, which is one vector.
 const lanes = 16
 
+// One of these is added to each channel of a smooth pixel before it's cut down to five bits.
+const dither_tile: [[i32; 4]; 4] = [[-4, 0, -3, 1], [2, -2, 3, -1], [-3, 1, -4, 0], [3, -1, 2, -2]]
+
+// Each row is repeated, so that a block can be read from any of its columns.
+const dither_rows: [[i32; lanes + 4]; 4] = repeated_dither()
+
+fn repeated_dither() -> [[i32; lanes + 4]; 4] {
+  var rows = [[i32(0); lanes + 4]; 4]
+  for y in 0..4 {
+    for x in 0..lanes + 4 { rows[y][x] = dither_tile[y][x % 4] }
+  }
+
+  rows
+}
+
 // What has been drawn on a canvas, which decides how long the painter took.
-pub data Work { packets: Int = 0, flat_pixels: Int = 0 }
+pub data Work { packets: Int = 0, flat_pixels: Int = 0, smooth_pixels: Int = 0 }
 
 // A picture that's being painted. Its pixels end with a spare block, so that a block can start at
 // any of the real ones.
@@ -25,8 +41,10 @@ pub fn Canvas.into_picture(take self) -> Picture {
 
 pub fn Canvas.draw(edit self, packet: Packet) {
   @work.packets += 1
+  if doubled_area(packet.corners) == 0 { return }
   match packet.paint {
     :flat(color) => @draw_flat(packet.corners, color)
+    :smooth(colors) => @draw_smooth(packet.corners, colors)
   }
 }
 
@@ -37,6 +55,31 @@ simd fn Canvas.draw_flat(edit self, corners: [Point; 3], color: Color) {
     for x in left..right by lanes { store(edit @pixels, y * width + x, block, right - x) }
   })
 }
+
+simd fn Canvas.draw_smooth(edit self, corners: [Point; 3], colors: [Color; 3]) {
+  [a, b, c] = colors
+  red = Gradient(corners, [a.red, b.red, c.red])
+  green = Gradient(corners, [a.green, b.green, c.green])
+  blue = Gradient(corners, [a.blue, b.blue, c.blue])
+  width = @width
+  @work.smooth_pixels += each_span(corners, width, @height, (y, left, right) => {
+    for x in left..right by lanes {
+      var block = [u16(0); lanes]
+      for k in 0..lanes {
+        offset = dither_rows[y & 3][(x & 3) + k]
+        block[k] = u16(
+          (dithered(red.level(x, y, u32(k)), offset) << 10)
+            | (dithered(green.level(x, y, u32(k)), offset) << 5)
+            | dithered(blue.level(x, y, u32(k)), offset)
+        )
+      }
+
+      store(edit @pixels, y * width + x, block, right - x)
+    }
+  })
+}
+
+inline fn dithered(level: u32, offset: i32) -> i32 { (i32(level) + offset).clamp(0, 255) >> 3 }
 
 // Stores the first `count` pixels of a block, or all of them if it has fewer.
 inline fn store(edit pixels: [u16], at: Int, block: [u16; lanes], count: Int) {

@@ -65,3 +65,11 @@ test "a fan of triangles paints each pixel exactly once" (seed: u32) {
   expect canvas.work == Work { packets: 4, flat_pixels: screen_width * screen_height }
   expect canvas.into_picture().pixels.all(pixel => pixel == white.pixel())
 }
+
+test "a color between two of the picture's levels is dithered into a checkerboard" {
+  paint = Paint.smooth([Color(128, 0, 255); 3])
+  picture = drawn([triangle(point(0, 0), point(9, 0), point(0, 9), paint)]).into_picture()
+  (darker, lighter) = (Color(123, 0, 255), Color(132, 0, 255))
+  expect [0, 1, 2].map(x => picture.color_at(x, 0)) == [darker, lighter, darker]
+  expect [0, 1, 2].map(x => picture.color_at(x, 1)) == [lighter, darker, lighter]
+}

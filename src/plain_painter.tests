@@ -8,11 +8,11 @@ pub fn paint(packets: [Packet], width: Size, height: Size, background: Color) ->
     (x, y) = (at % width, at / width)
     packet = packets.last_where(each => covers(each.corners, x, y))
       else return packed(channels(background))
-    pixel_of(packet)
+    pixel_of(packet, x, y)
   })
 }
 
-pub fn covers(corners: [Point; 3], x: Int, y: Int) -> Bool {
+fn covers(corners: [Point; 3], x: Int, y: Int) -> Bool {
   // A center that's on an edge counts as being a hair to its right.
   sides = [0, 1, 2].map(i => {
     (from, to) = (corners[i], corners[(i + 1) % 3])
@@ -24,14 +24,38 @@ pub fn covers(corners: [Point; 3], x: Int, y: Int) -> Bool {
 }
 
 // Returns four times the signed area between an edge and a pixel's center.
-pub fn side_of(from: Point, to: Point, x: Int, y: Int) -> Int {
+fn side_of(from: Point, to: Point, x: Int, y: Int) -> Int {
   (Int(to.x) - from.x) * (2 * (y - from.y) + 1) - (Int(to.y) - from.y) * (2 * (x - from.x) + 1)
 }
 
-fn pixel_of(packet: Packet) -> u16 {
+fn pixel_of(packet: Packet, x: Int, y: Int) -> u16 {
   match packet.paint {
     :flat(color) => packed(channels(color))
+    :smooth(colors) => packed([0, 1, 2].map(channel => {
+      level = blended(packet.corners, colors.map(color => channels(color)[channel]), x, y)
+      (level + bayer[y % 4][x % 4] / 2 - 4).clamp(0, 255)
+    }))
   }
+}
+
+const bayer = [[0, 8, 2, 10], [12, 4, 14, 6], [3, 11, 1, 9], [15, 7, 13, 5]]
+
+// Weighs each corner's level by the area that's opposite it.
+fn weighted(corners: [Point; 3], levels: [Int], x: Int, y: Int) -> i128 {
+  [0, 1, 2].sum(i => levels[i] * side_of(corners[(i + 1) % 3], corners[(i + 2) % 3], x, y))
+}
+
+// The console steps from the first corner by half pixels, on slopes with 24 fraction bits.
+fn blended(corners: [Point; 3], levels: [Int], x: Int, y: Int) -> Int {
+  unit = i128(1 << 24)
+  whole = weighted(corners, [1, 1, 1], x, y)
+  here = weighted(corners, levels, x, y)
+  across = (weighted(corners, levels, x + 1, y) - here) * unit / (2 * whole)
+  down = (weighted(corners, levels, x, y + 1) - here) * unit / (2 * whole)
+  level =
+    unit * levels[0] + across * (2 * (x - corners[0].x) + 1) + down * (2 * (y - corners[0].y) + 1)
+  expect (level - here * unit / whole).abs() <= unit / 64
+  Int((level + unit / 32) / unit)
 }
 
 fn channels(color: Color) -> List<Int> { [color.red, color.green, color.blue] }

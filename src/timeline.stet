@@ -22,6 +22,7 @@ pub data Costs {
   bucket_walk: u16 = 1,
   packet_setup: u16 = 24,
   flat_pixel: u16 = 1,
+  smooth_pixel: u16 = 2,
 }
 
 pub fn geometry_time(costs: Costs, work: geometry.Work, buckets: geometry.BucketCount) -> Size {
@@ -42,6 +43,7 @@ pub fn painting_time(
     + buckets * costs.bucket_walk
     + work.packets * costs.packet_setup
     + work.flat_pixels * costs.flat_pixel
+    + work.smooth_pixels * costs.smooth_pixel
 }
 
 // How one unit has spent its time. `stalls` counts the times that it had to wait for the other.

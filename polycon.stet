@@ -14,6 +14,7 @@ import ./src/packet
 import ./src/painter { Canvas }
 import ./src/picture
 import ./src/scene
+import ./src/texture
 import ./src/timeline { geometry_time, painting_time, run_round }
 
 pub type Camera = scene.Camera
@@ -26,6 +27,9 @@ pub type Vertex = scene.Vertex
 pub type Face = scene.Face
 pub type Paint = packet.Paint
 pub type Color = picture.Color
+pub type Mapping = packet.Mapping
+pub type Texel = packet.Texel
+pub type Texture = texture.Texture
 
 pub type Side = picture.Side
 pub type BucketCount = geometry.BucketCount
@@ -35,8 +39,17 @@ pub type Picture = picture.Picture
 pub type Timeline = timeline.Timeline
 pub type Usage = timeline.Usage
 
+pub type BadTexture = texture.BadTexture
 pub type MissingVertex = scene.MissingVertex
 pub type OutOfSpace = assembly.OutOfSpace
+
+pub data MissingTexture { model: Size, texture: u16 }
+
+MissingTexture is Shown {
+  fn text(self) -> Text {
+    "model {@model} uses texture {@texture}, which the pipeline doesn't have"
+  }
+}
 
 // The number of angle steps in a circle.
 pub const full_turn = fixed.full_turn
@@ -71,7 +84,12 @@ type Assembled {
 }
 
 // The painter's end of the pipeline.
-type Painter { buffer: PacketBuffer, waiting: Assembled? = none, frames_painted: Int = 0 }
+type Painter {
+  textures: List<Texture>,
+  buffer: PacketBuffer,
+  waiting: Assembled? = none,
+  frames_painted: Int = 0,
+}
   claim @buffer.is_sealed == (@waiting is not none)
 
 pub type Pipeline {
@@ -84,9 +102,13 @@ pub type Pipeline {
   claim @free_buffer.capacity == @settings.packets_per_buffer
   claim @painter.buffer.capacity == @settings.packets_per_buffer
 
-pub fn Pipeline.new(settings: Settings = Settings {}) -> Pipeline {
+// The textures can't be changed later, so they can't change under a frame that's waiting.
+pub fn Pipeline.new(
+  settings: Settings = Settings {},
+  take textures: List<Texture> = [],
+) -> Pipeline {
   empty = PacketBuffer(settings.packets_per_buffer, settings.buckets)
-  Pipeline { settings, free_buffer: empty, painter: Painter { buffer: empty } }
+  Pipeline { settings, free_buffer: empty, painter: Painter { textures, buffer: empty } }
 }
 
 // Assembles a frame while the one before it is painted, and returns that earlier one, if any.
@@ -96,8 +118,8 @@ pub fn Pipeline.submit(
   camera: Camera,
   models: [Model],
   background: Color = Color(0, 0, 0),
-) -> Frame? fails OutOfSpace {
-  claim before PacketBuffer.paint(buffer, _) { identical(buffer, old @painter.buffer) }
+) -> Frame? fails OutOfSpace | MissingTexture {
+  claim before PacketBuffer.paint(buffer, _, _) { identical(buffer, old @painter.buffer) }
   claim if succeeds {
     @painter.waiting is not none and (result is none) == (old @painter.waiting is none)
   }
@@ -106,6 +128,12 @@ pub fn Pipeline.submit(
   claim if succeeds { PacketBuffer.paint.calls.size == Int(result is not none) }
   claim if fails {
     identical(self, Pipeline { ..old self, free_buffer: @free_buffer })
+  }
+
+  for index, model in models {
+    if model.mesh.last_texture() is some(highest) and highest >= @painter.textures.size {
+      fail MissingTexture { model: index, texture: highest }
+    }
   }
 
   var unit = GeometryUnit(camera, @settings.width, @settings.height, @settings.buckets)
@@ -120,7 +148,7 @@ pub fn Pipeline.submit(
 
 // Paints the frame that's waiting, if any, while the geometry unit stalls.
 pub fn Pipeline.flush(edit self) -> Frame? {
-  claim before PacketBuffer.paint(buffer, _) { identical(buffer, old @painter.buffer) }
+  claim before PacketBuffer.paint(buffer, _, _) { identical(buffer, old @painter.buffer) }
   claim @painter.waiting is none and (result is none) == (old @painter.waiting is none)
   claim PacketBuffer.paint.calls.size == Int(result is not none)
   claim if result is some(frame) { frame.packets <= @settings.packets_per_buffer }
@@ -140,7 +168,7 @@ fn Painter.run(
 
   var canvas = Canvas(settings.width, settings.height, assembled.background)
   packets = @buffer.packets.size
-  @buffer.paint(edit canvas)
+  @buffer.paint(edit canvas, @textures)
   painter_cycles = painting_time(settings.costs, canvas.work, settings.buckets, settings.height)
   stalls = run_round(edit time, geometry_cycles, painter_cycles)
 

@@ -6,6 +6,7 @@
 import ./ordering { OrderingTable }
 import ./packet { Packet }
 import ./painter { Canvas }
+import ./texture { Texture }
 
 // The addresses of one model's packets.
 pub data Span { start: Size = 0, end: Size = 0 }
@@ -95,18 +96,18 @@ pub fn PacketBuffer.drawing_order(self) -> List<Size> {
 }
 
 // Draws each packet, from back to front, and then frees the buffer for another frame.
-pub fn PacketBuffer.paint(edit self, edit canvas: Canvas) {
+pub fn PacketBuffer.paint(edit self, edit canvas: Canvas, textures: [Texture]) {
   proved require @is_sealed
   claim not @is_sealed
   claim Canvas.draw.calls.size == (old self).drawing_order().size
-  claim before Canvas.draw(_, packet) {
+  claim before Canvas.draw(_, packet, _) {
     packet == (old @packets)[(old self).drawing_order()[Canvas.draw.calls.size]]
   }
 
   for drawn, address in @drawing_order() {
     invariant Canvas.draw.calls.size == drawn
 
-    canvas.draw(@packets[address])
+    canvas.draw(@packets[address], textures)
   }
 
   @is_sealed = false

@@ -35,7 +35,7 @@ test "a buffer that's used again draws only its new packets" {
   expect buffer.drawn_labels() == [2, 1]
 
   var canvas = Canvas(1, 1, Color(0, 0, 0))
-  buffer.paint(edit canvas)
+  buffer.paint(edit canvas, [])
   expect canvas.work.packets == 2
 
   buffer.open(2)

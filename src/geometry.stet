@@ -3,7 +3,7 @@
 import arrays
 import ./fixed { Matrix, Vector }
 import ./frustum { ClipPoint, Corner, Frustum, needs_cutting }
-import ./packet { Packet, Paint, Point, doubled_area }
+import ./packet { Mapping, Packet, Paint, Point, Texel, doubled_area }
 import ./picture { Color, Side }
 import ./scene { Camera, Face, Model }
 
@@ -124,6 +124,15 @@ fn paint_for_piece(whole: Paint, piece: [Corner; 3]) -> Paint {
       green: corner.blend([a.green, b.green, c.green]),
       blue: corner.blend([a.blue, b.blue, c.blue]),
     }))
+    :textured(mapping) => {
+      [a, b, c] = mapping.corners
+      corners = arrays.map(piece, corner => Texel {
+        u: corner.blend([a.u, b.u, c.u]),
+        v: corner.blend([a.v, b.v, c.v]),
+      })
+
+      :textured(Mapping { ..mapping, corners })
+    }
   }
 }
 

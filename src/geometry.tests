@@ -76,6 +76,13 @@ test "a cut corner gets the color that the face has there" {
   expect paint_after_cut(:smooth([a, b, c])) == :smooth([Color(50, 150, 255), b, c])
 }
 
+test "a cut corner gets the texel that the face has there" {
+  (a, b, c) = (Texel(0, 80), Texel(40, 0), Texel(9, 9))
+  mapping = Mapping { texture: 3, corners: [a, b, c], tint: Color(1, 2, 3) }
+  expect paint_after_cut(:textured(mapping))
+    == :textured(Mapping { ..mapping, corners: [Texel(30, 20), b, c] })
+}
+
 test "the faces of a model that's wholly out of view aren't looked at" {
   var unit = GeometryUnit(Camera {}, 320, 240, 1024)
   unit.process(triangle(upright, Position(0, 0, 500)))

@@ -7,7 +7,15 @@ import ./picture { Color }
 pub data Point { x: i16, y: i16 }
 
 // A smooth triangle blends the colors of its corners, and is dithered.
-pub type Paint = flat(Color) | smooth([Color; 3])
+pub type Paint = flat(Color) | smooth([Color; 3]) | textured(Mapping)
+
+// `texture` indexes the pipeline's textures, and its colors are multiplied by the tint.
+pub data Mapping { texture: u16, corners: [Texel; 3], tint: Color = Color(255, 255, 255) }
+
+// A corner between texels, from the top left of a texture, which repeats.
+pub data Texel { u: u8, v: u8 }
+
+pub fn Texel.new(u: u8, v: u8) -> Texel { Texel { u, v } }
 
 // A higher bucket is farther away.
 pub data Packet { bucket: u16, corners: [Point; 3], paint: Paint }

@@ -1,9 +1,10 @@
 // The polygon painter. It has no depth memory, so each packet covers whatever was drawn before it.
 
 import ./gradient { Gradient }
-import ./packet { Packet, Point, doubled_area }
+import ./packet { Mapping, Packet, Point, doubled_area }
 import ./picture { Color, Picture, Side }
 import ./spans { each_span }
+import ./texture { Texture }
 
 // Pixels are painted in blocks of this many, which is one vector.
 const lanes = 16
@@ -24,7 +25,12 @@ fn repeated_dither() -> [[i32; lanes + 4]; 4] {
 }
 
 // What has been drawn on a canvas, which decides how long the painter took.
-pub data Work { packets: Int = 0, flat_pixels: Int = 0, smooth_pixels: Int = 0 }
+pub data Work {
+  packets: Int = 0,
+  flat_pixels: Int = 0,
+  smooth_pixels: Int = 0,
+  textured_pixels: Int = 0,
+}
 
 // A picture that's being painted. Its pixels end with a spare block, so that a block can start at
 // any of the real ones.
@@ -39,12 +45,13 @@ pub fn Canvas.into_picture(take self) -> Picture {
   Picture { width: @width, height: @height, pixels: take @pixels }
 }
 
-pub fn Canvas.draw(edit self, packet: Packet) {
+pub fn Canvas.draw(edit self, packet: Packet, textures: [Texture]) {
   @work.packets += 1
   if doubled_area(packet.corners) == 0 { return }
   match packet.paint {
     :flat(color) => @draw_flat(packet.corners, color)
     :smooth(colors) => @draw_smooth(packet.corners, colors)
+    :textured(mapping) => @draw_textured(packet.corners, mapping, textures[mapping.texture])
   }
 }
 
@@ -80,6 +87,36 @@ simd fn Canvas.draw_smooth(edit self, corners: [Point; 3], colors: [Color; 3]) {
 }
 
 inline fn dithered(level: u32, offset: i32) -> i32 { (i32(level) + offset).clamp(0, 255) >> 3 }
+
+simd fn Canvas.draw_textured(edit self, corners: [Point; 3], mapping: Mapping, texture: Texture) {
+  [a, b, c] = mapping.corners
+  u = Gradient(corners, [a.u, b.u, c.u])
+  v = Gradient(corners, [a.v, b.v, c.v])
+  (last_column, last_row) = (u32(texture.width - 1), u32(texture.height - 1))
+  width = @width
+  @work.textured_pixels += each_span(corners, width, @height, (y, left, right) => {
+    for x in left..right by lanes {
+      var places = [u32(0); lanes], block = [u16(0); lanes]
+      for k in 0..lanes {
+        row = v.level(x, y, u32(k)) & last_row
+        places[k] = row * texture.width + (u.level(x, y, u32(k)) & last_column)
+      }
+
+      for k in 0..lanes { block[k] = texture.pixels[places[k]] }
+      for k in 0..lanes { block[k] = tinted(block[k], mapping.tint) }
+      store(edit @pixels, y * width + x, block, right - x)
+    }
+  })
+}
+
+inline fn tinted(pixel: u16, tint: Color) -> u16 {
+  (dimmed(pixel >> 10, tint.red) << 10)
+    | (dimmed(pixel >> 5, tint.green) << 5)
+    | dimmed(pixel, tint.blue)
+}
+
+// Scales the low five bits, and leaves them as they are at full strength.
+inline fn dimmed(bits: u16, strength: u8) -> u16 { ((bits & 31) * (u16(strength) + 1)) >> 8 }
 
 // Stores the first `count` pixels of a block, or all of them if it has fewer.
 inline fn store(edit pixels: [u16], at: Int, block: [u16; lanes], count: Int) {

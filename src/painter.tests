@@ -1,5 +1,5 @@
 import random
-import ./packet { Paint }
+import ./packet { Paint, Texel }
 import ./plain_painter
 
 const screen_width = 37
@@ -9,13 +9,21 @@ const white = Color(255, 255, 255)
 
 fn point(x: Int, y: Int) -> Point { Point { x: i16(x), y: i16(y) } }
 
+// A pipeline refuses a texture that it doesn't have, so a generated paint gets the only one here.
 fn triangle(a: Point, b: Point, c: Point, paint: Paint = :flat(white)) -> Packet {
-  Packet { bucket: 0, corners: [a, b, c], paint }
+  loaded: Paint = if paint is :textured(mapping) {
+    :textured(Mapping { ..mapping, texture: 0 })
+  } else {
+    paint
+  }
+
+  Packet { bucket: 0, corners: [a, b, c], paint: loaded }
 }
 
 fn drawn(packets: [Packet]) -> Canvas {
   var canvas = Canvas(screen_width, screen_height, black)
-  for packet in packets { canvas.draw(packet) }
+  textures = [plain_painter.pattern_texture()]
+  for packet in packets { canvas.draw(packet, textures) }
   canvas
 }
 
@@ -47,7 +55,8 @@ test "overlapping triangles match the plain painter's" (seed: u32, paints: [Pain
 }
 
 test "any packet at all matches the plain painter's" (packet: Packet) {
-  expect_plain_picture([packet])
+  [a, b, c] = packet.corners
+  expect_plain_picture([triangle(a, b, c, packet.paint)])
 }
 
 test "a fan of triangles paints each pixel exactly once" (seed: u32) {
@@ -72,4 +81,13 @@ test "a color between two of the picture's levels is dithered into a checkerboar
   (darker, lighter) = (Color(123, 0, 255), Color(132, 0, 255))
   expect [0, 1, 2].map(x => picture.color_at(x, 0)) == [darker, lighter, darker]
   expect [0, 1, 2].map(x => picture.color_at(x, 1)) == [lighter, darker, lighter]
+}
+
+test "a texture at its own size is copied exactly, and repeats" {
+  paint = Paint.textured(Mapping { texture: 0, corners: [Texel(0, 0), Texel(99, 0), Texel(0, 99)] })
+  picture = drawn([triangle(point(0, 0), point(99, 0), point(0, 99), paint)]).into_picture()
+  texture = plain_painter.pattern_texture()
+  for at, pixel in picture.pixels {
+    expect pixel == texture.pixels[at / screen_width % 8 * 32 + at % screen_width % 32]
+  }
 }

@@ -2,6 +2,14 @@
 
 import ./packet { Packet, Point }
 import ./picture { Color }
+import ./texture { Texture }
+
+// Every textured packet in these tests is painted with this pattern, which repeats.
+fn pattern(u: Int, v: Int) -> Color { Color(u8(u % 32 * 8), u8(v % 8 * 32), 255) }
+
+pub fn pattern_texture() -> Texture {
+  Texture(32, 8, List.filled_by(32 * 8, at => pattern(at % 32, at / 32)))
+}
 
 pub fn paint(packets: [Packet], width: Size, height: Size, background: Color) -> List<u16> {
   List.filled_by(width * height, at => {
@@ -35,6 +43,12 @@ fn pixel_of(packet: Packet, x: Int, y: Int) -> u16 {
       level = blended(packet.corners, colors.map(color => channels(color)[channel]), x, y)
       (level + bayer[y % 4][x % 4] / 2 - 4).clamp(0, 255)
     }))
+    :textured(mapping) => {
+      u = blended(packet.corners, mapping.corners.map(texel => Int(texel.u)), x, y)
+      v = blended(packet.corners, mapping.corners.map(texel => Int(texel.v)), x, y)
+      (texel, tint) = (channels(pattern(u, v)), channels(mapping.tint))
+      packed([0, 1, 2].map(channel => texel[channel] / 8 * 8 * (tint[channel] + 1) / 256))
+    }
   }
 }
 

@@ -25,7 +25,7 @@ pub data Face { corners: [u16; 3], paint: Paint, is_two_sided: Bool = false }
 // A mesh can't change, and its copies share their memory, so any number of models can have one.
 pub type Mesh { shape: Frozen<Shape> }
 
-type Shape { vertices: List<Vertex>, faces: List<Face>, middle: Vector }
+type Shape { vertices: List<Vertex>, faces: List<Face>, middle: Vector, last_texture: u16? }
 
 pub data MissingVertex { face: Size, vertex: u16 }
 
@@ -48,7 +48,12 @@ pub fn Mesh.new(take vertices: List<Vertex>, take faces: List<Face>) -> Mesh fai
     z: midrange(vertices.map(vertex => vertex.z)),
   }
 
-  Mesh { shape: Frozen.of(Shape { vertices, faces, middle }) }
+  last_texture = faces.filter_map(texture_of).max()
+  Mesh { shape: Frozen.of(Shape { vertices, faces, middle, last_texture }) }
+}
+
+fn texture_of(face: Face) -> u16? {
+  if face.paint is :textured(mapping) { mapping.texture } else { none }
 }
 
 // An empty mesh's middle is its origin.
@@ -57,6 +62,9 @@ fn midrange(values: [i16]) -> Int { (Int(values.min() else 0) + (values.max() el
 pub fn Mesh.vertices(self) -> [Vertex] { @shape.vertices }
 
 pub fn Mesh.faces(self) -> [Face] { @shape.faces }
+
+// Returns the highest index of a texture that any face uses.
+pub fn Mesh.last_texture(self) -> u16? { @shape.last_texture }
 
 // A mesh that's turned about its origin, and then moved. Only an optional model can be dropped.
 pub data Model {

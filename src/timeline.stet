@@ -23,6 +23,7 @@ pub data Costs {
   packet_setup: u16 = 24,
   flat_pixel: u16 = 1,
   smooth_pixel: u16 = 2,
+  textured_pixel: u16 = 2,
 }
 
 pub fn geometry_time(costs: Costs, work: geometry.Work, buckets: geometry.BucketCount) -> Size {
@@ -44,6 +45,7 @@ pub fn painting_time(
     + work.packets * costs.packet_setup
     + work.flat_pixels * costs.flat_pixel
     + work.smooth_pixels * costs.smooth_pixel
+    + work.textured_pixels * costs.textured_pixel
 }
 
 // How one unit has spent its time. `stalls` counts the times that it had to wait for the other.

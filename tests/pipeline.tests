@@ -1,8 +1,8 @@
 // These tests see only what the package's users do.
 
 import polycon {
-  Camera, Color, Costs, Face, Frame, Mesh, Model, OutOfSpace, Pipeline, Position, Rotation,
-  Settings, Vertex,
+  Camera, Color, Costs, Face, Frame, Mapping, Mesh, MissingTexture, Model, OutOfSpace, Pipeline,
+  Position, Rotation, Settings, Texel, Texture, Vertex,
 }
 
 const red = Color(255, 0, 0)
@@ -87,6 +87,24 @@ test "a frame's cycles add up from its costs, and the slower unit stalls the oth
   expect second.painter_stall == 0 and second.geometry_stall == painting
   expect pipeline.timeline.cycles == geometry + 2 * painting
   expect pipeline.timeline.geometry.stalls == 2 and pipeline.timeline.painter.stalls == 1
+}
+
+fn textured_square(texture: u16) -> Model {
+  plain = square(red, 100)
+  mapping = Mapping { texture, corners: [Texel(0, 0); 3] }
+  faces = plain.mesh.faces().map(face => Face { ..face, paint: :textured(mapping) })
+  Model { ..plain, mesh: Mesh(plain.mesh.vertices(), faces) }
+}
+
+test "a face gets the texture that it names, and one that's missing is refused at once" {
+  var pipeline = Pipeline(small, [Texture(1, 1, [green]), Texture(1, 1, [blue])])
+  _ = pipeline.submit(camera, [textured_square(1)])
+  expect pipeline.submit(camera, [textured_square(0), textured_square(2)]) fails MissingTexture {
+    model: 1,
+    texture: 2,
+  }
+
+  expect center(pipeline.flush()) == blue
 }
 
 // An octahedron whose faces are seen from the inside.

@@ -1,0 +1,33 @@
+// Small pictures that are stretched over faces.
+
+import ./picture { Color }
+
+// A texture's coordinates are bytes, and it repeats by masking them.
+const max_side = 256
+
+// The pixels are laid out as a Picture's are.
+pub type Texture {
+  internal readonly width: u16,
+  internal readonly height: u16,
+  internal readonly pixels: List<u16>,
+}
+
+pub data BadTexture { width: Int, height: Int, colors: Size }
+
+BadTexture is Shown {
+  fn text(self) -> Text {
+    "a texture's sides must be powers of two up to {max_side}, with a color for each texel, "
+      + "but this one is {@width} by {@height} with {@colors} colors"
+  }
+}
+
+// The colors are in rows from the top left.
+pub fn Texture.new(width: Int, height: Int, colors: [Color]) -> Texture fails BadTexture {
+  if not (is_side(width) and is_side(height) and colors.size == width * height) {
+    fail BadTexture { width, height, colors: colors.size }
+  }
+
+  Texture { width: u16(width), height: u16(height), pixels: colors.map(color => color.pixel()) }
+}
+
+fn is_side(length: Int) -> Bool { 1 <= length <= max_side and length.is_power_of_two() }

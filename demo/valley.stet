@@ -24,9 +24,9 @@ pub fn textures() -> List<Texture> {
   [Texture(32, 32, grass_colors), Texture(16, 16, brick_colors)]
 }
 
-// The models that never move. The ground is first, so that it's under the rest of its buckets.
+// The models that never move. Without its bias, the ground would cover the feet of the pillars.
 pub fn scenery() -> List<Model> {
-  var models: List<Model> = [Model { mesh: ground() }, Model { mesh: mountains() }]
+  var models: List<Model> = [Model { mesh: ground(), depth_bias: 500 }, Model { mesh: mountains() }]
   stone = pillar()
   for yaw in 0..full_turn by full_turn / 8 {
     models.push(Model { mesh: stone, position: place(yaw, 520), rotation: Rotation { yaw } })

@@ -77,8 +77,8 @@ fn GeometryUnit.transform(edit self, model: Model) -> u8 {
       Point { x: 0, y: 0 }
     }
 
-    // A face that's only partly within range is sorted as if it ended there.
-    depth = seen.z.clamp(@camera.near, @camera.far - 1)
+    // A corner that's too near or too far is sorted as if it were at that limit.
+    depth = (seen.z + model.depth_bias).clamp(@camera.near, @camera.far - 1)
     @vertices.push(Transformed { point, on_screen, outcode, depth })
     shared_outcode &= outcode
   }

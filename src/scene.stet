@@ -72,6 +72,10 @@ pub data Model {
   position: Position = Position(0, 0, 0),
   rotation: Rotation = Rotation {},
   is_optional: Bool = false,
+
+  // Its faces go into buckets as if they were this much farther away, which keeps a floor under
+  // whatever stands on it. That doesn't change when the model is dropped.
+  depth_bias: i32 = 0,
 }
 
 pub data Camera {

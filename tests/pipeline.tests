@@ -64,6 +64,13 @@ test "inside a bucket the later model is on top, even if it's farther" (first: B
   expect center(render([square(green, 199, first), square(red, 100, second)])) == red
 }
 
+test "a depth bias changes a model's bucket, but not its size or when it's dropped" {
+  biased = Model { ..square(red, 100, is_optional: true), depth_bias: each(200, i32.max_value()) }
+  models = [square(green, 200, is_optional: true), biased]
+  expect center(render(models)) == green and render(models).picture.color_at(4, 2) == red
+  expect render(models, Settings { ..small, packets_per_buffer: 2 }).dropped == [0]
+}
+
 test "a dropped model leaves no trace, even if half of it would fit" {
   aside = Model { ..square(green, 200, is_optional: true), position: Position(12, 0, 200) }
   near = square(red, 100, is_optional: true)

@@ -138,7 +138,8 @@ pub fn Pipeline.submit(
 
   var unit = GeometryUnit(camera, @settings.width, @settings.height, @settings.buckets)
   dropped = assembly.assemble(edit @free_buffer, edit unit, camera, models)
-  geometry_cycles = geometry_time(@settings.costs, unit.work, @settings.buckets)
+  stored = @free_buffer.packets.size
+  geometry_cycles = geometry_time(@settings.costs, unit.work, stored, @settings.buckets)
   (frame, painter_stall) = @painter.run(edit @timeline, @settings, geometry_cycles)
 
   swap(edit @free_buffer, edit @painter.buffer)

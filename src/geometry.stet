@@ -11,7 +11,7 @@ import ./scene { Camera, Face, Model }
 pub type BucketCount = Int where 1 <= it <= 1 << 16
 
 // What the unit has done in a frame, which decides how long it took.
-pub data Work { models: Int = 0, vertices: Int = 0, faces: Int = 0, packets: Int = 0 }
+pub data Work { models: Int = 0, vertices: Int = 0, faces: Int = 0 }
 
 // It's set up for one frame's camera. Its lists hold one model at a time.
 pub type GeometryUnit {
@@ -57,7 +57,6 @@ pub fn GeometryUnit.process(edit self, model: Model) {
 
   @work.models += 1
   @work.vertices += @vertices.size
-  @work.packets += @packets.size
 }
 
 // Fills `vertices`, and returns the planes that all of them are outside.

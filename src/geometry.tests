@@ -87,7 +87,7 @@ test "the faces of a model that's wholly out of view aren't looked at" {
   var unit = GeometryUnit(Camera {}, 320, 240, 1024)
   unit.process(triangle(upright, Position(0, 0, 500)))
   unit.process(triangle(upright, Position(0, 0, -500)))
-  expect unit.work == Work { models: 2, vertices: 6, faces: 1, packets: 1 }
+  expect unit.work == Work { models: 2, vertices: 6, faces: 1 }
 }
 
 // Turns axis `from` toward axis `to`, in floating point.

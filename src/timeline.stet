@@ -26,12 +26,17 @@ pub data Costs {
   textured_pixel: u16 = 2,
 }
 
-pub fn geometry_time(costs: Costs, work: geometry.Work, buckets: geometry.BucketCount) -> Size {
+pub fn geometry_time(
+  costs: Costs,
+  work: geometry.Work,
+  stored_packets: Size,
+  buckets: geometry.BucketCount,
+) -> Size {
   buckets * costs.bucket_clear
     + work.models * costs.model
     + work.vertices * costs.vertex
     + work.faces * costs.face
-    + work.packets * costs.packet_write
+    + stored_packets * costs.packet_write
 }
 
 pub fn painting_time(

@@ -49,63 +49,62 @@ pub fn Canvas.draw(edit self, packet: Packet, textures: [Texture]) {
   @work.packets += 1
   if doubled_area(packet.corners) == 0 { return }
   match packet.paint {
-    :flat(color) => @draw_flat(packet.corners, color)
-    :smooth(colors) => @draw_smooth(packet.corners, colors)
-    :textured(mapping) => @draw_textured(packet.corners, mapping, textures[mapping.texture])
+    :flat(color) => @work.flat_pixels += @draw_flat(packet.corners, color)
+    :smooth(colors) => @work.smooth_pixels += @draw_smooth(packet.corners, colors)
+    :textured(mapping) => {
+      @work.textured_pixels += @draw_textured(packet.corners, mapping, textures[mapping.texture])
+    }
   }
 }
 
-simd fn Canvas.draw_flat(edit self, corners: [Point; 3], color: Color) {
+simd fn Canvas.draw_flat(edit self, corners: [Point; 3], color: Color) -> Int {
   block = [color.pixel(); lanes]
-  width = @width
-  @work.flat_pixels += each_span(corners, width, @height, (y, left, right) => {
-    for x in left..right by lanes { store(edit @pixels, y * width + x, block, right - x) }
-  })
+  @fill(corners, (_, _) => block)
 }
 
-simd fn Canvas.draw_smooth(edit self, corners: [Point; 3], colors: [Color; 3]) {
+simd fn Canvas.draw_smooth(edit self, corners: [Point; 3], colors: [Color; 3]) -> Int {
   [a, b, c] = colors
   red = Gradient(corners, [a.red, b.red, c.red])
   green = Gradient(corners, [a.green, b.green, c.green])
   blue = Gradient(corners, [a.blue, b.blue, c.blue])
-  width = @width
-  @work.smooth_pixels += each_span(corners, width, @height, (y, left, right) => {
-    for x in left..right by lanes {
-      var block = [u16(0); lanes]
-      for k in 0..lanes {
-        offset = dither_rows[y & 3][(x & 3) + k]
-        block[k] = u16(
-          (dithered(red.level(x, y, u32(k)), offset) << 10)
-            | (dithered(green.level(x, y, u32(k)), offset) << 5)
-            | dithered(blue.level(x, y, u32(k)), offset)
-        )
-      }
-
-      store(edit @pixels, y * width + x, block, right - x)
+  @fill(corners, (x, y) => {
+    var block = [u16(0); lanes]
+    for k in 0..lanes {
+      offset = dither_rows[y & 3][(x & 3) + k]
+      block[k] = u16(
+        (dithered(red.level(x, y, u32(k)), offset) << 10)
+          | (dithered(green.level(x, y, u32(k)), offset) << 5)
+          | dithered(blue.level(x, y, u32(k)), offset)
+      )
     }
+
+    block
   })
 }
 
 inline fn dithered(level: u32, offset: i32) -> i32 { (i32(level) + offset).clamp(0, 255) >> 3 }
 
-simd fn Canvas.draw_textured(edit self, corners: [Point; 3], mapping: Mapping, texture: Texture) {
+simd fn Canvas.draw_textured(
+  edit self,
+  corners: [Point; 3],
+  mapping: Mapping,
+  texture: Texture,
+) -> Int {
   [a, b, c] = mapping.corners
   u = Gradient(corners, [a.u, b.u, c.u])
   v = Gradient(corners, [a.v, b.v, c.v])
   (last_column, last_row) = (u32(texture.width - 1), u32(texture.height - 1))
-  width = @width
-  @work.textured_pixels += each_span(corners, width, @height, (y, left, right) => {
-    for x in left..right by lanes {
-      var places = [u32(0); lanes], block = [u16(0); lanes]
-      for k in 0..lanes {
-        row = v.level(x, y, u32(k)) & last_row
-        places[k] = row * texture.width + (u.level(x, y, u32(k)) & last_column)
-      }
-
-      for k in 0..lanes { block[k] = texture.pixels[places[k]] }
-      for k in 0..lanes { block[k] = tinted(block[k], mapping.tint) }
-      store(edit @pixels, y * width + x, block, right - x)
+  (texels, tint) = (texture.pixels[..], mapping.tint)
+  @fill(corners, (x, y) => {
+    var places = [u32(0); lanes], block = [u16(0); lanes]
+    for k in 0..lanes {
+      row = v.level(x, y, u32(k)) & last_row
+      places[k] = row * (last_column + 1) + (u.level(x, y, u32(k)) & last_column)
     }
+
+    for k in 0..lanes { block[k] = texels[places[k]] }
+    for k in 0..lanes { block[k] = tinted(block[k], tint) }
+    block
   })
 }
 
@@ -117,6 +116,19 @@ inline fn tinted(pixel: u16, tint: Color) -> u16 {
 
 // Scales the low five bits, and leaves them as they are at full strength.
 inline fn dimmed(bits: u16, strength: u8) -> u16 { ((bits & 31) * (u16(strength) + 1)) >> 8 }
+
+// Paints a triangle with the blocks that `shade(x, y)` makes, and returns its number of pixels.
+inline fn Canvas.fill(edit self, corners: [Point; 3], shade: fn(Int, Int) -> [u16; lanes]) -> Int {
+  (width, height) = (@width, @height)
+  edit pixels = @pixels[..]
+  each_span(corners, width, height, (y, left, right) => {
+    var x = left
+    while x < right {
+      store(edit pixels, y * width + x, shade(x, y), right - x)
+      x += lanes
+    }
+  })
+}
 
 // Stores the first `count` pixels of a block, or all of them if it has fewer.
 inline fn store(edit pixels: [u16], at: Int, block: [u16; lanes], count: Int) {

@@ -27,6 +27,7 @@ pub fn assemble(
   claim buffer.is_sealed == succeeds and buffer.capacity == old buffer.capacity
 
   // A model is either stored, or else it's optional, is reported and has no packet in the buffer.
+  claim before PacketBuffer.open(_, _) { PacketBuffer.add never called }
   claim if succeeds {
     every index in 0..models.size {
       result.has(index) or PacketBuffer.add(model: index) returned true
@@ -59,6 +60,10 @@ pub fn assemble(
     any PacketBuffer.add(_, index, _) returned fits {
       not fits and index < models.size and not models[index].is_optional
     }
+  }
+
+  claim if fails {
+    every owner in buffer.owners { owner < models.size and not models[owner].is_optional }
   }
 
   buffer.open(models.size)

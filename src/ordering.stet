@@ -47,6 +47,7 @@ pub fn OrderingTable.walk(self) -> List<Int> {
   claim every at in result { 0 <= at < @entries.size }
   claim every at in 0..@entries.size { result.has(at) }
   claim @is_in_order(result)
+  claim terminates
 
   var order = List<Int>()
   order.reserve(@entries.size)

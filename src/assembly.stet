@@ -93,6 +93,8 @@ pub fn assemble(
   while waiting.last() is some(nearest) {
     invariant waiting.size <= ranked.size and waiting == ranked[..waiting.size]
     invariant every index in waiting { not buffer.owners.has(index) }
+
+    // A model only stops waiting once it has been stored.
     invariant every index in 0..models.size {
       waiting.has(index) or PacketBuffer.add(model: index) returned true
     }

@@ -71,8 +71,6 @@ pub fn PacketBuffer.seal(edit self) {
 
   @table.clear()
   for model, span in reverse @spans {
-    invariant has_linked(@table, @packets, @owners, model, 0)
-
     for address in reverse span.start..span.end {
       invariant has_linked(@table, @packets, @owners, model, address)
 

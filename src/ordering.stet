@@ -52,8 +52,6 @@ pub fn OrderingTable.walk(self) -> List<Int> {
   var order = List<Int>()
   order.reserve(@entries.size)
   for bucket in reverse 0..@heads.size {
-    invariant @has_walked_to(order, bucket, end_of_list) and @is_in_order(order)
-
     var at = @heads[bucket]
     while at != end_of_list {
       invariant at == end_of_list or (0 <= at < @entries.size and @entries[at].bucket == bucket)

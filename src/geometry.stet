@@ -1,6 +1,5 @@
 // The geometry unit, which turns a model into packets.
 
-import arrays
 import ./fixed { Matrix, Vector }
 import ./frustum { ClipPoint, Corner, Frustum, needs_cutting }
 import ./packet { Mapping, Packet, Paint, Point, Texel, doubled_area }
@@ -108,7 +107,7 @@ fn GeometryUnit.add_cut_face(edit self, face: Face, points: [ClipPoint; 3], buck
   polygon = @frustum.cut(points[0], points[1], points[2])
   for last in 2..polygon.size {
     piece = [polygon[0], polygon[last - 1], polygon[last]]
-    corners = arrays.map(piece, corner => @frustum.project(corner.point))
+    corners = map_corners(piece, corner => @frustum.project(corner.point))
     if @can_see(corners, face) {
       @packets.push(Packet { bucket, corners, paint: paint_for_piece(face.paint, piece) })
     }
@@ -118,14 +117,14 @@ fn GeometryUnit.add_cut_face(edit self, face: Face, points: [ClipPoint; 3], buck
 fn paint_for_piece(whole: Paint, piece: [Corner; 3]) -> Paint {
   match whole {
     :flat(_) => whole
-    :smooth([a, b, c]) => :smooth(arrays.map(piece, corner => Color {
+    :smooth([a, b, c]) => :smooth(map_corners(piece, corner => Color {
       red: corner.blend([a.red, b.red, c.red]),
       green: corner.blend([a.green, b.green, c.green]),
       blue: corner.blend([a.blue, b.blue, c.blue]),
     }))
     :textured(mapping) => {
       [a, b, c] = mapping.corners
-      corners = arrays.map(piece, corner => Texel {
+      corners = map_corners(piece, corner => Texel {
         u: corner.blend([a.u, b.u, c.u]),
         v: corner.blend([a.v, b.v, c.v]),
       })
@@ -133,6 +132,10 @@ fn paint_for_piece(whole: Paint, piece: [Corner; 3]) -> Paint {
       :textured(Mapping { ..mapping, corners })
     }
   }
+}
+
+fn map_corners<T: Plain>(piece: [Corner; 3], convert: fn(Corner) -> T) -> [T; 3] {
+  [convert(piece[0]), convert(piece[1]), convert(piece[2])]
 }
 
 // A face's bucket comes from the mean depth of its three corners.

@@ -114,6 +114,19 @@ test "a face gets the texture that it names, and one that's missing is refused a
   expect center(pipeline.flush()) == blue
 }
 
+test "each paint has its own cost for a pixel" {
+  flat = square(red, 100)
+  faces = flat.mesh.faces().map(face => Face { ..face, paint: :smooth([red, green, blue]) })
+  smooth = Model { ..flat, mesh: Mesh(flat.mesh.vertices(), faces), position: Position(0, 0, 200) }
+  textured = Model { ..textured_square(0), position: Position(0, 0, 400) }
+
+  costs = Costs { flat_pixel: 3, smooth_pixel: 5, textured_pixel: 7 }
+  var pipeline =
+    Pipeline(Settings { ..small, packets_per_buffer: 6, costs }, [Texture(1, 1, [green])])
+  _ = pipeline.submit(camera, [flat, smooth, textured])
+  expect pipeline.flush()?.painter_cycles == 12 * 20 + 8 + 6 * 24 + 64 * 3 + 16 * 5 + 4 * 7
+}
+
 // An octahedron whose faces are seen from the inside.
 fn closed_room(radius: i16) -> Mesh {
   vertices: List<Vertex> = [

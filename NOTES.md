@@ -14,3 +14,15 @@
 5. Models are dropped farthest first, and only while space is short.
 6. A unit stalls only while the other is working, and every cycle is counted as work or as a stall.
 7. Triangles that share an edge leave no gap and paint no pixel twice.
+
+## Other rules
+- Of two optional models at the same distance, the later in the list is dropped first.
+- Every optional model beyond the nearest dropped one is listed as dropped, even if it was out of view. Those aren't transformed, and cost no cycles.
+- The model that didn't fit costs its transform and its faces, but no packet writes. A model whose vertices are all well outside one side of the view costs nothing for its faces.
+- A refused frame takes no simulated time. Nor does the caller's own work, and there's no wait for a display.
+- The painter's wait for the first frame counts as a stall, and so does the geometry unit's wait in a flush.
+- A face's bucket comes from the mean depth of its corners, each with the model's bias and held between the camera's near and far. The pieces of a cut face share that bucket.
+- Inside a bucket, a model's later face covers its earlier one.
+- A face gets no packet if all its corners are at or past the camera's far, or if it faces away, snaps to no area or lies beyond one side of the screen. That isn't a drop, and applies to required models too.
+- Only smooth faces are dithered. A texture repeats, and isn't filtered.
+- The number formats set these limits: 16 bits for a mesh's coordinates and vertex indexes, 32 bits for a position, 4,096 pixels for a side of the screen, 65,536 buckets, and a power of two up to 256 for a side of a texture.

@@ -1,11 +1,5 @@
 # Notes
 
-## Open questions
-- **What if the required models alone don't fit?** The spec only lets optional ones go. So the frame is refused, with the number of packets that it needs, and the frame that's waiting for the painter is kept.
-- **What makes a model the farthest?** Here it's the straight-line distance from the camera to the middle of the model's bounding box, so turning the camera never reorders the models.
-- **May a small far model use room that a dropped nearer one left?** Here it may not, since the spec drops the farthest first.
-- **What is a stall count?** Both the number of waits and their length in simulated cycles are returned. The spec gives no speeds or sizes, so they're settings.
-
 ## Rules that must always hold
 1. A packet is never overwritten before it is painted: every frame that I submit comes back once, a frame later, just as I submitted it.
 2. Farther buckets are always drawn first, and the order inside a bucket is fixed.
@@ -16,6 +10,10 @@
 7. Triangles that share an edge leave no gap and paint no pixel twice.
 
 ## Other rules
+- If the required models alone don't fit, the frame is refused, with the number of packets that it needs. The frame that's waiting for the painter is kept.
+- A model's distance is the straight line from the camera to the middle of its bounding box, so turning the camera never reorders the models.
+- A small far model may not use room that a dropped nearer one left.
+- Stalls are returned both as a number of waits and as their length in simulated cycles. Speeds and sizes are settings.
 - Of two optional models at the same distance, the later in the list is dropped first.
 - Every optional model beyond the nearest dropped one is listed as dropped, even if it was out of view. Those aren't transformed, and cost no cycles.
 - The model that didn't fit costs its transform and its faces, but no packet writes. A model whose vertices are all well outside one side of the view costs nothing for its faces.

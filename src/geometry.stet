@@ -60,6 +60,16 @@ pub fn GeometryUnit.process(edit self, model: Model) {
 
 // Fills `vertices`, and returns the planes that all of them are outside.
 fn GeometryUnit.transform(edit self, model: Model) -> u8 {
+  claim @vertices.size == model.mesh.vertices().size
+
+  // The model only decides a corner's place in the world, and the camera does all the rest. So two
+  // models that have a corner at one place can't disagree about it.
+  claim every at, vertex in model.mesh.vertices() {
+    place = Matrix.rotating(model.rotation).apply(vertex.vector()).plus(model.position.vector())
+    @vertices[at].point
+      == @frustum.clip_point(@to_view.apply(place.minus(@camera.position.vector())))
+  }
+
   rotation = @to_view.times(Matrix.rotating(model.rotation))
   origin = @to_view.apply(model.position.vector().minus(@camera.position.vector()))
 

@@ -1,4 +1,5 @@
 import math { tau }
+import random
 import ./fixed { Rotation }
 import ./packet { Paint }
 import ./picture { Color }
@@ -133,6 +134,39 @@ test "corners land within two pixels of where floating point puts them" (
     point = unit.vertices[at].on_screen
     expect (160.0 + 256.0 * exact[0] / exact[2] - F64(point.x)).abs() < 2.0
     expect (120.0 - 256.0 * exact[1] / exact[2] - F64(point.y)).abs() < 2.0
+  }
+}
+
+fn random_position(edit rng: random.Rng, reach: Size) -> Position {
+  parts = [0, 1, 2].map(_ => i32(rng.below(2 * reach) - reach))
+  Position(parts[0], parts[1], parts[2])
+}
+
+// Returns the vertex that a model needs, to have a corner at this place in the world.
+fn vertex_at(place: Position, origin: Position, rotation: Rotation) -> Vertex {
+  var offset = [F64(place.x - origin.x), F64(place.y - origin.y), F64(place.z - origin.z)]
+  rotate_back(edit offset, rotation)
+  whole = offset.map(part => i16(part.round().to_int() else panic("it's finite")))
+  Vertex(whole[0], whole[1], whole[2])
+}
+
+test "a face at one place gets the same packets, whatever its model's origin and quarter turns" (
+  look: Rotation,
+  seed: u32,
+) {
+  var rng = random.new(seed)
+  camera = Camera { position: random_position(edit rng, 300), rotation: look }
+  for turns in 0..64 {
+    // The corners lie all around the camera, so most faces that are in view are cut.
+    places = [0, 1, 2].map(_ => random_position(edit rng, 1000))
+    in_place = places.map(place => Vertex(i16(place.x), i16(place.y), i16(place.z)))
+
+    origin = random_position(edit rng, 30_000)
+    rotation = Rotation { yaw: turns * 1024, pitch: turns / 4 * -1024, roll: turns / 16 * 1024 }
+    moved =
+      triangle(places.map(place => vertex_at(place, origin, rotation)), origin, is_two_sided: true)
+    expect packets_of(Model { ..moved, rotation }, camera)
+      == packets_of(triangle(in_place, Position(0, 0, 0), is_two_sided: true), camera)
   }
 }
 

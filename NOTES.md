@@ -7,7 +7,8 @@
 4. A model is drawn whole or dropped whole, and a required one is never dropped.
 5. Models are dropped farthest first, and only while space is short.
 6. A unit stalls only while the other is working, and every cycle is counted as work or as a stall.
-7. Triangles that share an edge leave no gap and paint no pixel twice.
+7. Triangles that share an edge leave no gap and paint no pixel twice, whether they're in one model or, within the limit of rule 8, in two.
+8. Corners at the same place in the world land at the same place on the screen, for any camera, even on faces that are cut. Between models, that's limited to those that aren't turned or are turned by whole quarter turns, and to those with the same position and rotation. At other angles a corner falls between whole units.
 
 ## Other rules
 - If the required models alone don't fit, the frame is refused, with the number of packets that it needs. The frame that's waiting for the painter is kept.

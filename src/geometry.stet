@@ -70,13 +70,22 @@ fn GeometryUnit.transform(edit self, model: Model) -> u8 {
       == @frustum.clip_point(@to_view.apply(place.minus(@camera.position.vector())))
   }
 
-  rotation = @to_view.times(Matrix.rotating(model.rotation))
-  origin = @to_view.apply(model.position.vector().minus(@camera.position.vector()))
+  rotation = Matrix.rotating(model.rotation)
+  origin = model.position.vector().minus(@camera.position.vector())
 
   var shared_outcode = u8.max_value()
   @vertices.clear()
-  for vertex in model.mesh.vertices() {
-    seen = rotation.apply(vertex.vector()).plus(origin)
+  for at, vertex in model.mesh.vertices() {
+    invariant @vertices.size == at
+    invariant every done in 0..at {
+      place = rotation.apply(model.mesh.vertices()[done].vector()).plus(model.position.vector())
+      @vertices[done].point
+        == @frustum.clip_point(@to_view.apply(place.minus(@camera.position.vector())))
+    }
+
+    // Joining the two matrices, or turning the origin by itself, would round differently for each
+    // model, and open cracks between them.
+    seen = @to_view.apply(rotation.apply(vertex.vector()).plus(origin))
     point = @frustum.clip_point(seen)
     outcode = @frustum.outcode(point)
     on_screen = if (outcode & needs_cutting) == 0 {

@@ -75,3 +75,16 @@ test "a floor of tiles looks the same far from the origin" {
   expect render(Camera { ..above, position: far_off(above.position) }, tiles)
     == render(above, tiled_floor())
 }
+
+test "a tile that's cut close to its corner doesn't paint over its neighbor" {
+  camera = each(
+    Camera { position: Position(67, 219, 129), rotation: Rotation { yaw: 4028, pitch: -507 } },
+    Camera {
+      position: Position(111, 128, 194),
+      rotation: Rotation { yaw: 2871, pitch: -242, roll: 795 },
+      near: 200,
+    },
+  )
+
+  expect repainted_pixels(render(camera, tiled_floor(500))) == 0
+}

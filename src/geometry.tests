@@ -4,6 +4,7 @@ import ./fixed { Rotation }
 import ./packet { Paint }
 import ./picture { Color }
 import ./scene { Mesh, Position, Vertex }
+import ./spans { each_span }
 
 const gray = Paint.flat(Color(99, 99, 99))
 const upright = [Vertex(0, 0, 0), Vertex(0, 100, 0), Vertex(100, 0, 0)]
@@ -167,6 +168,55 @@ test "a face at one place gets the same packets, whatever its model's origin and
       triangle(places.map(place => vertex_at(place, origin, rotation)), origin, is_two_sided: true)
     expect packets_of(Model { ..moved, rotation }, camera)
       == packets_of(triangle(in_place, Position(0, 0, 0), is_two_sided: true), camera)
+  }
+}
+
+fn expect_no_overlap(packets: [Packet]) {
+  var runs = List<(Int, Int)>()
+  for packet in packets {
+    _ = each_span(
+      packet.corners,
+      320,
+      240,
+      (y, left, right) => runs.push((y * 320 + left, y * 320 + right)),
+    )
+  }
+
+  runs.sort_by_int(run => run.0)
+  for at in 1..runs.size { expect runs[at - 1].1 <= runs[at].0 }
+}
+
+// Returns a place that's within a few pixels of the guard band, or a few units of the near plane.
+fn place_near_cut(edit rng: random.Rng) -> Position {
+  (side, inset, along) = (i32(2 * rng.below(2) - 1), i32(rng.below(8)), i32(rng.below(801) - 400))
+  match rng.below(3) {
+    0 => Position(side * (576 - inset), along, 512)
+    1 => Position(along, side * (496 - inset), 512)
+    else => Position(along / 40, side * inset, 16 + inset)
+  }
+}
+
+test "faces that meet at a corner never overlap, however close to it they're cut" (
+  seed: u32,
+  is_two_sided: Bool,
+) {
+  var rng = random.new(seed)
+  for _ in 0..20 {
+    // Rounding does the most to a corner that's sharp or blunt.
+    lean = i16(rng.below(2400))
+    rim = [Vertex(lean, 600, 0), Vertex(900, 0, 0), Vertex(-lean, -600, 0), Vertex(-900, 0, 0)]
+    position = place_near_cut(edit rng)
+    rotation = Rotation {
+      yaw: rng.below(512) - 256,
+      pitch: rng.below(512) - 256,
+      roll: rng.below(4096),
+    }
+
+    expect_no_overlap([0, 1, 2, 3].flat_map(i => {
+      var vertices = [Vertex(0, 0, 0), rim[i], rim[(i + 1) % 4]]
+      vertices.rotate_left(rng.below(3))
+      packets_of(Model { ..triangle(vertices, position, is_two_sided), rotation })
+    }))
   }
 }
 

@@ -1,5 +1,8 @@
 # Notes
 
+## Open questions
+- **May a pixel be painted twice where snapping turns a sliver over?** A face that's seen almost edge-on, or the tip of a cut face, can be so thin that rounding takes a corner across the opposite edge. The faces around it then overlap there, in one mesh as between models, though no gap opens. Ruling that out would take finer corners or a memory for each pixel, and the look forbids both. So here it's the one exception to rule 7.
+
 ## Rules that must always hold
 1. A packet is never overwritten before it is painted: every frame that I submit comes back once, a frame later, just as I submitted it.
 2. Farther buckets are always drawn first, and the order inside a bucket is fixed.

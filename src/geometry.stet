@@ -123,7 +123,14 @@ inline fn GeometryUnit.add_face(edit self, face: Face) {
 
 // The pieces share one bucket, so that nothing is drawn between them.
 fn GeometryUnit.add_cut_face(edit self, face: Face, points: [ClipPoint; 3], bucket: u16) {
-  polygon = @frustum.cut(points[0], points[1], points[2])
+  var polygon = @frustum.cut(points[0], points[1], points[2])
+
+  // Snapping can dent the outline, and then a fan from the wrong corner folds over, onto itself or
+  // the next face. A fold only adds area, so the smallest fan is the one to use.
+  outline = polygon.map(corner => @frustum.project(corner.point))
+  hub = outline.find_min_by(point => fan_area(point, outline)) else return
+  polygon.rotate_left(hub)
+
   for last in 2..polygon.size {
     piece = [polygon[0], polygon[last - 1], polygon[last]]
     corners = map_corners(piece, corner => @frustum.project(corner.point))
@@ -131,6 +138,16 @@ fn GeometryUnit.add_cut_face(edit self, face: Face, points: [ClipPoint; 3], buck
       @packets.push(Packet { bucket, corners, paint: paint_for_piece(face.paint, piece) })
     }
   }
+}
+
+// Returns twice the area of the triangles that join a hub to each edge of an outline.
+fn fan_area(hub: Point, outline: [Point]) -> Int {
+  var total = 0
+  for at, point in outline {
+    total += doubled_area([hub, point, outline[(at + 1) % outline.size]]).abs()
+  }
+
+  total
 }
 
 fn paint_for_piece(whole: Paint, piece: [Corner; 3]) -> Paint {

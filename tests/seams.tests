@@ -57,13 +57,15 @@ test "a floor of tiles paints each pixel once, as one mesh does" {
 
 test "no crack opens in a floor of tiles as the camera turns" {
   camera = Camera { ..above, rotation: Rotation { ..above.rotation, yaw: 64 * each(0..64) } }
-  expect pixels_of(render(camera, tiled_floor()), black) == 0
+  frame = render(camera, tiled_floor())
+  expect pixels_of(frame, black) == 0 and repainted_pixels(frame) == 0
 }
 
 test "tiles that are turned by quarter turns leave no crack" {
   var tiles = tiled_floor()
   for at in 0..tiles.size { tiles[at].rotation.yaw = at % 4 * 1024 }
-  expect pixels_of(render(above, tiles), black) == 0
+  frame = render(above, tiles)
+  expect pixels_of(frame, black) == 0 and repainted_pixels(frame) == 0
 }
 
 fn far_off(position: Position) -> Position {

@@ -1,8 +1,10 @@
 // A face shows only the texels that were mapped onto it.
 
 import polycon {
-  Camera, Color, Mapping, Mesh, Model, Paint, Position, Rotation, Settings, Texel, Texture, Vertex,
+  Camera, Color, Face, Mapping, Mesh, Model, Paint, Position, Rotation, Settings, Texel, Texture,
+  Vertex,
 }
+import random
 import ./quads { black, green, pixels_of, quad, render, tile }
 
 const red = Color(255, 0, 0)
@@ -73,6 +75,53 @@ test "the edge of a tile that's cut close to the camera shows its own patch" {
   for y in 0..240 {
     for x in 0..320 {
       expect frame.picture.color_at(x, y) == if x <= 8 { green } else { black }
+    }
+  }
+}
+
+// Each texel has its number in its low byte, so a picture tells which texels it shows.
+fn numbered_strip(width: Int, height: Int) -> Texture {
+  Texture(width, height, List.filled_by(256, n => Color(255, u8(n / 32 * 8), u8(n % 32 * 8))))
+}
+
+// Most are close together, since rounding matters most where a texel covers many pixels.
+fn random_coordinates(edit rng: random.Rng) -> List<u8> {
+  spread = [2, 3, 9, 256][rng.below(4)]
+  lowest = rng.below(257 - spread)
+  [0, 1, 2].map(_ => u8(lowest + rng.below(spread)))
+}
+
+fn random_vertex(edit rng: random.Rng, reach: Size) -> Vertex {
+  parts = [0, 1, 2].map(_ => i16(rng.below(2 * reach) - reach))
+  Vertex(parts[0], parts[1], parts[2])
+}
+
+fn is_mapped(texel: Int, coordinates: [u8]) -> Bool {
+  coordinates.all(at => at == texel)
+    or (coordinates.any(at => at <= texel) and coordinates.any(at => at > texel))
+}
+
+test "any face, cut or whole, shows only the texels between its corners" (seed: u32) {
+  var rng = random.new(seed)
+  strips = [numbered_strip(256, 1), numbered_strip(1, 256)]
+  for _ in 0..20 {
+    (us, vs) = (random_coordinates(edit rng), random_coordinates(edit rng))
+    corners = [Texel(us[0], vs[0]), Texel(us[1], vs[1]), Texel(us[2], vs[2])]
+    face = Face {
+      corners: [0, 1, 2],
+      paint: :textured(Mapping { texture: 0, corners }),
+      is_two_sided: true,
+    }
+
+    reach = [20, 200, 30_000][rng.below(3)]
+    mesh = Mesh([0, 1, 2].map(_ => random_vertex(edit rng, reach)), [face])
+    camera = Camera { position: Position(0, 0, -40), focal_length: u16(8 << rng.below(6)) }
+
+    for axis, coordinates in [us, vs] {
+      frame = render(camera, [Model { mesh }], [strips[axis]], Settings { width: 41, height: 30 })
+      for pixel in frame.picture.pixels {
+        if pixel != black.pixel() { expect is_mapped(pixel & 255, coordinates) }
+      }
     }
   }
 }

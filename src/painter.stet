@@ -5,6 +5,7 @@ import ./packet { Mapping, Packet, Point, doubled_area }
 import ./picture { Color, Picture, Side }
 import ./spans { each_span }
 import ./texture { Texture }
+import ./texture_axis { TextureAxis }
 
 // Pixels are painted in blocks of this many, which is one vector.
 const lanes = 16
@@ -91,15 +92,15 @@ simd fn Canvas.draw_textured(
   texture: Texture,
 ) -> Int {
   [a, b, c] = mapping.corners
-  u = Gradient(corners, [a.u, b.u, c.u])
-  v = Gradient(corners, [a.v, b.v, c.v])
+  u = TextureAxis(corners, [a.u, b.u, c.u])
+  v = TextureAxis(corners, [a.v, b.v, c.v])
   (last_column, last_row) = (u32(texture.width - 1), u32(texture.height - 1))
   (texels, tint) = (texture.pixels[..], mapping.tint)
   @fill(corners, (x, y) => {
     var places = [u32(0); lanes], block = [u16(0); lanes]
     for k in 0..lanes {
-      row = v.level(x, y, u32(k)) & last_row
-      places[k] = row * (last_column + 1) + (u.level(x, y, u32(k)) & last_column)
+      row = v.texel(x, y, u64(k)) & last_row
+      places[k] = row * (last_column + 1) + (u.texel(x, y, u64(k)) & last_column)
     }
 
     for k in 0..lanes { block[k] = texels[places[k]] }

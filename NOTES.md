@@ -12,6 +12,7 @@
 6. A unit stalls only while the other is working, and every cycle is counted as work or as a stall.
 7. Triangles that share an edge leave no gap and paint no pixel twice, whether they're in one model or, within the limit of rule 8, in two.
 8. Corners at the same place in the world land at the same place on the screen, for any camera, even on faces that are cut. Between models, that's limited to those that aren't turned or are turned by whole quarter turns, and to those with the same position and rotation. At other angles a corner falls between whole units.
+9. A face never shows a texel from outside the part of the texture that it was given, even if it's cut. Along each axis, that's from its corners' lowest coordinate up to, but not including, their highest. If all three are the same, it's the texel that starts there.
 
 ## Other rules
 - If the required models alone don't fit, the frame is refused, with the number of packets that it needs. The frame that's waiting for the painter is kept.
@@ -27,4 +28,5 @@
 - Inside a bucket, a model's later face covers its earlier one.
 - A face gets no packet if all its corners are at or past the camera's far, or if it faces away, snaps to no area or lies beyond one side of the screen. That isn't a drop, and applies to required models too.
 - Only smooth faces are dithered. A texture repeats, and isn't filtered.
+- A pixel shows the texel under its center. The corners that a cut makes snap to whole texels, so a coarse texture shifts on a face that's cut.
 - The number formats set these limits: 16 bits for a mesh's coordinates and vertex indexes, 32 bits for a position, 4,096 pixels for a side of the screen, 65,536 buckets, and a power of two up to 256 for a side of a texture.

@@ -5,6 +5,7 @@ import ./frustum { ClipPoint, Corner, Frustum, needs_cutting }
 import ./packet { Mapping, Packet, Paint, Point, Texel, doubled_area }
 import ./picture { Color, Side }
 import ./scene { Camera, Face, Model }
+import ./texture_axis { last_texel }
 
 // A packet holds its bucket in 16 bits.
 pub type BucketCount = Int where 1 <= it <= 1 << 16
@@ -160,14 +161,20 @@ fn paint_for_piece(whole: Paint, piece: [Corner; 3]) -> Paint {
     }))
     :textured(mapping) => {
       [a, b, c] = mapping.corners
-      corners = map_corners(piece, corner => Texel {
-        u: corner.blend([a.u, b.u, c.u]),
-        v: corner.blend([a.v, b.v, c.v]),
-      })
-
+      u = coordinates_for_piece([a.u, b.u, c.u], piece)
+      v = coordinates_for_piece([a.v, b.v, c.v], piece)
+      corners = [Texel(u[0], v[0]), Texel(u[1], v[1]), Texel(u[2], v[2])]
       :textured(Mapping { ..mapping, corners })
     }
   }
+}
+
+// A thin piece can round wholly onto its face's highest coordinate. That would name the texel that
+// starts there, which isn't the face's.
+fn coordinates_for_piece(whole: [u8; 3], piece: [Corner; 3]) -> [u8; 3] {
+  rounded = map_corners(piece, corner => corner.blend(whole))
+  last = last_texel(whole)
+  if last_texel(rounded) > last { [last; 3] } else { rounded }
 }
 
 fn map_corners<T: Plain>(piece: [Corner; 3], convert: fn(Corner) -> T) -> [T; 3] {

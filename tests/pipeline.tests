@@ -148,7 +148,7 @@ fn closed_room(radius: i16) -> Mesh {
   Mesh(vertices, faces)
 }
 
-test "no background shows through a closed room" (
+test "no background shows through a closed room, whether it's one model or eight" (
   look: Rotation,
   spin: Rotation,
   x: i8,
@@ -166,4 +166,12 @@ test "no background shows through a closed room" (
 
   frame = render([room], Settings { width: 41, height: 30 }, view)
   expect frame.picture.pixels.all(pixel => pixel == red.pixel())
+
+  walls = room.mesh.faces().map(face => {
+    vertices = face.corners.map(corner => room.mesh.vertices()[corner])
+    Model { ..room, mesh: Mesh(vertices, [Face { ..face, corners: [0, 1, 2] }]) }
+  })
+
+  apart = render(walls, Settings { width: 41, height: 30 }, view)
+  expect apart.picture == frame.picture and apart.painter_cycles == frame.painter_cycles
 }

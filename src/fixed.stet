@@ -40,6 +40,8 @@ pub fn cosine(angle: Int) -> i32 { sine(angle.floor_mod(full_turn) + full_turn /
 
 pub data Matrix { rows: [[i32; 3]; 3] }
 
+pub const identity = Matrix { rows: [[one, 0, 0], [0, one, 0], [0, 0, one]] }
+
 pub fn Matrix.rotating(rotation: Rotation) -> Matrix {
   var matrix = about_y(sine(rotation.yaw), cosine(rotation.yaw))
 
@@ -68,7 +70,7 @@ fn about_z(sin: i32, cos: i32) -> Matrix {
 }
 
 // Returns the matrix that applies `first`, and then this one.
-pub fn Matrix.times(self, first: Matrix) -> Matrix {
+fn Matrix.times(self, first: Matrix) -> Matrix {
   var rows = [[i32(0); 3]; 3]
   for i in 0..3 {
     for j in 0..3 {

@@ -1,6 +1,6 @@
 // The geometry unit, which turns a model into packets.
 
-import ./fixed { Matrix, Vector }
+import ./fixed { Matrix, Vector, identity }
 import ./frustum { ClipPoint, Corner, Frustum, needs_cutting }
 import ./packet { Mapping, Packet, Paint, Point, Texel, doubled_area }
 import ./picture { Color, Side }
@@ -72,6 +72,7 @@ fn GeometryUnit.transform(edit self, model: Model) -> u8 {
   }
 
   rotation = Matrix.rotating(model.rotation)
+  is_turned = rotation != identity
   origin = model.position.vector().minus(@camera.position.vector())
 
   var shared_outcode = u8.max_value()
@@ -86,7 +87,8 @@ fn GeometryUnit.transform(edit self, model: Model) -> u8 {
 
     // Joining the two matrices, or turning the origin by itself, would round differently for each
     // model, and open cracks between them.
-    seen = @to_view.apply(rotation.apply(vertex.vector()).plus(origin))
+    turned = if is_turned { rotation.apply(vertex.vector()) } else { vertex.vector() }
+    seen = @to_view.apply(turned.plus(origin))
     point = @frustum.clip_point(seen)
     outcode = @frustum.outcode(point)
     on_screen = if (outcode & needs_cutting) == 0 {

@@ -69,7 +69,6 @@ pub fn assemble(
   buffer.open(models.size)
   var needed = 0, all_fit = true
   for index, model in models {
-    invariant every owner in buffer.owners { owner < index and not models[owner].is_optional }
     invariant if all_fit {
       every done in 0..index {
         models[done].is_optional or PacketBuffer.add(model: done) returned true

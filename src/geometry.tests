@@ -66,6 +66,15 @@ test "a floor that passes under the camera is cut, and its pieces share a bucket
   expect coordinates(packets[0]) == [(-81, 248), (153, 122), (168, 122)]
 }
 
+test "each corner counts once toward a face's bucket, whether or not it's cut" {
+  // A corner behind the camera counts as being at its near, 16.
+  (nearest, bucket) = each((i16(400), (400 + 1000 + 4000) / 24), (-400, (16 + 1000 + 4000) / 24))
+  var floor = [Vertex(0, 0, nearest), Vertex(-300, 0, 1000), Vertex(300, 0, 4000)]
+  floor.rotate_left(each(0..3))
+  packets = packets_of(triangle(floor, Position(0, -80, 0)))
+  expect not packets.is_empty() and packets.all(packet => packet.bucket == bucket)
+}
+
 // Returns the paint of a piece of a face whose first corner is cut off, three quarters of the way
 // to the other two.
 fn paint_after_cut(paint: Paint) -> Paint {

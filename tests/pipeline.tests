@@ -114,6 +114,23 @@ test "a face gets the texture that it names, and one that's missing is refused a
   expect center(pipeline.flush()) == blue
 }
 
+test "a missing texture is refused even on a model that's optional, unseen or would be dropped" {
+  settings = Settings { ..small, packets_per_buffer: each(0, 4) }
+  var pipeline = Pipeline(settings, [Texture(1, 1, [green])])
+  position = Position(0, 0, each(100, -100))
+  model = Model { ..textured_square(1), position, is_optional: each(true, false) }
+  expect pipeline.submit(camera, [model]) fails MissingTexture { model: 0, texture: 1 }
+  expect pipeline.flush() is none and pipeline.timeline.cycles == 0
+}
+
+test "a missing texture is refused whichever face of a mesh names it" {
+  var faces = [u16(0), 1, 0].map(texture => textured_square(texture).mesh.faces()[0])
+  faces.rotate_left(each(0..3))
+  model = Model { mesh: Mesh(textured_square(0).mesh.vertices(), faces) }
+  var pipeline = Pipeline(small, [Texture(1, 1, [green])])
+  expect pipeline.submit(camera, [model]) fails MissingTexture { model: 0, texture: 1 }
+}
+
 test "each paint has its own cost for a pixel" {
   flat = square(red, 100)
   faces = flat.mesh.faces().map(face => Face { ..face, paint: :smooth([red, green, blue]) })

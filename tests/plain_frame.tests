@@ -1,0 +1,150 @@
+// Works out one frame from SPEC.md and NOTES.md, with no buffers or links, for tests to compare with.
+//
+// It borrows two things from the package: its matrices, and the pieces of a face that's cut, for
+// which it gives a new geometry unit just that face.
+
+import ../src/fixed { Matrix, Vector }
+import ../src/geometry { GeometryUnit }
+import ../src/packet { Packet, Point }
+import ../src/plain_painter
+import polycon { Camera, Color, Face, Frame, Mesh, Model, OutOfSpace, Picture, Settings }
+
+pub data Scene { settings: Settings, camera: Camera, models: List<Model>, background: Color }
+
+// The frame's number and stalls depend on the frames around it, and are left at 0.
+pub fn plain_frame(scene: Scene) -> Frame fails OutOfSpace {
+  Scene { settings, models, background, .. } = scene
+  Settings { width, height, buckets, costs, .. } = settings
+  made = models.map(model => model.mesh.faces().flat_map(face => scene.packets_of(model, face)))
+
+  var kept = List.filled_by(models.size, index => index), dropped = List<Size>()
+  loop {
+    needed = kept.sum(index => made[index].size)
+    if needed <= settings.packets_per_buffer { break }
+    optional = kept.filter(index => models[index].is_optional)
+    farthest = optional.max_by(index => (scene.squared_distance(models[index]), index))
+      else fail OutOfSpace { needed, capacity: settings.packets_per_buffer }
+    kept.retain(index => index != farthest)
+    dropped.push(farthest)
+  }
+
+  packets = kept.flat_map(index => made[index]).sorted_by(packet => -Int(packet.bucket))
+  Frame {
+    number: 0,
+    picture: Picture { width, height, pixels: plain_painter.paint(packets, width, height, background) },
+    packets: packets.size,
+    dropped,
+    geometry_cycles: buckets * costs.bucket_clear
+      + kept.sum(index => scene.transform_cycles(models[index]))
+      + dropped.last_items(1).sum(index => scene.transform_cycles(models[index]))
+      + packets.size * costs.packet_write,
+    painter_cycles: height * costs.row_clear
+      + buckets * costs.bucket_walk
+      + packets.sum(packet => scene.paint_cycles(packet)),
+    painter_stall: 0,
+    geometry_stall: 0,
+  }
+}
+
+// Returns the way from the camera to a point of a model's mesh, along the world's axes.
+fn Scene.offset(self, model: Model, x: Int, y: Int, z: Int) -> Vector {
+  turned = Matrix.rotating(model.rotation).apply(Vector { x, y, z })
+  Vector {
+    x: turned.x + model.position.x - @camera.position.x,
+    y: turned.y + model.position.y - @camera.position.y,
+    z: turned.z + model.position.z - @camera.position.z,
+  }
+}
+
+fn Scene.seen_vertices(self, model: Model) -> List<Vector> {
+  to_view = Matrix.rotating(@camera.rotation).transposed()
+  model.mesh.vertices().map(vertex => to_view.apply(@offset(model, vertex.x, vertex.y, vertex.z)))
+}
+
+fn middle(values: [i16]) -> Int {
+  sorted = values.sorted()
+  (Int(sorted[0]) + sorted[sorted.size - 1]) / 2
+}
+
+fn Scene.squared_distance(self, model: Model) -> Int {
+  vertices = model.mesh.vertices()
+  Vector { x, y, z } = @offset(
+    model,
+    middle(vertices.map(vertex => vertex.x)),
+    middle(vertices.map(vertex => vertex.y)),
+    middle(vertices.map(vertex => vertex.z)),
+  )
+
+  x * x + y * y + z * z
+}
+
+type Limit = near | far | left | right | bottom | top
+
+// Each side's limit is 128 pixels past the screen.
+fn Scene.is_past(self, seen: Vector, limit: Limit) -> Bool {
+  (x, y) = (seen.x * @camera.focal_length, seen.y * @camera.focal_length)
+  (max_x, max_y) = ((@settings.width / 2 + 128) * seen.z, (@settings.height / 2 + 128) * seen.z)
+  match limit {
+    :near => seen.z < @camera.near
+    :far => seen.z >= @camera.far
+    :left => x < -max_x
+    :right => x > max_x
+    :bottom => y < -max_y
+    :top => y > max_y
+  }
+}
+
+fn Scene.is_out_of_view(self, points: [Vector]) -> Bool {
+  Limit.all.any(limit => points.all(point => @is_past(point, limit)))
+}
+
+fn Scene.packets_of(self, model: Model, face: Face) -> List<Packet> {
+  vertices = @seen_vertices(model)
+  seen = face.corners.map(corner => vertices[corner])
+  if @is_out_of_view(seen) { return [] }
+
+  depths = seen.map(point => min(max(point.z + model.depth_bias, @camera.near), @camera.far - 1))
+  bucket = u16(depths.sum() * @settings.buckets / @camera.far / 3)
+  if Limit.all.any(limit => limit != :far and seen.any(point => @is_past(point, limit))) {
+    var unit = GeometryUnit(@camera, @settings.width, @settings.height, 1)
+    mesh = Mesh(model.mesh.vertices(), [face]) catch _ { panic("the face is this mesh's") }
+    unit.process(Model { ..model, mesh })
+    return unit.packets.map(piece => Packet { ..piece, bucket })
+  }
+
+  corners = [@snapped(seen[0]), @snapped(seen[1]), @snapped(seen[2])]
+  if @shows(corners, face) { [Packet { bucket, corners, paint: face.paint }] } else { [] }
+}
+
+fn Scene.snapped(self, seen: Vector) -> Point {
+  offsets = [seen.x, seen.y].map(part => (2 * part * @camera.focal_length + seen.z).floor_div(2 * seen.z))
+  Point { x: i16(@settings.width / 2 + offsets[0]), y: i16(@settings.height / 2 - offsets[1]) }
+}
+
+fn Scene.shows(self, corners: [Point; 3], face: Face) -> Bool {
+  area = [0, 1, 2].sum(i => corners[i].x * (Int(corners[(i + 1) % 3].y) - corners[(i + 2) % 3].y))
+  (area > 0 or (area < 0 and face.is_two_sided))
+    and corners.any(corner => corner.x > 0)
+    and corners.any(corner => corner.y > 0)
+    and corners.any(corner => corner.x < @settings.width)
+    and corners.any(corner => corner.y < @settings.height)
+}
+
+fn Scene.transform_cycles(self, model: Model) -> Int {
+  costs = @settings.costs
+  faces = if @is_out_of_view(@seen_vertices(model)) { 0 } else { model.mesh.faces().size }
+  costs.model + model.mesh.vertices().size * costs.vertex + faces * costs.face
+}
+
+fn Scene.paint_cycles(self, packet: Packet) -> Int {
+  Settings { width, height, costs, .. } = @settings
+  white = Packet { ..packet, paint: :flat(Color(255, 255, 255)) }
+  pixels = plain_painter.paint([white], width, height, Color(0, 0, 0)).count(pixel => pixel != 0)
+  pixel_cost = match packet.paint {
+    :flat(_) => costs.flat_pixel
+    :smooth(_) => costs.smooth_pixel
+    :textured(_) => costs.textured_pixel
+  }
+
+  costs.packet_setup + pixels * pixel_cost
+}

@@ -1,0 +1,115 @@
+// Runs random consoles on random scenes, and compares each frame with one that's worked out alone.
+
+import ../src/plain_painter { pattern_texture }
+import polycon {
+  Camera, Color, Costs, Face, Frame, Mapping, Mesh, Model, OutOfSpace, Paint, Pipeline, Position,
+  Rotation, Settings, Texel, Vertex,
+}
+import random { Rng }
+import ./plain_frame { Scene, plain_frame }
+
+fn within(edit rng: Rng, reach: Size) -> i16 { i16(rng.below(2 * reach + 1) - reach) }
+
+fn random_color(edit rng: Rng) -> Color {
+  Color(u8(rng.below(256)), u8(rng.below(256)), u8(rng.below(256)))
+}
+
+fn random_texel(edit rng: Rng) -> Texel { Texel(u8(rng.below(256)), u8(rng.below(256))) }
+
+fn random_paint(edit rng: Rng) -> Paint {
+  match rng.below(3) {
+    0 => :flat(random_color(edit rng))
+    1 => :smooth([random_color(edit rng), random_color(edit rng), random_color(edit rng)])
+    else => :textured(Mapping {
+      texture: 0,
+      corners: [random_texel(edit rng), random_texel(edit rng), random_texel(edit rng)],
+      tint: random_color(edit rng),
+    })
+  }
+}
+
+fn random_mesh(edit rng: Rng) -> Mesh {
+  reach = [60, 200, 900][rng.below(3)]
+  vertices = List.filled_by(3 + rng.below(6), _ => {
+    Vertex(within(edit rng, reach), within(edit rng, reach), within(edit rng, reach))
+  })
+
+  Mesh(vertices, List.filled_by(rng.below(7), _ => {
+    corners = [0, 1, 2].map(_ => u16(rng.below(vertices.size)))
+    Face {
+      corners: [corners[0], corners[1], corners[2]],
+      paint: random_paint(edit rng),
+      is_two_sided: rng.below(3) > 0,
+    }
+  }))
+}
+
+fn random_position(edit rng: Rng, depth: i32) -> Position {
+  Position(within(edit rng, 150), within(edit rng, 150), depth + within(edit rng, 300))
+}
+
+// A zero angle takes a shorter path through the code, so a third of them are zero.
+fn random_rotation(edit rng: Rng, reach: Size) -> Rotation {
+  angles = [0, 1, 2].map(_ => if rng.below(3) == 0 { 0 } else { Int(within(edit rng, reach)) })
+  Rotation { yaw: angles[0], pitch: angles[1], roll: angles[2] }
+}
+
+fn random_scene(edit rng: Rng, settings: Settings) -> Scene {
+  camera = Camera {
+    position: random_position(edit rng, -300),
+    rotation: random_rotation(edit rng, 400),
+    focal_length: u16(2 << rng.below(6)),
+    near: i32(1 + rng.below(100)),
+    far: i32(400 + rng.below(1000)),
+  }
+
+  var models = List.filled_by(rng.below(9), _ => Model {
+    mesh: random_mesh(edit rng),
+    position: random_position(edit rng, 0),
+    rotation: random_rotation(edit rng, 5000),
+    is_optional: rng.below(3) > 0,
+    depth_bias: within(edit rng, 200),
+  })
+
+  // A model's twin ties with it for distance and for buckets.
+  if rng.choice(models) is some(twin) { models.push(twin) }
+  Scene { settings, camera, models, background: random_color(edit rng) }
+}
+
+test "every frame comes back as it was submitted, whatever its models and camera" (
+  seed: u32,
+  costs: Costs,
+) {
+  var rng = random.new(seed)
+  settings = Settings {
+    width: 1 + rng.below(20),
+    height: 1 + rng.below(8),
+    packets_per_buffer: rng.below(20),
+    buckets: [1, 3, 20, 65_536][rng.below(4)],
+    costs,
+  }
+
+  var pipeline = Pipeline(settings, [pattern_texture()]), waiting: Frame? = none, number = 0
+  for _ in 0..8 {
+    scene = random_scene(edit rng, settings)
+    Scene { camera, models, background, .. } = scene
+    next = plain_frame(scene) catch OutOfSpace { needed, capacity } {
+      expect pipeline.submit(camera, models, background) fails OutOfSpace { needed, capacity }
+      continue
+    }
+
+    // The painter works on the waiting frame while the geometry unit works on the next.
+    lead = (waiting?.painter_cycles else 0) - next.geometry_cycles
+    expect pipeline.submit(camera, models, background)
+      == waiting.map(frame => Frame { ..frame, geometry_stall: max(lead, 0) })
+    waiting = Frame { ..next, number, painter_stall: max(-lead, 0) }
+    number += 1
+
+    if rng.below(5) == 0 and waiting.take() is some(frame) {
+      expect pipeline.flush() == Frame { ..frame, geometry_stall: frame.painter_cycles }
+    }
+  }
+
+  expect pipeline.flush()
+    == waiting.map(frame => Frame { ..frame, geometry_stall: frame.painter_cycles })
+}

@@ -1,6 +1,8 @@
 // The geometry unit's arithmetic: whole-number vectors, and matrices with 12 fraction bits.
 // Products are rounded down at each step, which is what makes slowly moving models tremble.
 
+must only panic explicitly
+
 import math { tau }
 
 const fraction_bits = 12
@@ -14,11 +16,22 @@ pub const full_turn = 4096
 // x is to the right, y is up and z is ahead.
 pub data Vector { x: Int, y: Int, z: Int }
 
+// Along any axis, no corner of a model is farther than this from any camera.
+pub const max_offset = (1 << 32) + (1 << 21)
+
+pub spec fn Vector.is_within(self, limit: Int) -> Bool {
+  -limit <= @x <= limit and -limit <= @y <= limit and -limit <= @z <= limit
+}
+
 pub fn Vector.plus(self, other: Vector) -> Vector {
+  proved require @is_within(max_offset) and other.is_within(max_offset)
+
   Vector { x: @x + other.x, y: @y + other.y, z: @z + other.z }
 }
 
 pub fn Vector.minus(self, other: Vector) -> Vector {
+  proved require @is_within(max_offset) and other.is_within(max_offset)
+
   Vector { x: @x - other.x, y: @y - other.y, z: @z - other.z }
 }
 
@@ -26,23 +39,37 @@ pub fn Vector.minus(self, other: Vector) -> Vector {
 // lowers its right side, then pitch raises its nose, and then yaw turns it to the right.
 pub data Rotation { yaw: Int = 0, pitch: Int = 0, roll: Int = 0 }
 
-// This table is worked out at build time, so no float is used at run time.
-const sines: List<i16> = List.filled_by(full_turn, angle => rounded_sine(angle))
+type Sine = i16 where -one <= it <= one
 
-fn rounded_sine(angle: Int) -> i16 {
+// This table is worked out at build time, so no float is used at run time.
+const sines: List<Sine> = List.filled_by(full_turn, angle => rounded_sine(angle))
+
+fn rounded_sine(angle: Int) -> Sine {
   exact = (F64(angle) * tau / F64(full_turn)).sin() * F64(one)
-  i16(exact.round().to_int() else panic("a sine is finite"))
+  i16(exact.round().to_int(-one, one) else panic("a sine is from -1 to 1"))
 }
 
-pub fn sine(angle: Int) -> i32 { sines[angle.floor_mod(full_turn)] }
+fn sine(angle: Int) -> Sine { sines[angle.floor_mod(full_turn)] }
 
-pub fn cosine(angle: Int) -> i32 { sine(angle.floor_mod(full_turn) + full_turn / 4) }
+fn cosine(angle: Int) -> Sine { sine(angle.floor_mod(full_turn) + full_turn / 4) }
 
-pub data Matrix { rows: [[i32; 3]; 3] }
+// No entry is really much above one, but this limit is easy to prove, and rules out overflow.
+pub type Matrix { rows: [[i32; 3]; 3] }
+  claim are_within(@rows, 9 * one)
+
+spec fn are_within(rows: [[i32; 3]; 3], limit: Int) -> Bool {
+  is_within(rows[0], limit) and is_within(rows[1], limit) and is_within(rows[2], limit)
+}
+
+spec fn is_within(row: [i32; 3], limit: Int) -> Bool {
+  Vector { x: row[0], y: row[1], z: row[2] }.is_within(limit)
+}
 
 pub const identity = Matrix { rows: [[one, 0, 0], [0, one, 0], [0, 0, one]] }
 
 pub fn Matrix.rotating(rotation: Rotation) -> Matrix {
+  claim never panics
+
   var matrix = about_y(sine(rotation.yaw), cosine(rotation.yaw))
 
   // Most models stand upright, and skip both products.
@@ -57,45 +84,54 @@ pub fn Matrix.rotating(rotation: Rotation) -> Matrix {
   matrix
 }
 
-fn about_x(sin: i32, cos: i32) -> Matrix {
+fn about_x(sin: Sine, cos: Sine) -> Matrix {
   Matrix { rows: [[one, 0, 0], [0, cos, sin], [0, -sin, cos]] }
 }
 
-fn about_y(sin: i32, cos: i32) -> Matrix {
+fn about_y(sin: Sine, cos: Sine) -> Matrix {
   Matrix { rows: [[cos, 0, sin], [0, one, 0], [-sin, 0, cos]] }
 }
 
-fn about_z(sin: i32, cos: i32) -> Matrix {
+fn about_z(sin: Sine, cos: Sine) -> Matrix {
   Matrix { rows: [[cos, sin, 0], [-sin, cos, 0], [0, 0, one]] }
 }
 
 // Returns the matrix that applies `first`, and then this one.
 fn Matrix.times(self, first: Matrix) -> Matrix {
-  var rows = [[i32(0); 3]; 3]
-  for i in 0..3 {
-    for j in 0..3 {
-      column = Vector { x: first.rows[0][j], y: first.rows[1][j], z: first.rows[2][j] }
-      rows[i][j] = i32(dot(@rows[i], column))
-    }
-  }
+  proved require are_within(@rows, 3 * one) and are_within(first.rows, one)
+  claim if are_within(@rows, one) { are_within(result.rows, 3 * one) }
 
-  Matrix { rows }
+  Matrix {
+    rows: [row_times(@rows[0], first), row_times(@rows[1], first), row_times(@rows[2], first)],
+  }
+}
+
+fn row_times(row: [i32; 3], matrix: Matrix) -> [i32; 3] {
+  proved require is_within(row, 3 * one) and are_within(matrix.rows, one)
+  claim is_within(result, 9 * one)
+  claim if is_within(row, one) { is_within(result, 3 * one) }
+
+  Vector { x, y, z } = matrix.transposed().apply(Vector { x: row[0], y: row[1], z: row[2] })
+  [i32(x), i32(y), i32(z)]
 }
 
 // The transpose of a rotation undoes it.
 pub fn Matrix.transposed(self) -> Matrix {
-  var rows = @rows
-  for i in 0..3 {
-    for j in 0..3 { rows[i][j] = @rows[j][i] }
-  }
-
-  Matrix { rows }
+  [a, b, c] = @rows
+  Matrix { rows: [[a[0], b[0], c[0]], [a[1], b[1], c[1]], [a[2], b[2], c[2]]] }
 }
 
 pub inline fn Matrix.apply(self, vector: Vector) -> Vector {
+  proved require vector.is_within(max_offset)
+  claim never panics
+  claim result.is_within(1 << 37)
+  claim if vector.is_within(1 << 15) { result.is_within(1 << 20) }
+
   Vector { x: dot(@rows[0], vector), y: dot(@rows[1], vector), z: dot(@rows[2], vector) }
 }
 
 inline fn dot(row: [i32; 3], vector: Vector) -> Int {
+  proved require is_within(row, 9 * one) and vector.is_within(max_offset)
+
   (row[0] * vector.x + row[1] * vector.y + row[2] * vector.z) >> fraction_bits
 }

@@ -9,6 +9,11 @@ pub data Point { x: i16, y: i16 }
 // A smooth triangle blends the colors of its corners, and is dithered.
 pub type Paint = flat(Color) | smooth([Color; 3]) | textured(Mapping)
 
+// Whether a pipeline with this many textures can paint it.
+pub spec fn Paint.is_loaded(self, texture_count: Int) -> Bool {
+  if self is :textured(mapping) { mapping.texture < texture_count } else { true }
+}
+
 // `texture` indexes the pipeline's textures, and its colors are multiplied by the tint.
 pub data Mapping { texture: u16, corners: [Texel; 3], tint: Color = Color(255, 255, 255) }
 

@@ -1,6 +1,8 @@
 // What a caller gives the console: meshes, the models that place them, and a camera.
 // Everywhere, x is to the right, y is up and z is ahead.
 
+must only panic explicitly
+
 import ./fixed { Matrix, Rotation, Vector }
 import ./packet { Paint }
 
@@ -22,10 +24,25 @@ internal fn Position.vector(self) -> Vector { Vector { x: @x, y: @y, z: @z } }
 // front, and unless it's two-sided, it can't be seen from behind.
 pub data Face { corners: [u16; 3], paint: Paint, is_two_sided: Bool = false }
 
+pub spec fn Face.has_corners_in(self, vertex_count: Int) -> Bool {
+  @corners[0] < vertex_count and @corners[1] < vertex_count and @corners[2] < vertex_count
+}
+
 // A mesh can't change, and its copies share their memory, so any number of models can have one.
 pub type Mesh { shape: Frozen<Shape> }
 
-type Shape { vertices: List<Vertex>, faces: List<Face>, middle: Vector, last_texture: u16? }
+type Shape { vertices: List<Vertex>, faces: List<Face>, middle: Vertex, last_texture: u16? }
+  claim every face in @faces { face.has_corners_in(@vertices.size) }
+  claim every face in @faces { face.paint.is_loaded(texture_count(@last_texture)) }
+  claim if @last_texture is some(highest) {
+    any face in @faces {
+      face.paint is :textured(mapping) and mapping.texture == highest
+    }
+  }
+
+spec fn texture_count(last_texture: u16?) -> Int {
+  if last_texture is some(highest) { highest + 1 } else { 0 }
+}
 
 pub data MissingVertex { face: Size, vertex: u16 }
 
@@ -36,13 +53,17 @@ MissingVertex is Shown {
 }
 
 pub fn Mesh.new(take vertices: List<Vertex>, take faces: List<Face>) -> Mesh fails MissingVertex {
+  claim never panics
+  claim succeeds == every face in faces { face.has_corners_in(vertices.size) }
+  claim if succeeds { result.vertices() == vertices and result.faces() == faces }
+
   for index, face in faces {
     if face.corners.first_where(corner => corner >= vertices.size) is some(vertex) {
       fail MissingVertex { face: index, vertex }
     }
   }
 
-  middle = Vector {
+  middle = Vertex {
     x: midrange(vertices.map(vertex => vertex.x)),
     y: midrange(vertices.map(vertex => vertex.y)),
     z: midrange(vertices.map(vertex => vertex.z)),
@@ -57,7 +78,7 @@ fn texture_of(face: Face) -> u16? {
 }
 
 // An empty mesh's middle is its origin.
-fn midrange(values: [i16]) -> Int { (Int(values.min() else 0) + (values.max() else 0)) / 2 }
+fn midrange(values: [i16]) -> i16 { i16((Int(values.min() else 0) + (values.max() else 0)) / 2) }
 
 pub fn Mesh.vertices(self) -> [Vertex] { @shape.vertices }
 
@@ -89,7 +110,9 @@ pub data Camera {
 // Returns the square of the distance to the middle of a model's bounding box. That's used in place
 // of its position, since the pieces of a level often share one origin.
 pub fn Camera.squared_distance(self, model: Model) -> i128 {
-  middle = Matrix.rotating(model.rotation).apply(model.mesh.shape.middle)
+  claim never panics
+
+  middle = Matrix.rotating(model.rotation).apply(model.mesh.shape.middle.vector())
   Vector { x, y, z } = middle.plus(model.position.vector()).minus(@position.vector())
   i128(x) * x + i128(y) * y + i128(z) * z
 }

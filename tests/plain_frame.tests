@@ -1,13 +1,14 @@
-// Works out one frame from SPEC.md and NOTES.md, with no buffers or links, for tests to compare with.
+// Works out one frame from SPEC.md and NOTES.md, with no buffers or links, for tests to compare
+// with.
 //
 // It borrows two things from the package: its matrices, and the pieces of a face that's cut, for
 // which it gives a new geometry unit just that face.
 
+import polycon { Camera, Color, Face, Frame, Mesh, Model, OutOfSpace, Picture, Settings }
 import ../src/fixed { Matrix, Vector }
 import ../src/geometry { GeometryUnit }
 import ../src/packet { Packet, Point }
 import ../src/plain_painter
-import polycon { Camera, Color, Face, Frame, Mesh, Model, OutOfSpace, Picture, Settings }
 
 pub data Scene { settings: Settings, camera: Camera, models: List<Model>, background: Color }
 
@@ -31,7 +32,11 @@ pub fn plain_frame(scene: Scene) -> Frame fails OutOfSpace {
   packets = kept.flat_map(index => made[index]).sorted_by(packet => -Int(packet.bucket))
   Frame {
     number: 0,
-    picture: Picture { width, height, pixels: plain_painter.paint(packets, width, height, background) },
+    picture: Picture {
+      width,
+      height,
+      pixels: plain_painter.paint(packets, width, height, background),
+    },
     packets: packets.size,
     dropped,
     geometry_cycles: buckets * costs.bucket_clear
@@ -117,7 +122,8 @@ fn Scene.packets_of(self, model: Model, face: Face) -> List<Packet> {
 }
 
 fn Scene.snapped(self, seen: Vector) -> Point {
-  offsets = [seen.x, seen.y].map(part => (2 * part * @camera.focal_length + seen.z).floor_div(2 * seen.z))
+  offsets =
+    [seen.x, seen.y].map(part => (2 * part * @camera.focal_length + seen.z).floor_div(2 * seen.z))
   Point { x: i16(@settings.width / 2 + offsets[0]), y: i16(@settings.height / 2 - offsets[1]) }
 }
 

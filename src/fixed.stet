@@ -5,6 +5,8 @@ must only panic explicitly
 
 import math { tau }
 
+part proofs/fixed
+
 const fraction_bits = 12
 
 // The fixed-point number 1.0.
@@ -12,6 +14,7 @@ pub const one = 1 << fraction_bits
 
 // The number of angle steps in a circle.
 pub const full_turn = 4096
+const quarter_turn = full_turn / 4
 
 // x is to the right, y is up and z is ahead.
 pub data Vector { x: Int, y: Int, z: Int }
@@ -39,6 +42,31 @@ pub fn Vector.minus(self, other: Vector) -> Vector {
 // lowers its right side, then pitch raises its nose, and then yaw turns it to the right.
 pub data Rotation { yaw: Int = 0, pitch: Int = 0, roll: Int = 0 }
 
+pub spec fn is_by_quarters(rotation: Rotation) -> Bool {
+  Rotation { yaw, pitch, roll } = rotation
+  yaw % quarter_turn == 0 and pitch % quarter_turn == 0 and roll % quarter_turn == 0
+}
+
+// Where whole quarter turns take a vector. They only swap and negate its parts.
+pub spec fn turned_by_quarters(vector: Vector, rotation: Rotation) -> (Int, Int, Int) {
+  (rolled_y, rolled_x) = turned(vector.y, vector.x, rotation.roll)
+  (pitched_z, y) = turned(vector.z, rolled_y, rotation.pitch)
+  (z, x) = turned(pitched_z, rolled_x, rotation.yaw)
+  (x, y, z)
+}
+
+// Turns the first axis toward the second.
+spec fn turned(a: Int, b: Int, angle: Int) -> (Int, Int) {
+  match quarters(angle) {
+    0 => (a, b)
+    1 => (-b, a)
+    2 => (-a, -b)
+    else => (b, -a)
+  }
+}
+
+spec fn quarters(angle: Int) -> Int { angle.floor_mod(full_turn) / quarter_turn }
+
 type Sine = i16 where -one <= it <= one
 
 // This table is worked out at build time, so no float is used at run time.
@@ -51,7 +79,7 @@ fn rounded_sine(angle: Int) -> Sine {
 
 fn sine(angle: Int) -> Sine { sines[angle.floor_mod(full_turn)] }
 
-fn cosine(angle: Int) -> Sine { sine(angle.floor_mod(full_turn) + full_turn / 4) }
+fn cosine(angle: Int) -> Sine { sine(angle.floor_mod(full_turn) + quarter_turn) }
 
 // No entry is really much above one, but this limit is easy to prove, and rules out overflow.
 pub type Matrix { rows: [[i32; 3]; 3] }
@@ -134,4 +162,17 @@ inline fn dot(row: [i32; 3], vector: Vector) -> Int {
   proved require is_within(row, 9 * one) and vector.is_within(max_offset)
 
   (row[0] * vector.x + row[1] * vector.y + row[2] * vector.z) >> fraction_bits
+}
+
+// Whole quarter turns lose nothing to rounding.
+pub proof fn quarter_turns_are_exact(rotation: Rotation, vector: Vector) {
+  require is_by_quarters(rotation), vector.is_within(max_offset)
+
+  spec moved = Matrix.rotating(rotation).apply(vector)
+  claim (moved.x, moved.y, moved.z) == turned_by_quarters(vector, rotation) by {
+    quarter_sines(rotation.yaw)
+    quarter_sines(rotation.pitch)
+    quarter_sines(rotation.roll)
+    cases quarters(rotation.yaw), quarters(rotation.pitch), quarters(rotation.roll)
+  }
 }

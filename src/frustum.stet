@@ -1,10 +1,14 @@
 // The space in which a point can be projected onto the screen, and the cutting of triangles that
 // reach outside it.
 
+must only panic explicitly
+
 import ./fixed { Vector }
 import ./packet { Point }
 import ./picture { Side }
 import ./scene { Camera }
+
+part proofs/frustum
 
 // A triangle may reach this many pixels past the screen before it's cut, so few need to be.
 const guard_band = 128
@@ -23,15 +27,23 @@ pub const needs_cutting: u8 = (1 << plane_count) - 1
 const too_far: u8 = 1 << plane_count
 
 pub type Frustum { half_width: Int, half_height: Int, focal_length: Int, near: Int, far: Int }
+  claim 0 <= @half_width <= 2048 and 0 <= @half_height <= 2048 and 0 < @focal_length < 1 << 16
+  claim subunits <= @near < @far <= subunits << 31
 
 // A point as the camera sees it, scaled so that x / z and y / z are in pixels.
 pub type ClipPoint { x: Int, y: Int, z: Int }
+  claim @x.abs() <= 1 << 61 and @y.abs() <= 1 << 61 and @z.abs() <= 1 << 45
 
 // A corner of a cut triangle. Its weights say how much it has of each original corner.
 pub data Corner { point: ClipPoint, weights: [Int; 3] }
 
 // Returns the value here of something that has these values at the original corners.
 pub fn Corner.blend(self, values: [u8; 3]) -> u8 {
+  proved require @can_blend()
+  claim result >= min(values[0], min(values[1], values[2]))
+  claim result <= max(values[0], max(values[1], values[2]))
+
+  proof weighted_sum_is_between(@weights, values)
   total = @weights[0] * values[0] + @weights[1] * values[1] + @weights[2] * values[2]
   u8((total + full_weight / 2) / full_weight)
 }
@@ -47,6 +59,8 @@ pub fn Frustum.new(camera: Camera, width: Side, height: Side) -> Frustum {
 }
 
 pub inline fn Frustum.clip_point(self, seen: Vector) -> ClipPoint {
+  proved require seen.is_within(1 << 37)
+
   zoom = @focal_length * subunits
   ClipPoint { x: seen.x * zoom, y: seen.y * zoom, z: seen.z * subunits }
 }
@@ -59,6 +73,8 @@ inline fn Frustum.margins(self, point: ClipPoint) -> [Int; plane_count] {
 }
 
 pub inline fn Frustum.outcode(self, point: ClipPoint) -> u8 {
+  claim if (result & needs_cutting) == 0 { @can_project(point) }
+
   margins = @margins(point)
   var code: u8 = if point.z >= @far { too_far } else { 0 }
   for plane in 0..plane_count { code |= u8(Int(margins[plane] < 0)) << plane }
@@ -67,6 +83,10 @@ pub inline fn Frustum.outcode(self, point: ClipPoint) -> u8 {
 
 // Snaps a point that needs no cutting to the nearest corner of a pixel.
 pub inline fn Frustum.project(self, point: ClipPoint) -> Point {
+  proved require @can_project(point)
+
+  proof snaps_near_screen(point.x, point.z, @half_width + guard_band)
+  proof snaps_near_screen(point.y, point.z, @half_height + guard_band)
   Point {
     x: i16(@half_width + (point.x + point.z / 2).floor_div(point.z)),
     y: i16(@half_height - (point.y + point.z / 2).floor_div(point.z)),
@@ -75,6 +95,10 @@ pub inline fn Frustum.project(self, point: ClipPoint) -> Point {
 
 // Returns the polygon that's left of a triangle inside the five planes, which may be empty.
 pub fn Frustum.cut(self, a: ClipPoint, b: ClipPoint, c: ClipPoint) -> List<Corner> {
+  claim never panics
+  claim result.size <= 3 << plane_count
+  claim every corner in result { @can_project(corner.point) and corner.can_blend() }
+
   var polygon: List<Corner> = [
     Corner { point: a, weights: [full_weight, 0, 0] },
     Corner { point: b, weights: [0, full_weight, 0] },
@@ -82,6 +106,9 @@ pub fn Frustum.cut(self, a: ClipPoint, b: ClipPoint, c: ClipPoint) -> List<Corne
   ]
 
   for plane in 0..plane_count {
+    invariant polygon.size <= 3 << plane
+    invariant every corner in polygon { @is_cut(corner.point, plane) and corner.is_mixed(plane) }
+
     if polygon.any(corner => @margins(corner.point)[plane] < 0) {
       polygon = @cut_by(plane, polygon)
     }
@@ -91,12 +118,24 @@ pub fn Frustum.cut(self, a: ClipPoint, b: ClipPoint, c: ClipPoint) -> List<Corne
 }
 
 fn Frustum.cut_by(self, plane: Size, polygon: [Corner]) -> List<Corner> {
+  proved require plane < plane_count and polygon.size <= 3 << plane_count
+  proved require every corner in polygon { @is_cut(corner.point, plane) and corner.is_mixed(plane) }
+  claim result.size <= 2 * polygon.size
+  claim every corner in result {
+    @is_cut(corner.point, plane + 1) and corner.is_mixed(plane + 1)
+  }
+
   var kept = List<Corner>()
   for at, corner in polygon {
+    invariant kept.size <= 2 * at
+    invariant every each in kept { @is_cut(each.point, plane + 1) and each.is_mixed(plane + 1) }
+
     next = polygon[(at + 1) % polygon.size]
     (margin, next_margin) = (@margins(corner.point)[plane], @margins(next.point)[plane])
     if margin >= 0 { kept.push(corner) }
     if margin.sign() * next_margin.sign() < 0 {
+      proof crossing_is_cut(self, plane, corner.point, next.point)
+      proof mixing_keeps_weight(corner, next, (next_margin.abs(), margin.abs()), plane)
       kept.push(corner.mixed(next, (next_margin.abs(), margin.abs())))
     }
   }
@@ -105,18 +144,63 @@ fn Frustum.cut_by(self, plane: Size, polygon: [Corner]) -> List<Corner> {
 }
 
 fn Corner.mixed(self, other: Corner, shares: (Int, Int)) -> Corner {
-  point = ClipPoint {
-    x: mix(@point.x, other.point.x, shares),
-    y: mix(@point.y, other.point.y, shares),
-    z: mix(@point.z, other.point.z, shares),
-  }
+  proved require are_shares(shares)
 
-  var weights = @weights
-  for i in 0..3 { weights[i] = mix(@weights[i], other.weights[i], shares) }
-  Corner { point, weights }
+  ([a, b, c], [other_a, other_b, other_c]) = (@weights, other.weights)
+  weights = [mix(a, other_a, shares), mix(b, other_b, shares), mix(c, other_c, shares)]
+  Corner { point: @point.mixed(other.point, shares), weights }
+}
+
+fn ClipPoint.mixed(self, other: ClipPoint, shares: (Int, Int)) -> ClipPoint {
+  proved require are_shares(shares)
+
+  ClipPoint {
+    x: mix(@x, other.x, shares),
+    y: mix(@y, other.y, shares),
+    z: mix(@z, other.z, shares),
+  }
 }
 
 // This rounds the same way from either end, so two faces cut the edge that they share at one point.
 fn mix(a: Int, b: Int, shares: (Int, Int)) -> Int {
+  proved require are_shares(shares)
+  claim min(a, b) <= result <= max(a, b)
+  claim is_mix(result, a, b, shares)
+
+  proof quotient_is_mix(a, b, shares)
   Int((i128(a) * shares.0 + i128(b) * shares.1) / (i128(shares.0) + shares.1))
+}
+
+spec fn are_shares(shares: (Int, Int)) -> Bool {
+  0 < shares.0 <= 1 << 62 and 0 < shares.1 <= 1 << 62
+}
+
+// Whether it's less than 1 from the exact mix.
+spec fn is_mix(mixed: Int, a: Int, b: Int, shares: (Int, Int)) -> Bool {
+  whole = shares.0 + shares.1
+  (mixed - 1) * whole < a * shares.0 + b * shares.1 < (mixed + 1) * whole
+}
+
+pub spec fn Frustum.can_project(self, point: ClipPoint) -> Bool { @is_cut(point, plane_count) }
+
+pub spec fn Corner.can_blend(self) -> Bool { @is_mixed(plane_count) }
+
+// The rounding in one cut takes less than this from a point's margin at a side.
+const margin_error = 4096
+
+// Whether a point is inside the first few planes, but for the rounding of that many cuts.
+spec fn Frustum.is_cut(self, point: ClipPoint, cuts: Int) -> Bool {
+  [near, left, right, bottom, top] = @margins(point)
+  least = -cuts * margin_error
+  (cuts < 1 or near >= 0)
+    and (cuts < 2 or left >= least)
+    and (cuts < 3 or right >= least)
+    and (cuts < 4 or bottom >= least)
+    and (cuts < 5 or top >= least)
+}
+
+// Whether its weights make a whole, but for the rounding of this many cuts.
+spec fn Corner.is_mixed(self, cuts: Int) -> Bool {
+  [a, b, c] = @weights
+  a >= 0 and b >= 0 and c >= 0 and full_weight - 3 * cuts <= a + b + c <= full_weight
 }

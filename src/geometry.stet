@@ -154,6 +154,8 @@ fn fan_area(hub: Point, outline: [Point]) -> Int {
 }
 
 fn paint_for_piece(whole: Paint, piece: [Corner; 3]) -> Paint {
+  proved require every corner in piece { corner.can_blend() }
+
   match whole {
     :flat(_) => whole
     :smooth([a, b, c]) => :smooth(map_corners(piece, corner => Color {
@@ -174,6 +176,8 @@ fn paint_for_piece(whole: Paint, piece: [Corner; 3]) -> Paint {
 // A thin piece can round wholly onto its face's highest coordinate. That would name the texel that
 // starts there, which isn't the face's.
 fn coordinates_for_piece(whole: [u8; 3], piece: [Corner; 3]) -> [u8; 3] {
+  proved require every corner in piece { corner.can_blend() }
+
   rounded = map_corners(piece, corner => corner.blend(whole))
   last = last_texel(whole)
   if last_texel(rounded) > last { [last; 3] } else { rounded }

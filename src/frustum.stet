@@ -8,7 +8,7 @@ import ./packet { Point }
 import ./picture { Side }
 import ./scene { Camera }
 
-part proofs/frustum
+part cut_edges, proofs/frustum
 
 // A triangle may reach this many pixels past the screen before it's cut, so few need to be.
 const guard_band = 128
@@ -99,6 +99,11 @@ pub fn Frustum.cut(self, a: ClipPoint, b: ClipPoint, c: ClipPoint) -> List<Corne
   claim result.size <= 3 << plane_count
   claim every corner in result { @can_project(corner.point) and corner.can_blend() }
 
+  // What's left of each edge is an edge of the polygon, whatever the third corner is.
+  claim has_edge(result, @cut_edge(a, b))
+  claim has_edge(result, @cut_edge(b, c))
+  claim has_edge(result, @cut_edge(c, a))
+
   var polygon: List<Corner> = [
     Corner { point: a, weights: [full_weight, 0, 0] },
     Corner { point: b, weights: [0, full_weight, 0] },
@@ -108,6 +113,9 @@ pub fn Frustum.cut(self, a: ClipPoint, b: ClipPoint, c: ClipPoint) -> List<Corne
   for plane in 0..plane_count {
     invariant polygon.size <= 3 << plane
     invariant every corner in polygon { @is_cut(corner.point, plane) and corner.is_mixed(plane) }
+    invariant has_edge(polygon, @edge_after(plane, a, b))
+    invariant has_edge(polygon, @edge_after(plane, b, c))
+    invariant has_edge(polygon, @edge_after(plane, c, a))
 
     if polygon.any(corner => @margins(corner.point)[plane] < 0) {
       polygon = @cut_by(plane, polygon)
@@ -125,10 +133,22 @@ fn Frustum.cut_by(self, plane: Size, polygon: [Corner]) -> List<Corner> {
     @is_cut(corner.point, plane + 1) and corner.is_mixed(plane + 1)
   }
 
+  claim every at in 0..polygon.size { has_edge(result, @cut_edge_by(plane, edge_at(polygon, at))) }
+
   var kept = List<Corner>()
   for at, corner in polygon {
     invariant kept.size <= 2 * at
     invariant every each in kept { @is_cut(each.point, plane + 1) and each.is_mixed(plane + 1) }
+    invariant if at > 0 and @margins(polygon[0].point)[plane] >= 0 { kept.first() == polygon[0] }
+    invariant every done in 0..at {
+      has_step(
+        @continued(kept, plane, polygon[at % polygon.size]),
+        @cut_edge_by(plane, edge_at(polygon, done)),
+      )
+    }
+
+    spec path = @continued(kept, plane, corner)
+    spec start = kept.size
 
     next = polygon[(at + 1) % polygon.size]
     (margin, next_margin) = (@margins(corner.point)[plane], @margins(next.point)[plane])
@@ -138,6 +158,28 @@ fn Frustum.cut_by(self, plane: Size, polygon: [Corner]) -> List<Corner> {
       proof mixing_keeps_weight(corner, next, (next_margin.abs(), margin.abs()), plane)
       kept.push(corner.mixed(next, (next_margin.abs(), margin.abs())))
     }
+
+    spec longer = @continued(kept, plane, next)
+    prove path.is_prefix_of(longer)
+    prove if @cut_edge_by(plane, edge_at(polygon, at)) is some(edge) {
+      is_step(longer, start, edge)
+    }
+
+    prove every done in 0..at {
+      has_step(longer, @cut_edge_by(plane, edge_at(polygon, done)))
+    } by {
+      longer_path_has_step(path, longer, @cut_edge_by(plane, edge_at(polygon, done)))
+    }
+  }
+
+  prove every at in 0..polygon.size {
+    has_edge(kept, @cut_edge_by(plane, edge_at(polygon, at)))
+  } by {
+    closed_path_has_edge(
+      kept,
+      @continued(kept, plane, polygon[0]),
+      @cut_edge_by(plane, edge_at(polygon, at)),
+    )
   }
 
   kept

@@ -148,3 +148,59 @@ proof fn crossing_is_cut(frustum: Frustum, plane: Int, a: ClipPoint, b: ClipPoin
     margin_mixes(frustum, earlier, a, b, shares, -plane * margin_error)
   }
 }
+
+proof fn cuts_ignore_direction(frustum: Frustum, cuts: Int, a: ClipPoint, b: ClipPoint) {
+  require 0 <= cuts <= plane_count
+  claim frustum.edge_after(cuts, b, a) == reversed(frustum.edge_after(cuts, a, b))
+
+  if cuts > 0 {
+    cuts_ignore_direction(frustum, cuts - 1, a, b)
+    if frustum.edge_after(cuts - 1, a, b) is some((from, to)) {
+      cut_ignores_direction(frustum, cuts - 1, from, to)
+    }
+  }
+}
+
+proof fn cut_ignores_direction(frustum: Frustum, plane: Int, a: ClipPoint, b: ClipPoint) {
+  require 0 <= plane < plane_count
+  claim frustum.cut_edge_by(plane, (b, a)) == reversed(frustum.cut_edge_by(plane, (a, b)))
+
+  unfold frustum.cut_edge_by(plane, (b, a))
+  unfold frustum.cut_edge_by(plane, (a, b))
+}
+
+// The corners that a cut has kept so far, with the next one if it's going to keep that too.
+spec fn Frustum.continued(self, kept: [Corner], plane: Int, next: Corner) -> [Corner] {
+  require 0 <= plane < plane_count
+
+  if @margins(next.point)[plane] >= 0 { kept + [next] } else { kept }
+}
+
+spec fn has_step(path: [Corner], edge: Edge?) -> Bool {
+  if edge is some(ends) {
+    any at in 0..path.size { is_step(path, at, ends) }
+  } else {
+    true
+  }
+}
+
+spec fn is_step(path: [Corner], at: Int, edge: Edge) -> Bool {
+  0 <= at < path.size - 1 and (path[at].point, path[at + 1].point) == edge
+}
+
+proof fn longer_path_has_step(path: [Corner], longer: [Corner], edge: Edge?) {
+  require path.is_prefix_of(longer), has_step(path, edge)
+  claim has_step(longer, edge)
+}
+
+proof fn closed_path_has_edge(polygon: [Corner], path: [Corner], edge: Edge?) {
+  require path == polygon or (polygon.size > 0 and path == polygon + [polygon[0]])
+  require has_step(path, edge)
+  claim has_edge(polygon, edge)
+
+  if edge is some(ends) {
+    prove every at in 0..path.size {
+      if is_step(path, at, ends) { at < polygon.size and edge_at(polygon, at) == ends }
+    }
+  }
+}

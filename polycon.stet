@@ -16,6 +16,7 @@ import ./src/picture
 import ./src/scene
 import ./src/texture
 import ./src/timeline { geometry_time, painting_time, run_round }
+import ./src/view
 
 pub type Camera = scene.Camera
 pub type Model = scene.Model
@@ -32,7 +33,7 @@ pub type Texel = packet.Texel
 pub type Texture = texture.Texture
 
 pub type Side = picture.Side
-pub type BucketCount = geometry.BucketCount
+pub type BucketCount = view.BucketCount
 pub type Costs = timeline.Costs
 
 pub type Picture = picture.Picture

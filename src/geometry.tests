@@ -1,9 +1,9 @@
 import math { tau }
 import random
 import ./fixed { Rotation }
-import ./packet { Paint }
+import ./packet { Mapping, Paint, Texel }
 import ./picture { Color }
-import ./scene { Mesh, Position, Vertex }
+import ./scene { Mesh, Position }
 import ./spans { each_span }
 
 const gray = Paint.flat(Color(99, 99, 99))

@@ -7,6 +7,7 @@
 import ./geometry
 import ./painter
 import ./picture { Side }
+import ./view { BucketCount }
 
 // How many cycles each piece of work takes.
 pub data Costs {
@@ -30,7 +31,7 @@ pub fn geometry_time(
   costs: Costs,
   work: geometry.Work,
   stored_packets: Size,
-  buckets: geometry.BucketCount,
+  buckets: BucketCount,
 ) -> Size {
   buckets * costs.bucket_clear
     + work.models * costs.model
@@ -39,12 +40,7 @@ pub fn geometry_time(
     + stored_packets * costs.packet_write
 }
 
-pub fn painting_time(
-  costs: Costs,
-  work: painter.Work,
-  buckets: geometry.BucketCount,
-  rows: Side,
-) -> Size {
+pub fn painting_time(costs: Costs, work: painter.Work, buckets: BucketCount, rows: Side) -> Size {
   rows * costs.row_clear
     + buckets * costs.bucket_walk
     + work.packets * costs.packet_setup

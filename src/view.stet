@@ -1,0 +1,84 @@
+// How one frame's camera sees corners and faces. It keeps nothing from one model to the next.
+
+import ./fixed { Matrix, Vector, max_offset }
+import ./frustum { ClipPoint, Frustum, needs_cutting }
+import ./packet { Packet, Point, doubled_area }
+import ./picture { Side }
+import ./pieces { fan_area, map_corners, paint_for_piece }
+import ./scene { Camera, Face }
+
+// A packet holds its bucket in 16 bits.
+pub type BucketCount = Int where 1 <= it <= 1 << 16
+
+pub type View {
+  pub readonly camera: Camera,
+  to_view: Matrix,
+  frustum: Frustum,
+  width: Side,
+  height: Side,
+  pub readonly bucket_count: BucketCount,
+}
+
+// `on_screen` is only set for a vertex that needs no cutting.
+pub data Transformed { point: ClipPoint, on_screen: Point, outcode: u8, depth: Int }
+
+pub fn View.new(camera: Camera, width: Side, height: Side, bucket_count: BucketCount) -> View {
+  to_view = Matrix.rotating(camera.rotation).transposed()
+  View { camera, to_view, frustum: Frustum(camera, width, height), width, height, bucket_count }
+}
+
+// `offset` is the way from the camera to a corner, along the world's axes.
+pub inline fn View.transform(self, offset: Vector, depth_bias: i32) -> Transformed {
+  proved require offset.is_within(max_offset)
+
+  seen = @to_view.apply(offset)
+  point = @frustum.clip_point(seen)
+  outcode = @frustum.outcode(point)
+  on_screen = if (outcode & needs_cutting) == 0 {
+    @frustum.project(point)
+  } else {
+    Point { x: 0, y: 0 }
+  }
+
+  // A corner that's too near or too far is sorted as if it were at that limit.
+  depth = (seen.z + depth_bias).clamp(@camera.near, @camera.far - 1)
+  Transformed { point, on_screen, outcode, depth }
+}
+
+// The pieces share one bucket, so that nothing is drawn between them.
+pub fn View.cut_face(self, face: Face, points: [ClipPoint; 3], bucket: u16) -> List<Packet> {
+  var polygon = @frustum.cut(points[0], points[1], points[2])
+
+  // Snapping can dent the outline, and then a fan from the wrong corner folds over, onto itself or
+  // the next face. A fold only adds area, so the smallest fan is the one to use.
+  outline = polygon.map(corner => @frustum.project(corner.point))
+  hub = outline.find_min_by(point => fan_area(point, outline)) else return []
+  polygon.rotate_left(hub)
+
+  var packets = List<Packet>()
+  for last in 2..polygon.size {
+    piece = [polygon[0], polygon[last - 1], polygon[last]]
+    corners = map_corners(piece, corner => @frustum.project(corner.point))
+    if @can_see(corners, face) {
+      packets.push(Packet { bucket, corners, paint: paint_for_piece(face.paint, piece) })
+    }
+  }
+
+  packets
+}
+
+// A face's bucket comes from the mean depth of its three corners.
+pub fn View.bucket_for(self, total_depth: Int) -> u16 {
+  u16(total_depth * @bucket_count / (3 * Int(@camera.far)))
+}
+
+// A triangle gets no packet if it has no area, faces away or lies beyond one side of the screen.
+pub inline fn View.can_see(self, corners: [Point; 3], face: Face) -> Bool {
+  [a, b, c] = corners
+  area = doubled_area(corners)
+  (area > 0 or (area < 0 and face.is_two_sided))
+    and max(a.x, max(b.x, c.x)) > 0
+    and min(a.x, min(b.x, c.x)) < @width
+    and max(a.y, max(b.y, c.y)) > 0
+    and min(a.y, min(b.y, c.y)) < @height
+}

@@ -22,6 +22,9 @@ const full_weight = 1 << 16
 // The planes are near, left, right, bottom and top.
 const plane_count = 5
 
+// A cut can't do more than double a polygon's corners.
+pub const max_corners = 3 << plane_count
+
 // An outcode has a bit for each plane that a point is outside, and then one for being too far away.
 pub const needs_cutting: u8 = (1 << plane_count) - 1
 const too_far: u8 = 1 << plane_count
@@ -96,7 +99,7 @@ pub inline fn Frustum.project(self, point: ClipPoint) -> Point {
 // Returns the polygon that's left of a triangle inside the five planes, which may be empty.
 pub fn Frustum.cut(self, a: ClipPoint, b: ClipPoint, c: ClipPoint) -> List<Corner> {
   claim never panics
-  claim result.size <= 3 << plane_count
+  claim result.size <= max_corners
   claim every corner in result { @can_project(corner.point) and corner.can_blend() }
 
   // What's left of each edge is an edge of the polygon, whatever the third corner is.
@@ -126,7 +129,7 @@ pub fn Frustum.cut(self, a: ClipPoint, b: ClipPoint, c: ClipPoint) -> List<Corne
 }
 
 fn Frustum.cut_by(self, plane: Size, polygon: [Corner]) -> List<Corner> {
-  proved require plane < plane_count and polygon.size <= 3 << plane_count
+  proved require plane < plane_count and polygon.size <= max_corners
   proved require every corner in polygon { @is_cut(corner.point, plane) and corner.is_mixed(plane) }
   claim result.size <= 2 * polygon.size
   claim every corner in result {

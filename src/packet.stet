@@ -22,6 +22,31 @@ pub data Texel { u: u8, v: u8 }
 
 pub fn Texel.new(u: u8, v: u8) -> Texel { Texel { u, v } }
 
+// Whether a texel was given to a face whose corners have these coordinates, along one axis.
+pub spec fn is_mapped(texel: Int, coordinates: [u8; 3]) -> Bool {
+  [a, b, c] = coordinates
+  min(a, min(b, c)) <= texel < max(a, max(b, c)) or (texel == a and texel == b and texel == c)
+}
+
+pub spec fn Mapping.has_texel(self, u: Int, v: Int) -> Bool {
+  [a, b, c] = @corners
+  is_mapped(u, [a.u, b.u, c.u]) and is_mapped(v, [a.v, b.v, c.v])
+}
+
+// Whether it's the same kind of paint as `whole`, and has no texel that `whole` lacks.
+pub spec fn Paint.is_part_of(self, whole: Paint) -> Bool {
+  match whole {
+    :flat(_) => self == whole
+    :smooth(_) => self is :smooth(_)
+    :textured(outer) => self is :textured(inner)
+      and inner.texture == outer.texture
+      and inner.tint == outer.tint
+      and every texel: Texel {
+        if inner.has_texel(texel.u, texel.v) { outer.has_texel(texel.u, texel.v) }
+      }
+  }
+}
+
 // A higher bucket is farther away.
 pub data Packet { bucket: u16, corners: [Point; 3], paint: Paint }
 

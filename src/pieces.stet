@@ -1,14 +1,20 @@
 // The triangles that are left of a face that's cut.
 
-import ./frustum { Corner }
-import ./packet { Mapping, Paint, Point, Texel, doubled_area }
+must only panic explicitly
+
+import ./frustum { Corner, max_corners }
+import ./packet { Mapping, Paint, Point, Texel, doubled_area, is_mapped }
 import ./picture { Color }
 import ./texture_axis { last_texel }
 
 // Returns twice the area of the triangles that join a hub to each edge of an outline.
 pub fn fan_area(hub: Point, outline: [Point]) -> Int {
+  proved require outline.size <= max_corners
+
   var total = 0
   for at, point in outline {
+    invariant 0 <= total <= at << 33
+
     total += doubled_area([hub, point, outline[(at + 1) % outline.size]]).abs()
   }
 
@@ -17,6 +23,7 @@ pub fn fan_area(hub: Point, outline: [Point]) -> Int {
 
 pub fn paint_for_piece(whole: Paint, piece: [Corner; 3]) -> Paint {
   proved require every corner in piece { corner.can_blend() }
+  claim result.is_part_of(whole)
 
   match whole {
     :flat(_) => whole
@@ -39,6 +46,9 @@ pub fn paint_for_piece(whole: Paint, piece: [Corner; 3]) -> Paint {
 // starts there, which isn't the face's.
 fn coordinates_for_piece(whole: [u8; 3], piece: [Corner; 3]) -> [u8; 3] {
   proved require every corner in piece { corner.can_blend() }
+  claim every texel: u8 {
+    if is_mapped(texel, result) { is_mapped(texel, whole) }
+  }
 
   rounded = map_corners(piece, corner => corner.blend(whole))
   last = last_texel(whole)

@@ -1,7 +1,7 @@
 // How one frame's camera sees corners and faces. It keeps nothing from one model to the next.
 
 import ./fixed { Matrix, Vector, max_offset }
-import ./frustum { ClipPoint, Frustum, needs_cutting }
+import ./frustum { ClipPoint, Frustum, max_corners, needs_cutting }
 import ./packet { Packet, Point, doubled_area }
 import ./picture { Side }
 import ./pieces { fan_area, map_corners, paint_for_piece }
@@ -47,6 +47,12 @@ pub inline fn View.transform(self, offset: Vector, depth_bias: i32) -> Transform
 
 // The pieces share one bucket, so that nothing is drawn between them.
 pub fn View.cut_face(self, face: Face, points: [ClipPoint; 3], bucket: u16) -> List<Packet> {
+  claim never panics
+  claim result.size <= max_corners
+  claim every packet in result {
+    packet.bucket == bucket and packet.paint.is_part_of(face.paint)
+  }
+
   var polygon = @frustum.cut(points[0], points[1], points[2])
 
   // Snapping can dent the outline, and then a fan from the wrong corner folds over, onto itself or
@@ -57,6 +63,11 @@ pub fn View.cut_face(self, face: Face, points: [ClipPoint; 3], bucket: u16) -> L
 
   var packets = List<Packet>()
   for last in 2..polygon.size {
+    invariant packets.size <= last - 2
+    invariant every packet in packets {
+      packet.bucket == bucket and packet.paint.is_part_of(face.paint)
+    }
+
     piece = [polygon[0], polygon[last - 1], polygon[last]]
     corners = map_corners(piece, corner => @frustum.project(corner.point))
     if @can_see(corners, face) {

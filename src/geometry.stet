@@ -7,6 +7,8 @@ import ./picture { Side }
 import ./scene { Camera, Face, Model, Vertex }
 import ./view { BucketCount, Transformed, View }
 
+part geometry_rules
+
 // What the unit has done in a frame, which decides how long it took.
 pub data Work { models: Int = 0, vertices: Int = 0, faces: Int = 0 }
 
@@ -29,10 +31,27 @@ pub fn GeometryUnit.new(
 
 // Replaces `packets` with those of this model, in the order of its faces.
 pub fn GeometryUnit.process(edit self, model: Model) {
+  claim @packets == packets_for(@view, model) and @view == old @view
+
   @packets.clear()
   shared_outcode = @transform(model)
+  prove if shared_outcode != 0 {
+    every face in model.mesh.faces() { face_packets(@view, model, face).is_empty() }
+  } by {
+    prove every face in model.mesh.faces() {
+      [a, b, c] = face.corners
+      @vertices[a].outcode & @vertices[b].outcode & @vertices[c].outcode != 0
+    }
+  }
+
   if shared_outcode == 0 {
-    for face in model.mesh.faces() { @add_face(face) }
+    for at, face in model.mesh.faces() {
+      invariant @packets
+        == model.mesh.faces()[..at].flat_map(each => face_packets(@view, model, each))
+
+      @add_face(face)
+    }
+
     @work.faces += model.mesh.faces().size
   }
 
@@ -50,6 +69,8 @@ fn GeometryUnit.transform(edit self, model: Model) -> u8 {
     @vertices[at] == seen_at(@view, place_of(model, vertex), model.depth_bias)
   }
 
+  claim every vertex in @vertices { result & vertex.outcode == result }
+
   rotation = Matrix.rotating(model.rotation)
   is_turned = rotation != identity
   origin = model.position.vector().minus(@view.camera.position.vector())
@@ -58,6 +79,7 @@ fn GeometryUnit.transform(edit self, model: Model) -> u8 {
   @vertices.clear()
   for at, vertex in model.mesh.vertices() {
     invariant @vertices.size == at
+    invariant every each in @vertices { shared_outcode & each.outcode == shared_outcode }
     invariant every done in 0..at {
       @vertices[done]
         == seen_at(@view, place_of(model, model.mesh.vertices()[done]), model.depth_bias)
@@ -75,6 +97,17 @@ fn GeometryUnit.transform(edit self, model: Model) -> u8 {
 }
 
 inline fn GeometryUnit.add_face(edit self, face: Face) {
+  proved require face.has_corners_in(@vertices.size)
+  proved require every corner in face.corners { @view.has_depth(@vertices[corner].depth) }
+  claim @packets
+    == old @packets + triangle_packets(
+      @view,
+      face,
+      @vertices[face.corners[0]],
+      @vertices[face.corners[1]],
+      @vertices[face.corners[2]],
+    )
+
   a = @vertices[face.corners[0]]
   b = @vertices[face.corners[1]]
   c = @vertices[face.corners[2]]
@@ -92,15 +125,4 @@ inline fn GeometryUnit.add_face(edit self, face: Face) {
   if @view.can_see(corners, face) {
     @packets.push(Packet { bucket: @view.bucket_for(total_depth), corners, paint: face.paint })
   }
-}
-
-// Where a model puts one of its vertices in the world.
-spec fn place_of(model: Model, vertex: Vertex) -> Vector {
-  Matrix.rotating(model.rotation).apply(vertex.vector()).plus(model.position.vector())
-}
-
-spec fn seen_at(view: View, place: Vector, depth_bias: i32) -> Transformed {
-  require place.is_within((1 << 31) + (1 << 20))
-
-  view.transform(place.minus(view.camera.position.vector()), depth_bias)
 }

@@ -1,5 +1,7 @@
 // How one frame's camera sees corners and faces. It keeps nothing from one model to the next.
 
+must only panic explicitly
+
 import ./fixed { Matrix, Vector, max_offset }
 import ./frustum { ClipPoint, Frustum, max_corners, needs_cutting }
 import ./packet { Packet, Point, doubled_area }
@@ -30,6 +32,8 @@ pub fn View.new(camera: Camera, width: Side, height: Side, bucket_count: BucketC
 // `offset` is the way from the camera to a corner, along the world's axes.
 pub inline fn View.transform(self, offset: Vector, depth_bias: i32) -> Transformed {
   proved require offset.is_within(max_offset)
+  claim never panics
+  claim @has_depth(result.depth)
 
   seen = @to_view.apply(offset)
   point = @frustum.clip_point(seen)
@@ -44,6 +48,8 @@ pub inline fn View.transform(self, offset: Vector, depth_bias: i32) -> Transform
   depth = (seen.z + depth_bias).clamp(@camera.near, @camera.far - 1)
   Transformed { point, on_screen, outcode, depth }
 }
+
+pub spec fn View.has_depth(self, depth: Int) -> Bool { @camera.near <= depth < @camera.far }
 
 // The pieces share one bucket, so that nothing is drawn between them.
 pub fn View.cut_face(self, face: Face, points: [ClipPoint; 3], bucket: u16) -> List<Packet> {
@@ -80,6 +86,9 @@ pub fn View.cut_face(self, face: Face, points: [ClipPoint; 3], bucket: u16) -> L
 
 // A face's bucket comes from the mean depth of its three corners.
 pub fn View.bucket_for(self, total_depth: Int) -> u16 {
+  proved require 0 <= total_depth < 3 * @camera.far
+  claim result < @bucket_count
+
   u16(total_depth * @bucket_count / (3 * Int(@camera.far)))
 }
 

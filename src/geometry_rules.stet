@@ -1,0 +1,54 @@
+// What the geometry unit makes of a model, with no lists that are reused and no shortcuts.
+// Nothing here runs, and the claims on `GeometryUnit` use its words.
+
+part of geometry
+
+// A model's packets depend on nothing but the model and the view.
+pub spec fn packets_for(view: View, model: Model) -> [Packet] {
+  opaque
+  model.mesh.faces().flat_map(face => face_packets(view, model, face))
+}
+
+spec fn face_packets(view: View, model: Model, face: Face) -> [Packet] {
+  opaque
+  vertices = model.mesh.vertices()
+  if not face.has_corners_in(vertices.size) { return [] }
+  [a, b, c] = face.corners
+  triangle_packets(
+    view,
+    face,
+    seen_at(view, place_of(model, vertices[a]), model.depth_bias),
+    seen_at(view, place_of(model, vertices[b]), model.depth_bias),
+    seen_at(view, place_of(model, vertices[c]), model.depth_bias),
+  )
+}
+
+spec fn triangle_packets(
+  view: View,
+  face: Face,
+  a: Transformed,
+  b: Transformed,
+  c: Transformed,
+) -> [Packet] {
+  require view.has_depth(a.depth), view.has_depth(b.depth), view.has_depth(c.depth)
+
+  if (a.outcode & b.outcode & c.outcode) != 0 { return [] }
+  bucket = view.bucket_for(a.depth + b.depth + c.depth)
+  if ((a.outcode | b.outcode | c.outcode) & needs_cutting) != 0 {
+    return view.cut_face(face, [a.point, b.point, c.point], bucket)
+  }
+
+  corners = [a.on_screen, b.on_screen, c.on_screen]
+  if view.can_see(corners, face) { [Packet { bucket, corners, paint: face.paint }] } else { [] }
+}
+
+// Where a model puts one of its vertices in the world.
+spec fn place_of(model: Model, vertex: Vertex) -> Vector {
+  Matrix.rotating(model.rotation).apply(vertex.vector()).plus(model.position.vector())
+}
+
+spec fn seen_at(view: View, place: Vector, depth_bias: i32) -> Transformed {
+  require place.is_within((1 << 31) + (1 << 20))
+
+  view.transform(place.minus(view.camera.position.vector()), depth_bias)
+}

@@ -9,8 +9,54 @@ pub spec fn packets_for(view: View, model: Model) -> [Packet] {
   model.mesh.faces().flat_map(face => face_packets(view, model, face))
 }
 
+// A face that's at least as deep as another is never in a nearer bucket, whichever of them is cut.
+pub proof fn deeper_faces_get_farther_buckets(
+  view: View,
+  model: Model,
+  face: Face,
+  deeper_model: Model,
+  deeper_face: Face,
+) {
+  require face.has_corners_in(model.mesh.vertices().size)
+  require deeper_face.has_corners_in(deeper_model.mesh.vertices().size)
+
+  spec depth = face_depth(view, model, face)
+  spec deeper_depth = face_depth(view, deeper_model, deeper_face)
+
+  require depth <= deeper_depth
+
+  claim every packet in face_packets(view, model, face) {
+    every deeper in face_packets(view, deeper_model, deeper_face) { packet.bucket <= deeper.bucket }
+  }
+
+  mul_monotonic(depth, deeper_depth, view.bucket_count)
+}
+
+// The total of its corners' depths, which is three times their mean.
+spec fn face_depth(view: View, model: Model, face: Face) -> Int {
+  require face.has_corners_in(model.mesh.vertices().size)
+
+  [a, b, c] = face.corners
+  vertices = model.mesh.vertices()
+  corner_depth(view, model, vertices[a])
+    + corner_depth(view, model, vertices[b])
+    + corner_depth(view, model, vertices[c])
+}
+
+spec fn corner_depth(view: View, model: Model, vertex: Vertex) -> Int {
+  view.sorting_depth(place_of(model, vertex).minus(view.camera.position.vector()), model.depth_bias)
+}
+
 spec fn face_packets(view: View, model: Model, face: Face) -> [Packet] {
   opaque
+
+  claim every packet in result {
+    packet.bucket < view.bucket_count
+      and view.is_bucket_for(packet.bucket, face_depth(view, model, face))
+  }
+
+  claim every packet in result { packet.paint.is_part_of(face.paint) }
+
   vertices = model.mesh.vertices()
   if not face.has_corners_in(vertices.size) { return [] }
   [a, b, c] = face.corners

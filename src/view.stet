@@ -33,7 +33,7 @@ pub fn View.new(camera: Camera, width: Side, height: Side, bucket_count: BucketC
 pub inline fn View.transform(self, offset: Vector, depth_bias: i32) -> Transformed {
   proved require offset.is_within(max_offset)
   claim never panics
-  claim @has_depth(result.depth)
+  claim result.depth == @sorting_depth(offset, depth_bias)
 
   seen = @to_view.apply(offset)
   point = @frustum.clip_point(seen)
@@ -47,6 +47,19 @@ pub inline fn View.transform(self, offset: Vector, depth_bias: i32) -> Transform
   // A corner that's too near or too far is sorted as if it were at that limit.
   depth = (seen.z + depth_bias).clamp(@camera.near, @camera.far - 1)
   Transformed { point, on_screen, outcode, depth }
+}
+
+// A corner's depth, with its model's bias, and held between the camera's near and far.
+pub spec fn View.sorting_depth(self, offset: Vector, depth_bias: Int) -> Int {
+  require offset.is_within(max_offset)
+  claim @has_depth(result)
+
+  min(max(@to_view.apply(offset).z + depth_bias, @camera.near), @camera.far - 1)
+}
+
+// The buckets divide the depths from 0 to the camera's far evenly. A total is three times a mean.
+pub spec fn View.is_bucket_for(self, bucket: Int, total_depth: Int) -> Bool {
+  bucket * (3 * @camera.far) <= total_depth * @bucket_count < (bucket + 1) * (3 * @camera.far)
 }
 
 pub spec fn View.has_depth(self, depth: Int) -> Bool { @camera.near <= depth < @camera.far }
@@ -87,7 +100,7 @@ pub fn View.cut_face(self, face: Face, points: [ClipPoint; 3], bucket: u16) -> L
 // A face's bucket comes from the mean depth of its three corners.
 pub fn View.bucket_for(self, total_depth: Int) -> u16 {
   proved require 0 <= total_depth < 3 * @camera.far
-  claim result < @bucket_count
+  claim result < @bucket_count and @is_bucket_for(result, total_depth)
 
   u16(total_depth * @bucket_count / (3 * Int(@camera.far)))
 }

@@ -4,7 +4,7 @@ import ./fixed { Rotation }
 import ./packet { Mapping, Paint, Texel }
 import ./picture { Color }
 import ./scene { Mesh, Position }
-import ./spans { each_span }
+import ./spans { Scanner }
 
 const gray = Paint.flat(Color(99, 99, 99))
 const upright = [Vertex(0, 0, 0), Vertex(0, 100, 0), Vertex(100, 0, 0)]
@@ -183,12 +183,12 @@ test "a face at one place gets the same packets, whatever its model's origin and
 fn expect_no_overlap(packets: [Packet]) {
   var runs = List<(Int, Int)>()
   for packet in packets {
-    _ = each_span(
-      packet.corners,
-      320,
-      240,
-      (y, left, right) => runs.push((y * 320 + left, y * 320 + right)),
-    )
+    var scanner = Scanner.of(packet.corners, 240) else continue
+    for y in scanner.row..scanner.end_row {
+      span = scanner.next_span()
+      (left, right) = (max(span.0, 0), min(span.1, 320))
+      if left < right { runs.push((y * 320 + left, y * 320 + right)) }
+    }
   }
 
   runs.sort_by_int(run => run.0)

@@ -3,7 +3,7 @@
 import ./gradient { Gradient }
 import ./packet { Mapping, Packet, Point, doubled_area }
 import ./picture { Color, Picture, Side }
-import ./spans { each_span }
+import ./spans { Scanner }
 import ./texture { Texture }
 import ./texture_axis { TextureAxis }
 
@@ -120,15 +120,25 @@ inline fn dimmed(bits: u16, strength: u8) -> u16 { ((bits & 31) * (u16(strength)
 
 // Paints a triangle with the blocks that `shade(x, y)` makes, and returns its number of pixels.
 inline fn Canvas.fill(edit self, corners: [Point; 3], shade: fn(Int, Int) -> [u16; lanes]) -> Int {
-  (width, height) = (@width, @height)
+  width = @width
   edit pixels = @pixels[..]
-  each_span(corners, width, height, (y, left, right) => {
-    var x = left
-    while x < right {
-      store(edit pixels, y * width + x, shade(x, y), right - x)
-      x += lanes
+  var scanner = Scanner.of(corners, @height) else return 0
+  var count = 0
+  for y in scanner.row..scanner.end_row {
+    span = scanner.next_span()
+    (left, right) = (max(span.0, 0), min(span.1, width))
+    if left < right {
+      var x = left
+      while x < right {
+        store(edit pixels, y * width + x, shade(x, y), right - x)
+        x += lanes
+      }
+
+      count += right - left
     }
-  })
+  }
+
+  count
 }
 
 // Stores the first `count` pixels of a block, or all of them if it has fewer.

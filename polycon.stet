@@ -8,6 +8,7 @@ pub module
 
 import ./src/assembly
 import ./src/buffer { PacketBuffer }
+import ./src/counts { count_up }
 import ./src/fixed
 import ./src/geometry { GeometryUnit }
 import ./src/packet
@@ -185,6 +186,6 @@ fn Painter.run(
     geometry_stall: stalls.geometry,
   }
 
-  @frames_painted += 1
+  count_up(edit @frames_painted, 1)
   (frame, stalls.painter)
 }

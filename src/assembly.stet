@@ -1,6 +1,7 @@
 // Fits a frame into one packet buffer, by dropping optional models.
 
 import ./buffer { PacketBuffer }
+import ./counts { count_up }
 import ./geometry { GeometryUnit }
 import ./scene { Camera, Model }
 
@@ -81,7 +82,7 @@ pub fn assemble(
 
     if model.is_optional { continue }
     unit.process(model)
-    needed += unit.packets.size
+    count_up(edit needed, unit.packets.size)
     if not buffer.add(index, unit.packets) { all_fit = false }
   }
 

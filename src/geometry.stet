@@ -1,5 +1,8 @@
 // The geometry unit, which turns a model into packets.
 
+must only panic explicitly
+
+import ./counts { count_up }
 import ./fixed { Matrix, Vector, identity }
 import ./frustum { needs_cutting }
 import ./packet { Packet }
@@ -52,11 +55,11 @@ pub fn GeometryUnit.process(edit self, model: Model) {
       @add_face(face)
     }
 
-    @work.faces += model.mesh.faces().size
+    count_up(edit @work.faces, model.mesh.faces().size)
   }
 
-  @work.models += 1
-  @work.vertices += @vertices.size
+  count_up(edit @work.models, 1)
+  count_up(edit @work.vertices, @vertices.size)
 }
 
 // Fills `vertices`, and returns the planes that all of them are outside.

@@ -1,5 +1,6 @@
 // The polygon painter. It has no depth memory, so each packet covers whatever was drawn before it.
 
+import ./counts { count_up }
 import ./gradient { Gradient }
 import ./packet { Mapping, Packet, Point, doubled_area }
 import ./picture { Color, Picture, Side }
@@ -47,13 +48,20 @@ pub fn Canvas.into_picture(take self) -> Picture {
 }
 
 pub fn Canvas.draw(edit self, packet: Packet, textures: [Texture]) {
-  @work.packets += 1
+  count_up(edit @work.packets, 1)
   if doubled_area(packet.corners) == 0 { return }
   match packet.paint {
-    :flat(color) => @work.flat_pixels += @draw_flat(packet.corners, color)
-    :smooth(colors) => @work.smooth_pixels += @draw_smooth(packet.corners, colors)
+    :flat(color) => {
+      pixels = @draw_flat(packet.corners, color)
+      count_up(edit @work.flat_pixels, pixels)
+    }
+    :smooth(colors) => {
+      pixels = @draw_smooth(packet.corners, colors)
+      count_up(edit @work.smooth_pixels, pixels)
+    }
     :textured(mapping) => {
-      @work.textured_pixels += @draw_textured(packet.corners, mapping, textures[mapping.texture])
+      pixels = @draw_textured(packet.corners, mapping, textures[mapping.texture])
+      count_up(edit @work.textured_pixels, pixels)
     }
   }
 }

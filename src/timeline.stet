@@ -4,6 +4,9 @@
 // start until the geometry unit has filled one. With two buffers, both happen at the same moment.
 // So the units start each round together, and the one that finishes first stalls until the swap.
 
+must only panic explicitly
+
+import ./counts { as_cycles, count_up }
 import ./geometry
 import ./painter
 import ./picture { Side }
@@ -33,29 +36,33 @@ pub fn geometry_time(
   stored_packets: Size,
   buckets: BucketCount,
 ) -> Size {
-  buckets * costs.bucket_clear
-    + work.models * costs.model
-    + work.vertices * costs.vertex
-    + work.faces * costs.face
-    + stored_packets * costs.packet_write
+  as_cycles(
+    i128(buckets) * costs.bucket_clear
+      + i128(work.models) * costs.model
+      + i128(work.vertices) * costs.vertex
+      + i128(work.faces) * costs.face
+      + i128(stored_packets) * costs.packet_write
+  )
 }
 
 pub fn painting_time(costs: Costs, work: painter.Work, buckets: BucketCount, rows: Side) -> Size {
-  rows * costs.row_clear
-    + buckets * costs.bucket_walk
-    + work.packets * costs.packet_setup
-    + work.flat_pixels * costs.flat_pixel
-    + work.smooth_pixels * costs.smooth_pixel
-    + work.textured_pixels * costs.textured_pixel
+  as_cycles(
+    i128(rows) * costs.row_clear
+      + i128(buckets) * costs.bucket_walk
+      + i128(work.packets) * costs.packet_setup
+      + i128(work.flat_pixels) * costs.flat_pixel
+      + i128(work.smooth_pixels) * costs.smooth_pixel
+      + i128(work.textured_pixels) * costs.textured_pixel
+  )
 }
 
 // How one unit has spent its time. `stalls` counts the times that it had to wait for the other.
 pub data Usage { busy_cycles: Int = 0, stall_cycles: Int = 0, stalls: Int = 0 }
 
 fn Usage.add_round(edit self, busy: Size, length: Size) {
-  @busy_cycles += busy
-  @stall_cycles += length - busy
-  if busy < length { @stalls += 1 }
+  count_up(edit @busy_cycles, busy)
+  count_up(edit @stall_cycles, length - busy)
+  if busy < length { count_up(edit @stalls, 1) }
 }
 
 pub type Timeline {
@@ -81,7 +88,7 @@ pub fn run_round(edit timeline: Timeline, geometry_cycles: Size, painter_cycles:
   claim records(old timeline.painter, timeline.painter, result.painter)
 
   length = max(geometry_cycles, painter_cycles)
-  timeline.cycles += length
+  count_up(edit timeline.cycles, length)
   timeline.geometry.add_round(geometry_cycles, length)
   timeline.painter.add_round(painter_cycles, length)
   Stalls { geometry: length - geometry_cycles, painter: length - painter_cycles }

@@ -32,6 +32,16 @@ pub inline fn Gradient.new(corners: [Point; 3], levels: [u8; 3]) -> Gradient {
 // Returns the level at the center of pixel (x + lane, y). The lane is separate so that a loop over
 // a block's pixels shares the rest of the sum.
 pub inline fn Gradient.level(self, x: Int, y: Int, lane: u32) -> u32 {
+  claim result == @level_at(x + lane, y)
+
   start = @at_origin +% @per_column *% u32.wrap(x) +% @per_row *% u32.wrap(y)
   (start +% @per_column *% lane) >> fraction_bits
+}
+
+pub spec fn Gradient.level_at(self, x: Int, y: Int) -> u32 {
+  opaque
+
+  claim result < 256
+
+  u32((@at_origin + @per_column * x + @per_row * y).floor_mod(1 << 32) >> fraction_bits)
 }

@@ -1,12 +1,15 @@
 // The polygon painter. It has no depth memory, so each packet covers whatever was drawn before it.
 
 import ./counts { count_up }
+import ./coverage { covered_is_inside, covers }
 import ./gradient { Gradient }
-import ./packet { Mapping, Packet, Point, doubled_area }
+import ./packet { Mapping, Packet, Point, Texel, doubled_area }
 import ./picture { Color, Picture, Side }
 import ./spans { Scanner }
 import ./texture { Texture }
-import ./texture_axis { TextureAxis }
+import ./texture_axis { TextureAxis, texel_is_exact, texel_under }
+
+part painter_rules
 
 // Pixels are painted in blocks of this many, which is one vector.
 const lanes = 16
@@ -36,7 +39,13 @@ pub data Work {
 
 // A picture that's being painted. Its pixels end with a spare block, so that a block can start at
 // any of the real ones.
-pub type Canvas { width: Side, height: Side, pixels: List<u16>, pub readonly work: Work = Work {} }
+pub type Canvas {
+  pub readonly width: Side,
+  pub readonly height: Side,
+  pub readonly pixels: List<u16>,
+  pub readonly work: Work = Work {},
+}
+  claim @pixels.size == @width * @height + lanes
 
 pub fn Canvas.new(width: Side, height: Side, background: Color) -> Canvas {
   Canvas { width, height, pixels: List.filled(width * height + lanes, background.pixel()) }
@@ -48,8 +57,28 @@ pub fn Canvas.into_picture(take self) -> Picture {
 }
 
 pub fn Canvas.draw(edit self, packet: Packet, textures: [Texture]) {
+  claim @width == old @width and @height == old @height
+  claim every at in 0..@width * @height {
+    (x, y) = (at % @width, at / @width)
+    @pixels[at]
+      == if covers(packet.corners, x, y) {
+        pixel_of(packet, textures, x, y)
+      } else {
+        (old @pixels)[at]
+      }
+  }
+
   count_up(edit @work.packets, 1)
-  if doubled_area(packet.corners) == 0 { return }
+  if doubled_area(packet.corners) == 0 {
+    prove every at in 0..@width * @height {
+      not covers(packet.corners, at % @width, at / @width)
+    } by {
+      covered_is_inside(packet.corners, at % @width, at / @width)
+    }
+
+    return
+  }
+
   match packet.paint {
     :flat(color) => {
       pixels = @draw_flat(packet.corners, color)
@@ -67,28 +96,54 @@ pub fn Canvas.draw(edit self, packet: Packet, textures: [Texture]) {
 }
 
 simd fn Canvas.draw_flat(edit self, corners: [Point; 3], color: Color) -> Int {
+  claim every at in 0..@width * @height {
+    (x, y) = (at % @width, at / @width)
+    @pixels[at] == if covers(corners, x, y) { color.pixel() } else { (old @pixels)[at] }
+  }
+
   block = [color.pixel(); lanes]
   @fill(corners, (_, _) => block)
 }
 
 simd fn Canvas.draw_smooth(edit self, corners: [Point; 3], colors: [Color; 3]) -> Int {
+  proved require doubled_area(corners) != 0
+  claim every at in 0..@width * @height {
+    (x, y) = (at % @width, at / @width)
+    @pixels[at]
+      == if covers(corners, x, y) { smooth_pixel(corners, colors, x, y) } else { (old @pixels)[at] }
+  }
+
   [a, b, c] = colors
   red = Gradient(corners, [a.red, b.red, c.red])
   green = Gradient(corners, [a.green, b.green, c.green])
   blue = Gradient(corners, [a.blue, b.blue, c.blue])
-  @fill(corners, (x, y) => {
-    var block = [u16(0); lanes]
-    for k in 0..lanes {
-      offset = dither_rows[y & 3][(x & 3) + k]
-      block[k] = u16(
-        (dithered(red.level(x, y, u32(k)), offset) << 10)
-          | (dithered(green.level(x, y, u32(k)), offset) << 5)
-          | dithered(blue.level(x, y, u32(k)), offset)
-      )
-    }
+  @fill(corners, (x, y) => smooth_block(red, green, blue, x, y))
+}
 
-    block
-  })
+inline fn smooth_block(
+  red: Gradient,
+  green: Gradient,
+  blue: Gradient,
+  x: Int,
+  y: Int,
+) -> [u16; lanes] {
+  claim never panics
+  claim every k in 0..lanes { result[k] == dithered_pixel(red, green, blue, x + k, y) }
+
+  var block = [u16(0); lanes]
+  for k in 0..lanes {
+    invariant every done in 0..k { block[done] == dithered_pixel(red, green, blue, x + done, y) }
+
+    offset = dither_rows[y & 3][(x & 3) + k]
+    prove offset == dither_tile[y & 3][(x + k).floor_mod(4)]
+    block[k] = u16(
+      (dithered(red.level(x, y, u32(k)), offset) << 10)
+        | (dithered(green.level(x, y, u32(k)), offset) << 5)
+        | dithered(blue.level(x, y, u32(k)), offset)
+    )
+  }
+
+  block
 }
 
 inline fn dithered(level: u32, offset: i32) -> i32 { (i32(level) + offset).clamp(0, 255) >> 3 }
@@ -99,22 +154,65 @@ simd fn Canvas.draw_textured(
   mapping: Mapping,
   texture: Texture,
 ) -> Int {
+  proved require doubled_area(corners) != 0
+  claim every at in 0..@width * @height {
+    (x, y) = (at % @width, at / @width)
+    @pixels[at]
+      == if covers(corners, x, y) {
+        textured_pixel(corners, mapping, texture, x, y)
+      } else {
+        (old @pixels)[at]
+      }
+  }
+
   [a, b, c] = mapping.corners
   u = TextureAxis(corners, [a.u, b.u, c.u])
   v = TextureAxis(corners, [a.v, b.v, c.v])
+  prove every at in 0..@width * @height {
+    every k in 0..lanes {
+      (x, y) = (at % @width, at / @width)
+      if k <= x and covers(corners, x, y) {
+        sampled_pixel(u, v, texture, mapping.tint, x - k, y, u64(k))
+          == textured_pixel(corners, mapping, texture, x, y)
+      }
+    }
+  } by {
+    texel_is_exact(corners, [a.u, b.u, c.u], at % @width - k, at / @width, u64(k))
+    texel_is_exact(corners, [a.v, b.v, c.v], at % @width - k, at / @width, u64(k))
+  }
+
+  @fill(corners, (x, y) => textured_block(u, v, texture, mapping.tint, x, y))
+}
+
+inline fn textured_block(
+  u: TextureAxis,
+  v: TextureAxis,
+  texture: Texture,
+  tint: Color,
+  x: Int,
+  y: Int,
+) -> [u16; lanes] {
+  claim never panics
+  claim every k in 0..lanes {
+    result[k] == sampled_pixel(u, v, texture, tint, x, y, u64(k))
+  }
+
   (last_column, last_row) = (u32(texture.width - 1), u32(texture.height - 1))
-  (texels, tint) = (texture.pixels[..], mapping.tint)
-  @fill(corners, (x, y) => {
-    var places = [u32(0); lanes], block = [u16(0); lanes]
-    for k in 0..lanes {
-      row = v.texel(x, y, u64(k)) & last_row
-      places[k] = row * (last_column + 1) + (u.texel(x, y, u64(k)) & last_column)
+  var places = [u32(0); lanes], block = [u16(0); lanes]
+  for k in 0..lanes {
+    invariant every done in 0..k {
+      texture.pixels.get(places[done])
+        == texture.pixel_at(u.texel(x, y, u64(done)), v.texel(x, y, u64(done)))
     }
 
-    for k in 0..lanes { block[k] = texels[places[k]] }
-    for k in 0..lanes { block[k] = tinted(block[k], tint) }
-    block
-  })
+    row = v.texel(x, y, u64(k)) & last_row
+    proof scaling_keeps_order(row, texture.height, texture.width)
+    places[k] = row * (last_column + 1) + (u.texel(x, y, u64(k)) & last_column)
+  }
+
+  for k in 0..lanes { block[k] = texture.pixels[places[k]] }
+  for k in 0..lanes { block[k] = tinted(block[k], tint) }
+  block
 }
 
 inline fn tinted(pixel: u16, tint: Color) -> u16 {
@@ -128,20 +226,46 @@ inline fn dimmed(bits: u16, strength: u8) -> u16 { ((bits & 31) * (u16(strength)
 
 // Paints a triangle with the blocks that `shade(x, y)` makes, and returns its number of pixels.
 inline fn Canvas.fill(edit self, corners: [Point; 3], shade: fn(Int, Int) -> [u16; lanes]) -> Int {
+  claim every at in 0..@width * @height {
+    (x, y) = (at % @width, at / @width)
+    if covers(corners, x, y) {
+      any k in 0..lanes { k <= x and @pixels[at] == shade(x - k, y)[k] }
+    } else {
+      @pixels[at] == (old @pixels)[at]
+    }
+  }
+
   width = @width
-  edit pixels = @pixels[..]
+  spec before = @pixels
+  spec height = @height
   var scanner = Scanner.of(corners, @height) else return 0
+  edit pixels = @pixels[..]
   var count = 0
+  spec end_row = scanner.end_row
   for y in scanner.row..scanner.end_row {
+    invariant scanner.scans(corners) and scanner.row == y and scanner.end_row == end_row
+    invariant 0 <= count <= y * 4096
+    invariant every at in 0..width * height {
+      (x, row) = (at % width, at / width)
+      if row < y and covers(corners, x, row) {
+        any k in 0..lanes { k <= x and pixels[at] == shade(x - k, row)[k] }
+      } else {
+        pixels[at] == before[at]
+      }
+    }
+
     span = scanner.next_span()
     (left, right) = (max(span.0, 0), min(span.1, width))
-    if left < right {
-      var x = left
-      while x < right {
-        store(edit pixels, y * width + x, shade(x, y), right - x)
-        x += lanes
-      }
+    proof scaling_keeps_order(y, height, width)
+    prove every at in 0..width * height {
+      (at / width == y) == (0 <= at - y * width < width)
+        and if at / width == y { at % width == at - y * width }
+    } by {
+      scaling_keeps_order(at / width, y, width)
+    }
 
+    if left < right {
+      fill_span(edit pixels, y * width, y, left, right, shade)
       count += right - left
     }
   }
@@ -149,9 +273,48 @@ inline fn Canvas.fill(edit self, corners: [Point; 3], shade: fn(Int, Int) -> [u1
   count
 }
 
+// Paints part of row y, whose first pixel is at `start`.
+inline fn fill_span(
+  edit pixels: [u16],
+  start: Int,
+  y: Int,
+  left: Int,
+  right: Int,
+  shade: fn(Int, Int) -> [u16; lanes],
+) {
+  proved require 0 <= start and 0 <= left < right and start + right + lanes <= pixels.size
+  claim every at in 0..pixels.size {
+    x = at - start
+    if left <= x < right {
+      any k in 0..lanes { k <= x and pixels[at] == shade(x - k, y)[k] }
+    } else {
+      pixels[at] == (old pixels)[at]
+    }
+  }
+
+  var next = left
+  while next < right {
+    invariant left <= next
+    invariant every at in 0..pixels.size {
+      x = at - start
+      if left <= x < min(next, right) {
+        any k in 0..lanes { k <= x and pixels[at] == shade(x - k, y)[k] }
+      } else {
+        pixels[at] == (old pixels)[at]
+      }
+    }
+
+    store(edit pixels, start + next, shade(next, y), right - next)
+    next += lanes
+  }
+}
+
 // Stores the first `count` pixels of a block, or all of them if it has fewer.
 inline fn store(edit pixels: [u16], at: Int, block: [u16; lanes], count: Int) {
   require 0 <= at <= pixels.size - lanes, count > 0
+  claim every i in 0..pixels.size {
+    pixels[i] == if at <= i < at + min(count, lanes) { block[i - at] } else { (old pixels)[i] }
+  }
 
   kept = i16(min(count, lanes))
   var merged = [u16(0); lanes]

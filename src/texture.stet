@@ -11,6 +11,13 @@ pub type Texture {
   internal readonly height: u16,
   internal readonly pixels: List<u16>,
 }
+  claim is_side(@width) and is_side(@height) and @pixels.size == @width * @height
+
+// A texture repeats.
+internal spec fn Texture.pixel_at(self, u: Int, v: Int) -> u16 {
+  opaque
+  @pixels.get(v % @height * @width + u % @width) else 0
+}
 
 pub data BadTexture { width: Int, height: Int, colors: Size }
 
@@ -23,6 +30,8 @@ BadTexture is Shown {
 
 // The colors are in rows from the top left.
 pub fn Texture.new(width: Int, height: Int, colors: [Color]) -> Texture fails BadTexture {
+  claim never panics
+
   if not (is_side(width) and is_side(height) and colors.size == width * height) {
     fail BadTexture { width, height, colors: colors.size }
   }

@@ -1,0 +1,92 @@
+// What a packet paints on each pixel that it covers, one at a time. Nothing here runs, and the
+// claims on `Canvas` use its words.
+
+part of painter
+
+pub spec fn pixel_of(packet: Packet, textures: [Texture], x: Int, y: Int) -> u16 {
+  opaque
+  match packet.paint {
+    :flat(color) => color.pixel()
+    :smooth(colors) => smooth_pixel(packet.corners, colors, x, y)
+    :textured(mapping) => {
+      texture = textures.get(mapping.texture) else return 0
+      textured_pixel(packet.corners, mapping, texture, x, y)
+    }
+  }
+}
+
+// A packet of a textured face, whole or cut, shows only texels that the face was given.
+pub proof fn shows_only_its_texels(
+  packet: Packet,
+  face: Mapping,
+  textures: [Texture],
+  x: Int,
+  y: Int,
+) {
+  require packet.paint.is_part_of(:textured(face)), face.texture < textures.size
+  require 0 <= x < 4096, 0 <= y < 4096, covers(packet.corners, x, y)
+  claim any texel: Texel {
+    face.has_texel(texel.u, texel.v)
+      and pixel_of(packet, textures, x, y)
+        == tinted(textures[face.texture].pixel_at(texel.u, texel.v), face.tint)
+  }
+
+  covered_is_inside(packet.corners, x, y)
+  if packet.paint is :textured(piece) {
+    [a, b, c] = piece.corners
+    (us, vs) = ([a.u, b.u, c.u], [a.v, b.v, c.v])
+    texel_is_exact(packet.corners, us, x, y, 0)
+    texel_is_exact(packet.corners, vs, x, y, 0)
+    texel =
+      Texel(u8(texel_under(packet.corners, us, x, y)), u8(texel_under(packet.corners, vs, x, y)))
+    prove face.has_texel(texel.u, texel.v)
+    prove pixel_of(packet, textures, x, y)
+      == tinted(textures[face.texture].pixel_at(texel.u, texel.v), face.tint)
+  }
+}
+
+spec fn smooth_pixel(corners: [Point; 3], colors: [Color; 3], x: Int, y: Int) -> u16 {
+  if doubled_area(corners) == 0 { return 0 }
+  [a, b, c] = colors
+  red = Gradient(corners, [a.red, b.red, c.red])
+  green = Gradient(corners, [a.green, b.green, c.green])
+  blue = Gradient(corners, [a.blue, b.blue, c.blue])
+  dithered_pixel(red, green, blue, x, y)
+}
+
+spec fn dithered_pixel(red: Gradient, green: Gradient, blue: Gradient, x: Int, y: Int) -> u16 {
+  opaque
+  offset = dither_tile[y.floor_mod(4)][x.floor_mod(4)]
+  u16(
+    (dithered(red.level_at(x, y), offset) << 10)
+      | (dithered(green.level_at(x, y), offset) << 5)
+      | dithered(blue.level_at(x, y), offset)
+  )
+}
+
+spec fn textured_pixel(
+  corners: [Point; 3],
+  mapping: Mapping,
+  texture: Texture,
+  x: Int,
+  y: Int,
+) -> u16 {
+  opaque
+  [a, b, c] = mapping.corners
+  u = texel_under(corners, [a.u, b.u, c.u], x, y)
+  v = texel_under(corners, [a.v, b.v, c.v], x, y)
+  tinted(texture.pixel_at(u, v), mapping.tint)
+}
+
+spec fn sampled_pixel(
+  u: TextureAxis,
+  v: TextureAxis,
+  texture: Texture,
+  tint: Color,
+  x: Int,
+  y: Int,
+  lane: u64,
+) -> u16 {
+  opaque
+  tinted(texture.pixel_at(u.texel(x, y, lane), v.texel(x, y, lane)), tint)
+}

@@ -2,8 +2,11 @@
 
 import ./buffer { PacketBuffer }
 import ./counts { count_up }
-import ./geometry { GeometryUnit }
+import ./geometry { GeometryUnit, packets_for }
 import ./scene { Camera, Model }
+import ./view { View }
+
+part assembly_rules
 
 // The required models alone take more packets than a buffer holds.
 pub data OutOfSpace { needed: Int, capacity: Size }
@@ -24,6 +27,8 @@ pub fn assemble(
   camera: Camera,
   models: [Model],
 ) -> List<Size> fails OutOfSpace {
+  spec view = old unit.view
+
   proved require not buffer.is_sealed
   claim buffer.is_sealed == succeeds and buffer.capacity == old buffer.capacity
 
@@ -67,6 +72,16 @@ pub fn assemble(
     every owner in buffer.owners { owner < models.size and not models[owner].is_optional }
   }
 
+  // The models alone decide what's refused, what's dropped and what's stored.
+  claim fails == (required_packets(view, models) > buffer.capacity)
+  claim if fails OutOfSpace { needed, capacity } {
+    needed == required_packets(view, models) and capacity == buffer.capacity
+  }
+
+  claim if succeeds { are_the_farthest(camera, models, result) }
+  claim if succeeds { are_just_enough(view, models, result, buffer.capacity) }
+  claim if succeeds { has_kept_models(buffer, view, models, result) }
+
   buffer.open(models.size)
   var needed = 0, all_fit = true
   for index, model in models {
@@ -80,6 +95,20 @@ pub fn assemble(
       }
     }
 
+    invariant unit.view == view and buffer.spans.size == models.size
+    invariant needed == required_packets(view, models[..index])
+    invariant if all_fit { needed == buffer.packets.size } else { needed > buffer.capacity }
+    invariant if all_fit {
+      every other in 0..models.size {
+        buffer.packets_of(other)
+          == if other < index and not models[other].is_optional {
+            packets_for(view, models[other])
+          } else {
+            []
+          }
+      }
+    }
+
     if model.is_optional { continue }
     unit.process(model)
     count_up(edit needed, unit.packets.size)
@@ -90,6 +119,7 @@ pub fn assemble(
 
   var waiting = farthest_first(camera, models)
   spec ranked = waiting
+  prove kept_packets(view, models, waiting) == required_packets(view, models)
   while waiting.last() is some(nearest) {
     invariant waiting.size <= ranked.size and waiting == ranked[..waiting.size]
     invariant every index in waiting { not buffer.owners.has(index) }
@@ -99,10 +129,12 @@ pub fn assemble(
       waiting.has(index) or PacketBuffer.add(model: index) returned true
     }
 
+    invariant unit.view == view and has_kept_models(buffer, view, models, waiting)
     decreases waiting.size
 
     unit.process(models[nearest])
     if not buffer.add(nearest, unit.packets) { break }
+    proof keeping_adds_packets(view, models, waiting, waiting[..waiting.size - 1], nearest)
     _ = waiting.pop()
   }
 
@@ -125,6 +157,8 @@ fn farthest_first(camera: Camera, models: [Model]) -> List<Size> {
         and camera.squared_distance(models[result[i]]) >= camera.squared_distance(models[result[j]])
     }
   }
+
+  claim are_the_farthest(camera, models, result)
 
   var ranks = List<Rank>()
   for index, model in models {

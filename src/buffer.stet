@@ -56,6 +56,11 @@ pub fn PacketBuffer.add(edit self, model: Size, packets: [Packet]) -> Bool {
     identical(self, old self)
   }
 
+  claim every other in 0..@spans.size {
+    @packets_of(other)
+      == if result and other == model { packets } else { (old self).packets_of(other) }
+  }
+
   if packets.size > @capacity - @packets.size { return false }
   @spans[model] = Span { start: @packets.size, end: @packets.size + packets.size }
   @packets.extend(packets)
@@ -68,6 +73,7 @@ pub fn PacketBuffer.add(edit self, model: Size, packets: [Packet]) -> Bool {
 pub fn PacketBuffer.seal(edit self) {
   proved require not @is_sealed
   claim @is_sealed and @packets == old @packets and @owners == old @owners
+  claim @spans == old @spans
 
   @table.clear()
   for model, span in reverse @spans {
@@ -109,6 +115,12 @@ pub fn PacketBuffer.paint(edit self, edit canvas: Canvas, textures: [Texture]) {
   }
 
   @is_sealed = false
+}
+
+pub spec fn PacketBuffer.packets_of(self, model: Int) -> [Packet] {
+  opaque
+  span = @spans.get(model) else return []
+  @packets[span.start..span.end]
 }
 
 pub spec fn PacketBuffer.is_drawn_before(self, a: Int, b: Int) -> Bool {

@@ -1,0 +1,74 @@
+// Which models a frame keeps. Nothing here runs, and the claims on `assemble` use its words.
+
+part of assembly
+
+pub spec fn required_packets(view: View, models: [Model]) -> Int {
+  models.sum(model => if model.is_optional { 0 } else { packets_for(view, model).size })
+}
+
+pub spec fn kept_packets(view: View, models: [Model], dropped: [Size]) -> Int {
+  opaque
+  range_list(0, models.size)
+    .sum(index => if dropped.has(index) { 0 } else { packets_for(view, models[index]).size })
+}
+
+// Whether these are the farthest of the optional models, from far to near.
+pub spec fn are_the_farthest(camera: Camera, models: [Model], dropped: [Size]) -> Bool {
+  (every gone in dropped { gone < models.size and models[gone].is_optional })
+    and (every j in 0..dropped.size {
+      every i in 0..j { is_farther(camera, models, dropped[i], dropped[j]) }
+    })
+    and every index, model in models {
+      if model.is_optional and not dropped.has(index) {
+        every gone in dropped { is_farther(camera, models, gone, index) }
+      }
+    }
+}
+
+// Of two models at one distance, the later in the list counts as farther.
+spec fn is_farther(camera: Camera, models: [Model], a: Int, b: Int) -> Bool {
+  require 0 <= a < models.size, 0 <= b < models.size
+
+  (to_a, to_b) = (camera.squared_distance(models[a]), camera.squared_distance(models[b]))
+  to_a > to_b or (to_a == to_b and a > b)
+}
+
+// Whether the rest fit, and wouldn't if the last of these were kept too.
+pub spec fn are_just_enough(view: View, models: [Model], dropped: [Size], capacity: Int) -> Bool {
+  room = capacity - kept_packets(view, models, dropped)
+  room >= 0
+    and if dropped.last() is some(nearest) {
+      nearest < models.size and packets_for(view, models[nearest]).size > room
+    } else {
+      true
+    }
+}
+
+// Whether a buffer has all the packets of each model that's kept, and nothing else.
+pub spec fn has_kept_models(
+  buffer: PacketBuffer,
+  view: View,
+  models: [Model],
+  dropped: [Size],
+) -> Bool {
+  buffer.spans.size == models.size
+    and buffer.packets.size == kept_packets(view, models, dropped)
+    and every index, model in models {
+      buffer.packets_of(index) == if dropped.has(index) { [] } else { packets_for(view, model) }
+    }
+}
+
+proof fn keeping_adds_packets(
+  view: View,
+  models: [Model],
+  dropped: [Size],
+  fewer: [Size],
+  kept: Size,
+) {
+  require kept < models.size, dropped == fewer + [kept], not fewer.has(kept)
+  claim kept_packets(view, models, fewer)
+    == kept_packets(view, models, dropped) + packets_for(view, models[kept]).size
+
+  unfold kept_packets(view, models, fewer)
+  unfold kept_packets(view, models, dropped)
+}

@@ -3,10 +3,13 @@
 // The geometry unit opens a buffer, adds models to it and seals it. From then on it belongs to the
 // painter, and only painting it gives it back.
 
+import ./coverage { covers }
 import ./ordering { OrderingTable }
 import ./packet { Packet }
-import ./painter { Canvas }
+import ./painter { Canvas, pixel_of }
 import ./texture { Texture }
+
+part proofs/buffer
 
 // The addresses of one model's packets.
 pub data Span { start: Size = 0, end: Size = 0 }
@@ -108,13 +111,69 @@ pub fn PacketBuffer.paint(edit self, edit canvas: Canvas, textures: [Texture]) {
     packet == (old @packets)[(old self).drawing_order()[Canvas.draw.calls.size]]
   }
 
-  for drawn, address in @drawing_order() {
+  claim canvas.width == old canvas.width and canvas.height == old canvas.height
+  claim every at in 0..canvas.width * canvas.height {
+    (x, y) = (at % canvas.width, at / canvas.width)
+    (old self).shows(textures, x, y, (old canvas.pixels)[at], canvas.pixels[at])
+  }
+
+  order = @drawing_order()
+  for drawn, address in order {
     invariant Canvas.draw.calls.size == drawn
+    invariant canvas.width == old canvas.width and canvas.height == old canvas.height
+    invariant every at in 0..canvas.width * canvas.height {
+      (x, y) = (at % canvas.width, at / canvas.width)
+      canvas.pixels[at]
+        == overlaid(@packets, order[..drawn], textures, x, y, (old canvas.pixels)[at])
+    }
 
     canvas.draw(@packets[address], textures)
   }
 
+  prove every at in 0..canvas.width * canvas.height {
+    @shows(
+      textures,
+      at % canvas.width,
+      at / canvas.width,
+      (old canvas.pixels)[at],
+      canvas.pixels[at],
+    )
+  } by {
+    last_is_on_top(
+      self,
+      order,
+      textures,
+      at % canvas.width,
+      at / canvas.width,
+      (old canvas.pixels)[at],
+    )
+  }
+
   @is_sealed = false
+}
+
+// Whether a pixel is that of the top packet that covers it, or if none does, what was there before.
+pub spec fn PacketBuffer.shows(
+  self,
+  textures: [Texture],
+  x: Int,
+  y: Int,
+  before: u16,
+  pixel: u16,
+) -> Bool {
+  opaque
+  (pixel == before and every packet in @packets { not covers(packet.corners, x, y) })
+    or any top, packet in @packets {
+      @is_on_top(top, x, y) and pixel == pixel_of(packet, textures, x, y)
+    }
+}
+
+pub spec fn PacketBuffer.is_on_top(self, top: Int, x: Int, y: Int) -> Bool {
+  0 <= top < @packets.size
+    and covers(@packets[top].corners, x, y)
+    and every other, packet in @packets {
+      if other != top and covers(packet.corners, x, y) { @is_drawn_before(other, top) }
+    }
 }
 
 pub spec fn PacketBuffer.packets_of(self, model: Int) -> [Packet] {

@@ -6,7 +6,9 @@
 
 pub module
 
-import ./src/assembly
+import ./src/assembly {
+  are_just_enough, are_the_farthest, has_kept_models, kept_packets, required_packets,
+}
 import ./src/buffer { PacketBuffer }
 import ./src/counts { count_up }
 import ./src/fixed
@@ -15,9 +17,10 @@ import ./src/packet
 import ./src/painter { Canvas }
 import ./src/picture
 import ./src/scene
+import ./src/submission { Submission, buffer_shows_submission }
 import ./src/texture
-import ./src/timeline { geometry_time, painting_time, run_round }
-import ./src/view
+import ./src/timeline { geometry_time, is_after_round, painting_time, run_round }
+import ./src/view { View }
 
 pub type Camera = scene.Camera
 pub type Model = scene.Model
@@ -79,6 +82,7 @@ pub data Frame {
 
 // What's known of a frame that's waiting for the painter.
 type Assembled {
+  submission: ProofOnly<Submission>,
   background: Color,
   dropped: List<Size>,
   geometry_cycles: Size,
@@ -103,12 +107,19 @@ pub type Pipeline {
   claim not @free_buffer.is_sealed
   claim @free_buffer.capacity == @settings.packets_per_buffer
   claim @painter.buffer.capacity == @settings.packets_per_buffer
+  claim @painter.has_its_frame(@settings)
+  claim every pub method {
+    @settings == old @settings and identical(@painter.textures, old @painter.textures)
+  }
 
 // The textures can't be changed later, so they can't change under a frame that's waiting.
 pub fn Pipeline.new(
   settings: Settings = Settings {},
   take textures: List<Texture> = [],
 ) -> Pipeline {
+  claim result.settings == settings and identical(result.painter.textures, textures)
+  claim result.painter.waiting is none and result.painter.frames_painted == 0
+
   empty = PacketBuffer(settings.packets_per_buffer, settings.buckets)
   Pipeline { settings, free_buffer: empty, painter: Painter { textures, buffer: empty } }
 }
@@ -132,6 +143,20 @@ pub fn Pipeline.submit(
     identical(self, Pipeline { ..old self, free_buffer: @free_buffer })
   }
 
+  // This frame now waits, and the one that was waiting comes back as it was submitted.
+  claim if succeeds and @painter.waiting is some(next) {
+    identical(next.submission, Submission { view: view_of(@settings, camera), models, background })
+      and next.painter_stall == max(next.geometry_cycles - (result?.painter_cycles else 0), 0)
+      and (old @painter).gives(result, @settings, next.geometry_cycles)
+      and @painter.frames_painted == old @painter.frames_painted + Int(result is not none)
+      and is_after_round(
+        @timeline,
+        old @timeline,
+        next.geometry_cycles,
+        result?.painter_cycles else 0,
+      )
+  }
+
   for index, model in models {
     if model.mesh.last_texture() is some(highest) and highest >= @painter.textures.size {
       fail MissingTexture { model: index, texture: highest }
@@ -145,7 +170,14 @@ pub fn Pipeline.submit(
   (frame, painter_stall) = @painter.run(edit @timeline, @settings, geometry_cycles)
 
   swap(edit @free_buffer, edit @painter.buffer)
-  @painter.waiting = Assembled { background, dropped, geometry_cycles, painter_stall }
+  @painter.waiting = Assembled {
+    submission: proof_only(Submission { view: unit.view, models, background }),
+    background,
+    dropped,
+    geometry_cycles,
+    painter_stall,
+  }
+
   frame
 }
 
@@ -155,6 +187,9 @@ pub fn Pipeline.flush(edit self) -> Frame? {
   claim @painter.waiting is none and (result is none) == (old @painter.waiting is none)
   claim PacketBuffer.paint.calls.size == Int(result is not none)
   claim if result is some(frame) { frame.packets <= @settings.packets_per_buffer }
+  claim (old @painter).gives(result, @settings, 0)
+  claim @painter.frames_painted == old @painter.frames_painted + Int(result is not none)
+  claim is_after_round(@timeline, old @timeline, 0, result?.painter_cycles else 0)
 
   @painter.run(edit @timeline, @settings, 0).0
 }
@@ -167,11 +202,36 @@ fn Painter.run(
   settings: Settings,
   geometry_cycles: Size,
 ) -> (Frame?, Size) {
+  proved require @has_its_frame(settings)
+  claim (old self).gives(result.0, settings, geometry_cycles)
+  claim result.1 == max(geometry_cycles - (result.0?.painter_cycles else 0), 0)
+  claim is_after_round(time, old time, geometry_cycles, result.0?.painter_cycles else 0)
+
   assembled = @waiting.take() else return (none, run_round(edit time, geometry_cycles, 0).painter)
 
   var canvas = Canvas(settings.width, settings.height, assembled.background)
   packets = @buffer.packets.size
   @buffer.paint(edit canvas, @textures)
+  prove every at in 0..settings.width * settings.height {
+    assembled.submission.shows(
+      assembled.dropped,
+      @textures,
+      at % settings.width,
+      at / settings.width,
+      canvas.pixels[at],
+    )
+  } by {
+    buffer_shows_submission(
+      old @buffer,
+      assembled.submission,
+      assembled.dropped,
+      @textures,
+      at % settings.width,
+      at / settings.width,
+      canvas.pixels[at],
+    )
+  }
+
   painter_cycles = painting_time(settings.costs, canvas.work, settings.buckets, settings.height)
   stalls = run_round(edit time, geometry_cycles, painter_cycles)
 
@@ -188,4 +248,48 @@ fn Painter.run(
 
   count_up(edit @frames_painted, 1)
   (frame, stalls.painter)
+}
+
+// Whether this is the frame that's waiting, painted while the geometry unit is busy for this long.
+spec fn Painter.gives(self, painted: Frame?, settings: Settings, geometry_cycles: Int) -> Bool {
+  waiting = @waiting else return painted is none
+  frame = painted else return false
+  frame.number == @frames_painted
+    and frame.dropped == waiting.dropped
+    and drops_rightly(waiting.submission, frame.dropped, settings)
+    and frame.packets
+      == kept_packets(waiting.submission.view, waiting.submission.models, frame.dropped)
+    and frame.geometry_cycles == waiting.geometry_cycles
+    and frame.painter_stall == waiting.painter_stall
+    and frame.geometry_stall == max(frame.painter_cycles - geometry_cycles, 0)
+    and (frame.picture.width, frame.picture.height) == (settings.width, settings.height)
+    and every at, pixel in frame.picture.pixels {
+      waiting.submission.shows(
+        frame.dropped,
+        @textures,
+        at % settings.width,
+        at / settings.width,
+        pixel,
+      )
+    }
+}
+
+// Whether the painter's buffer has the frame that's waiting, just as it was submitted.
+spec fn Painter.has_its_frame(self, settings: Settings) -> Bool {
+  waiting = @waiting else return true
+  waiting.background == waiting.submission.background
+    and drops_rightly(waiting.submission, waiting.dropped, settings)
+    and has_kept_models(
+      @buffer, waiting.submission.view, waiting.submission.models, waiting.dropped,
+    )
+}
+
+spec fn drops_rightly(submission: Submission, dropped: [Size], settings: Settings) -> Bool {
+  opaque
+  are_the_farthest(submission.view.camera, submission.models, dropped)
+    and are_just_enough(submission.view, submission.models, dropped, settings.packets_per_buffer)
+}
+
+spec fn view_of(settings: Settings, camera: Camera) -> View {
+  View(camera, settings.width, settings.height, settings.buckets)
 }

@@ -94,6 +94,18 @@ pub fn run_round(edit timeline: Timeline, geometry_cycles: Size, painter_cycles:
   Stalls { geometry: length - geometry_cycles, painter: length - painter_cycles }
 }
 
+// Whether one round, in which the units were busy for these cycles, led from `before` to `after`.
+pub spec fn is_after_round(
+  after: Timeline,
+  before: Timeline,
+  geometry_cycles: Int,
+  painter_cycles: Int,
+) -> Bool {
+  after.cycles == before.cycles + max(geometry_cycles, painter_cycles)
+    and records(before.geometry, after.geometry, max(painter_cycles - geometry_cycles, 0))
+    and records(before.painter, after.painter, max(geometry_cycles - painter_cycles, 0))
+}
+
 spec fn records(before: Usage, after: Usage, stall: Int) -> Bool {
   after.stall_cycles == before.stall_cycles + stall
     and after.stalls == before.stalls + Int(stall > 0)

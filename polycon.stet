@@ -143,6 +143,21 @@ pub fn Pipeline.submit(
     identical(self, Pipeline { ..old self, free_buffer: @free_buffer })
   }
 
+  // A frame is refused for these two reasons, and no other.
+  claim (fails MissingTexture)
+    == any model in models { not model.mesh.is_loaded(@painter.textures.size) }
+  claim if fails MissingTexture { model, texture } {
+    model < models.size
+      and models[model].mesh.last_texture() == texture
+      and texture >= @painter.textures.size
+  }
+
+  claim if fails OutOfSpace { needed, capacity } {
+    capacity == @settings.packets_per_buffer
+      and needed > capacity
+      and needed == required_packets(view_of(@settings, camera), models)
+  }
+
   // This frame now waits, and the one that was waiting comes back as it was submitted.
   claim if succeeds and @painter.waiting is some(next) {
     identical(next.submission, Submission { view: view_of(@settings, camera), models, background })

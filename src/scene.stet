@@ -33,14 +33,14 @@ pub type Mesh { shape: Frozen<Shape> }
 
 type Shape { vertices: List<Vertex>, faces: List<Face>, middle: Vertex, last_texture: u16? }
   claim every face in @faces { face.has_corners_in(@vertices.size) }
-  claim every face in @faces { face.paint.is_loaded(texture_count(@last_texture)) }
+  claim every face in @faces { face.paint.is_loaded(textures_needed(@last_texture)) }
   claim if @last_texture is some(highest) {
     any face in @faces {
       face.paint is :textured(mapping) and mapping.texture == highest
     }
   }
 
-spec fn texture_count(last_texture: u16?) -> Int {
+spec fn textures_needed(last_texture: u16?) -> Int {
   if last_texture is some(highest) { highest + 1 } else { 0 }
 }
 
@@ -85,7 +85,17 @@ pub fn Mesh.vertices(self) -> [Vertex] { @shape.vertices }
 pub fn Mesh.faces(self) -> [Face] { @shape.faces }
 
 // Returns the highest index of a texture that any face uses.
-pub fn Mesh.last_texture(self) -> u16? { @shape.last_texture }
+pub fn Mesh.last_texture(self) -> u16? {
+  claim every count: Size { @is_loaded(count) == (textures_needed(result) <= count) }
+
+  @shape.last_texture
+}
+
+// Whether a pipeline with this many textures can paint all of its faces.
+pub spec fn Mesh.is_loaded(self, texture_count: Int) -> Bool {
+  opaque
+  every face in @faces() { face.paint.is_loaded(texture_count) }
+}
 
 // A mesh that's turned about its origin, and then moved. Only an optional model can be dropped.
 pub data Model {

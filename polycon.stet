@@ -6,11 +6,14 @@
 
 pub module
 
+must only panic explicitly
+
 import ./src/assembly {
-  are_just_enough, are_the_farthest, has_kept_models, kept_packets, required_packets,
+  are_just_enough, are_the_farthest, has_kept_models, kept_models_are_loaded, kept_packets,
+  required_packets,
 }
 import ./src/buffer { PacketBuffer }
-import ./src/counts { count_up }
+import ./src/counts { count_is_full, count_up }
 import ./src/fixed
 import ./src/geometry { GeometryUnit }
 import ./src/packet
@@ -97,6 +100,7 @@ type Painter {
   frames_painted: Int = 0,
 }
   claim @buffer.is_sealed == (@waiting is not none)
+  claim if @buffer.is_sealed { @buffer.is_loaded(@textures.size) }
 
 pub type Pipeline {
   pub readonly settings: Settings,
@@ -107,6 +111,8 @@ pub type Pipeline {
   claim not @free_buffer.is_sealed
   claim @free_buffer.capacity == @settings.packets_per_buffer
   claim @painter.buffer.capacity == @settings.packets_per_buffer
+  claim @free_buffer.bucket_count() == @settings.buckets
+  claim @painter.buffer.bucket_count() == @settings.buckets
   claim @painter.has_its_frame(@settings)
   claim every pub method {
     @settings == old @settings and identical(@painter.textures, old @painter.textures)
@@ -117,6 +123,7 @@ pub fn Pipeline.new(
   settings: Settings = Settings {},
   take textures: List<Texture> = [],
 ) -> Pipeline {
+  claim never panics
   claim result.settings == settings and identical(result.painter.textures, textures)
   claim result.painter.waiting is none and result.painter.frames_painted == 0
 
@@ -132,6 +139,8 @@ pub fn Pipeline.submit(
   models: [Model],
   background: Color = Color(0, 0, 0),
 ) -> Frame? fails OutOfSpace | MissingTexture {
+  claim never panics except [count_is_full]
+  claim terminates
   claim before PacketBuffer.paint(buffer, _, _) { identical(buffer, old @painter.buffer) }
   claim if succeeds {
     @painter.waiting is not none and (result is none) == (old @painter.waiting is none)
@@ -180,6 +189,7 @@ pub fn Pipeline.submit(
 
   var unit = GeometryUnit(camera, @settings.width, @settings.height, @settings.buckets)
   dropped = assembly.assemble(edit @free_buffer, edit unit, camera, models)
+  proof kept_models_are_loaded(@free_buffer, unit.view, models, dropped, @painter.textures.size)
   stored = @free_buffer.packets.size
   geometry_cycles = geometry_time(@settings.costs, unit.work, stored, @settings.buckets)
   (frame, painter_stall) = @painter.run(edit @timeline, @settings, geometry_cycles)
@@ -198,6 +208,8 @@ pub fn Pipeline.submit(
 
 // Paints the frame that's waiting, if any, while the geometry unit stalls.
 pub fn Pipeline.flush(edit self) -> Frame? {
+  claim never panics except [count_is_full]
+  claim terminates
   claim before PacketBuffer.paint(buffer, _, _) { identical(buffer, old @painter.buffer) }
   claim @painter.waiting is none and (result is none) == (old @painter.waiting is none)
   claim PacketBuffer.paint.calls.size == Int(result is not none)

@@ -2,7 +2,7 @@
 
 import ./buffer { PacketBuffer }
 import ./counts { count_up }
-import ./geometry { GeometryUnit, packets_for }
+import ./geometry { GeometryUnit, packets_are_loaded, packets_for }
 import ./scene { Camera, Model }
 import ./view { View }
 
@@ -29,7 +29,8 @@ pub fn assemble(
 ) -> List<Size> fails OutOfSpace {
   spec view = old unit.view
 
-  proved require not buffer.is_sealed
+  proved require not buffer.is_sealed and buffer.bucket_count() == view.bucket_count
+  claim buffer.bucket_count() == view.bucket_count
   claim buffer.is_sealed == succeeds and buffer.capacity == old buffer.capacity
 
   // A model is either stored, or else it's optional, is reported and has no packet in the buffer.

@@ -72,3 +72,22 @@ proof fn keeping_adds_packets(
   unfold kept_packets(view, models, fewer)
   unfold kept_packets(view, models, dropped)
 }
+
+pub proof fn kept_models_are_loaded(
+  buffer: PacketBuffer,
+  view: View,
+  models: [Model],
+  dropped: [Size],
+  texture_count: Int,
+) {
+  require has_kept_models(buffer, view, models, dropped)
+  require every model in models { model.mesh.is_loaded(texture_count) }
+  claim buffer.is_loaded(texture_count)
+
+  prove every address, packet in buffer.packets { packet.paint.is_loaded(texture_count) } by {
+    owner = buffer.owners[address]
+    packets_are_loaded(view, models[owner], texture_count)
+    unfold buffer.packets_of(owner)
+    prove packets_for(view, models[owner]).get(address - buffer.spans[owner].start) == packet
+  }
+}

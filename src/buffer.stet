@@ -24,14 +24,18 @@ pub type PacketBuffer {
 }
   claim @packets.size <= @capacity and @owners.size == @packets.size
   claim spans_match(@spans, @owners)
+  claim every packet in @packets { packet.bucket < @table.heads.size }
   claim if @is_sealed { has_linked(@table, @packets, @owners, 0, 0) }
-  claim every pub method { @capacity == old @capacity }
+  claim every pub method {
+    @capacity == old @capacity and @bucket_count() == (old self).bucket_count()
+  }
   claim every pub method except [paint] {
     if old @is_sealed { identical(self, old self) }
   }
 
 pub fn PacketBuffer.new(capacity: Size, bucket_count: Size) -> PacketBuffer {
   claim result.capacity == capacity and not result.is_sealed
+  claim result.bucket_count() == bucket_count
 
   PacketBuffer { capacity, table: OrderingTable(bucket_count) }
 }
@@ -51,6 +55,7 @@ pub fn PacketBuffer.open(edit self, model_count: Size) {
 pub fn PacketBuffer.add(edit self, model: Size, packets: [Packet]) -> Bool {
   require model < @spans.size
   proved require not @is_sealed and not @owners.has(model)
+  proved require every packet in packets { packet.bucket < @bucket_count() }
   claim result == (old @packets.size + packets.size <= @capacity)
   claim not @is_sealed and @spans.size == old @spans.size
   claim if result {
@@ -104,7 +109,7 @@ pub fn PacketBuffer.drawing_order(self) -> List<Size> {
 
 // Draws each packet, from back to front, and then frees the buffer for another frame.
 pub fn PacketBuffer.paint(edit self, edit canvas: Canvas, textures: [Texture]) {
-  proved require @is_sealed
+  proved require @is_sealed and @is_loaded(textures.size)
   claim not @is_sealed
   claim Canvas.draw.calls.size == (old self).drawing_order().size
   claim before Canvas.draw(_, packet, _) {
@@ -174,6 +179,12 @@ pub spec fn PacketBuffer.is_on_top(self, top: Int, x: Int, y: Int) -> Bool {
     and every other, packet in @packets {
       if other != top and covers(packet.corners, x, y) { @is_drawn_before(other, top) }
     }
+}
+
+pub spec fn PacketBuffer.bucket_count(self) -> Int { @table.heads.size }
+
+pub spec fn PacketBuffer.is_loaded(self, texture_count: Int) -> Bool {
+  every packet in @packets { packet.paint.is_loaded(texture_count) }
 }
 
 pub spec fn PacketBuffer.packets_of(self, model: Int) -> [Packet] {

@@ -1,8 +1,6 @@
 // The geometry unit's arithmetic: whole-number vectors, and matrices with 12 fraction bits.
 // Products are rounded down at each step, which is what makes slowly moving models tremble.
 
-must only panic explicitly
-
 import math { tau }
 
 part proofs/fixed

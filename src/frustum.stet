@@ -1,8 +1,6 @@
 // The space in which a point can be projected onto the screen, and the cutting of triangles that
 // reach outside it.
 
-must only panic explicitly
-
 import ./fixed { Vector }
 import ./packet { Point }
 import ./picture { Side }

@@ -1,7 +1,5 @@
 // The geometry unit, which turns a model into packets.
 
-must only panic explicitly
-
 import ./counts { count_up }
 import ./fixed { Matrix, Vector, identity }
 import ./frustum { needs_cutting }

@@ -6,7 +6,19 @@ part of geometry
 // A model's packets depend on nothing but the model and the view.
 pub spec fn packets_for(view: View, model: Model) -> [Packet] {
   opaque
+
+  claim every packet in result { packet.bucket < view.bucket_count }
+
   model.mesh.faces().flat_map(face => face_packets(view, model, face))
+}
+
+// A model's packets need no texture that its faces don't.
+pub proof fn packets_are_loaded(view: View, model: Model, texture_count: Int) {
+  require model.mesh.is_loaded(texture_count)
+  claim every packet in packets_for(view, model) { packet.paint.is_loaded(texture_count) }
+
+  unfold model.mesh.is_loaded(texture_count)
+  unfold packets_for(view, model)
 }
 
 // A face that's at least as deep as another is never in a nearer bucket, whichever of them is cut.

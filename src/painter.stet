@@ -57,6 +57,7 @@ pub fn Canvas.into_picture(take self) -> Picture {
 }
 
 pub fn Canvas.draw(edit self, packet: Packet, textures: [Texture]) {
+  proved require packet.paint.is_loaded(textures.size)
   claim @width == old @width and @height == old @height
   claim every at in 0..@width * @height {
     (x, y) = (at % @width, at / @width)

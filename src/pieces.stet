@@ -1,7 +1,5 @@
 // The triangles that are left of a face that's cut.
 
-must only panic explicitly
-
 import ./frustum { Corner, max_corners }
 import ./packet { Mapping, Paint, Point, Texel, doubled_area, is_mapped }
 import ./picture { Color }

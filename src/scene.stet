@@ -1,8 +1,6 @@
 // What a caller gives the console: meshes, the models that place them, and a camera.
 // Everywhere, x is to the right, y is up and z is ahead.
 
-must only panic explicitly
-
 import ./fixed { Matrix, Rotation, Vector }
 import ./packet { Paint }
 

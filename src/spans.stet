@@ -3,8 +3,6 @@
 // A pixel belongs to a triangle if its center is inside it or on a left edge. Corners lie between
 // rows, so no center is on a level edge. Two triangles that share an edge thus never share a pixel.
 
-must only panic explicitly
-
 import ./coverage { covers, side_of }
 import ./packet { Point }
 import ./picture { Side }

@@ -1,8 +1,6 @@
 // Finds the column or the row of the texel under each pixel of a triangle. Like a Gradient, it runs
 // evenly on the screen, but it's exact, since a small part of a texel can be many pixels wide.
 
-must only panic explicitly
-
 import ./coverage { covered_is_inside, covers, side_of }
 import ./packet { Point, doubled_area, is_mapped }
 

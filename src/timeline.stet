@@ -4,8 +4,6 @@
 // start until the geometry unit has filled one. With two buffers, both happen at the same moment.
 // So the units start each round together, and the one that finishes first stalls until the swap.
 
-must only panic explicitly
-
 import ./counts { as_cycles, count_up }
 import ./geometry
 import ./painter

@@ -1,7 +1,5 @@
 // How one frame's camera sees corners and faces. It keeps nothing from one model to the next.
 
-must only panic explicitly
-
 import ./fixed { Matrix, Vector, max_offset }
 import ./frustum { ClipPoint, Frustum, max_corners, needs_cutting }
 import ./packet { Packet, Point, doubled_area }

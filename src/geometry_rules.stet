@@ -44,6 +44,21 @@ pub proof fn deeper_faces_get_farther_buckets(
   mul_monotonic(depth, deeper_depth, view.bucket_count)
 }
 
+// Corners at one place in the world are cut and projected alike, whatever their models' biases.
+pub proof fn corners_at_one_place_meet(
+  view: View,
+  model: Model,
+  vertex: Vertex,
+  other_model: Model,
+  other_vertex: Vertex,
+) {
+  require place_of(model, vertex) == place_of(other_model, other_vertex)
+
+  spec seen = seen_at(view, place_of(model, vertex), model.depth_bias)
+  spec other = seen_at(view, place_of(other_model, other_vertex), other_model.depth_bias)
+  claim seen == Transformed { ..other, depth: seen.depth }
+}
+
 // The total of its corners' depths, which is three times their mean.
 spec fn face_depth(view: View, model: Model, face: Face) -> Int {
   require face.has_corners_in(model.mesh.vertices().size)

@@ -1,11 +1,13 @@
 // How one frame's camera sees corners and faces. It keeps nothing from one model to the next.
 
 import ./fixed { Matrix, Vector, max_offset }
-import ./frustum { ClipPoint, Frustum, max_corners, needs_cutting }
+import ./frustum { ClipPoint, Corner, Frustum, edge_at, max_corners, needs_cutting }
 import ./packet { Packet, Point, doubled_area }
 import ./picture { Side }
 import ./pieces { fan_area, map_corners, paint_for_piece }
 import ./scene { Camera, Face }
+
+part proofs/view
 
 // A packet holds its bucket in 16 bits.
 pub type BucketCount = Int where 1 <= it <= 1 << 16
@@ -70,6 +72,14 @@ pub fn View.cut_face(self, face: Face, points: [ClipPoint; 3], bucket: u16) -> L
     packet.bucket == bucket and packet.paint.is_part_of(face.paint)
   }
 
+  // The pieces join one corner of what's left to each of its edges.
+  spec left = @frustum.cut(points[0], points[1], points[2])
+  claim if left.is_empty() {
+    result.is_empty()
+  } else {
+    any first in 0..left.size { @is_fan(result, face, left, first) }
+  }
+
   var polygon = @frustum.cut(points[0], points[1], points[2])
 
   // Snapping can dent the outline, and then a fan from the wrong corner folds over, onto itself or
@@ -85,14 +95,48 @@ pub fn View.cut_face(self, face: Face, points: [ClipPoint; 3], bucket: u16) -> L
       packet.bucket == bucket and packet.paint.is_part_of(face.paint)
     }
 
+    invariant every at in 1..last - 1 { @has_piece(packets, face, @fan_piece(polygon, 0, at)) }
+    invariant every packet in packets {
+      any at in 1..last - 1 { packet.corners == @fan_piece(polygon, 0, at) }
+    }
+
     piece = [polygon[0], polygon[last - 1], polygon[last]]
     corners = map_corners(piece, corner => @frustum.project(corner.point))
+    prove corners == @fan_piece(polygon, 0, last - 1)
     if @can_see(corners, face) {
       packets.push(Packet { bucket, corners, paint: paint_for_piece(face.paint, piece) })
     }
   }
 
+  proof inner_pieces_make_a_fan(self, packets, face, polygon)
+  proof fan_rotates(self, packets, face, left, polygon, hub)
   packets
+}
+
+spec fn View.is_fan(self, packets: [Packet], face: Face, polygon: [Corner], hub: Int) -> Bool {
+  opaque
+  (every at in 0..polygon.size { @has_piece(packets, face, @fan_piece(polygon, hub, at)) })
+    and every packet in packets {
+      any at in 0..polygon.size { packet.corners == @fan_piece(polygon, hub, at) }
+    }
+}
+
+// The triangle on the screen that joins a polygon's hub to one of its edges.
+spec fn View.fan_piece(self, polygon: [Corner], hub: Int, at: Int) -> [Point; 3]? {
+  opaque
+  if not (0 <= hub < polygon.size and 0 <= at < polygon.size) { return none }
+  (a, (b, c)) = (polygon[hub].point, edge_at(polygon, at))
+  if not (@frustum.can_project(a) and @frustum.can_project(b) and @frustum.can_project(c)) {
+    return none
+  }
+
+  [@frustum.project(a), @frustum.project(b), @frustum.project(c)]
+}
+
+// A piece that can't be seen needs no packet.
+spec fn View.has_piece(self, packets: [Packet], face: Face, piece: [Point; 3]?) -> Bool {
+  piece is some(corners)
+    and (not @can_see(corners, face) or any packet in packets { packet.corners == corners })
 }
 
 // A face's bucket comes from the mean depth of its three corners.

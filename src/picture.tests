@@ -14,6 +14,12 @@ test "pixels are read from the top" {
   expect red_over_blue.rgba() == [255, 0, 0, 255, 0, 0, 255, 255]
 }
 
+test "rgba has the color of each pixel, and is opaque" (color: Color) {
+  picture = Picture { width: 1, height: 1, pixels: [color.pixel()] }
+  shown = picture.color_at(0, 0)
+  expect picture.rgba() == [shown.red, shown.green, shown.blue, 255]
+}
+
 test "a bmp file has padded rows, from the bottom" {
   file = red_over_blue.bmp()
   expect file.starts_with("BM") and file.le32(2) == 62 and file.le32(10) == 54

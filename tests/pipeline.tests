@@ -1,8 +1,8 @@
 // These tests see only what the package's users do.
 
 import polycon {
-  Camera, Color, Costs, Face, Frame, Mapping, Mesh, MissingTexture, Model, OutOfSpace, Pipeline,
-  Position, Rotation, Settings, Texel, Texture, Vertex,
+  BadTexture, Camera, Color, Costs, Face, Frame, Mapping, Mesh, MissingTexture, MissingVertex,
+  Model, OutOfSpace, Pipeline, Position, Rotation, Settings, Texel, Texture, Vertex,
 }
 
 const red = Color(255, 0, 0)
@@ -129,6 +129,14 @@ test "a missing texture is refused whichever face of a mesh names it" {
   model = Model { mesh: Mesh(textured_square(0).mesh.vertices(), faces) }
   var pipeline = Pipeline(small, [Texture(1, 1, [green])])
   expect pipeline.submit(camera, [model]) fails MissingTexture { model: 0, texture: 1 }
+}
+
+test "each refusal's message has its numbers in the right places" {
+  expect OutOfSpace { needed: 6, capacity: 4 }.text()
+    == "the required models need 6 packets, but a buffer holds 4"
+  expect MissingTexture { model: 1, texture: 2 }.text().starts_with("model 1 uses texture 2,")
+  expect MissingVertex { face: 3, vertex: 7 }.text().starts_with("face 3 uses vertex 7,")
+  expect BadTexture { width: 2, height: 3, colors: 5 }.text().ends_with("is 2 by 3 with 5 colors")
 }
 
 test "each paint has its own cost for a pixel" {

@@ -8,7 +8,13 @@ pub spec fn required_packets(view: View, models: [Model]) -> Int {
 
 pub spec fn kept_packets(view: View, models: [Model], dropped: [Size]) -> Int {
   opaque
-  range_list(0, models.size)
+  kept_among(view, models, dropped, models.size)
+}
+
+spec fn kept_among(view: View, models: [Model], dropped: [Size], count: Int) -> Int {
+  require 0 <= count <= models.size
+
+  range_list(0, count)
     .sum(index => if dropped.has(index) { 0 } else { packets_for(view, models[index]).size })
 }
 
@@ -69,8 +75,12 @@ proof fn keeping_adds_packets(
   claim kept_packets(view, models, fewer)
     == kept_packets(view, models, dropped) + packets_for(view, models[kept]).size
 
-  unfold kept_packets(view, models, fewer)
-  unfold kept_packets(view, models, dropped)
+  // The two sums differ only in that model's term.
+  prove every count in 0..=models.size {
+    kept_among(view, models, fewer, count)
+      == kept_among(view, models, dropped, count)
+        + if kept < count { packets_for(view, models[kept]).size } else { 0 }
+  }
 }
 
 pub proof fn kept_models_are_loaded(
@@ -87,7 +97,5 @@ pub proof fn kept_models_are_loaded(
   prove every address, packet in buffer.packets { packet.paint.is_loaded(texture_count) } by {
     owner = buffer.owners[address]
     packets_are_loaded(view, models[owner], texture_count)
-    unfold buffer.packets_of(owner)
-    prove packets_for(view, models[owner]).get(address - buffer.spans[owner].start) == packet
   }
 }

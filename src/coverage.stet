@@ -42,7 +42,6 @@ pub proof fn neighbors_never_overlap(a: Point, b: Point, c: Point, d: Point, x: 
 
   covered_is_inside([a, b, c], x, y)
   covered_is_inside([b, a, d], x, y)
-  prove side_of(b, a, x, y) == -side_of(a, b, x, y)
 }
 
 // So those two hold in whichever order each triangle lists its corners.
@@ -69,13 +68,11 @@ pub proof fn covered_is_inside(corners: [Point; 3], x: Int, y: Int) {
   }
 
   (for_a, for_b, for_c) = (side_of(b, c, x, y), side_of(c, a, x, y), side_of(a, b, x, y))
-  prove for_a + for_b + for_c == 2 * doubled_area(corners)
   prove side_of(c, b, x, y) == -for_a, side_of(a, c, x, y) == -for_b, side_of(b, a, x, y) == -for_c
 
   // With these as weights, the corners' heights above and below the center balance.
   (to_a, to_b, to_c) = (2 * (a.y - y) - 1, 2 * (b.y - y) - 1, 2 * (c.y - y) - 1)
   prove for_a * to_a + for_b * to_b + for_c * to_c == 0
-  balanced_signs((for_a, to_a), (for_b, to_b), (for_c, to_c))
 }
 
 // Whether a center is on your right as you go along an edge. One that's on it belongs to an edge
@@ -83,20 +80,3 @@ pub proof fn covered_is_inside(corners: [Point; 3], x: Int, y: Int) {
 spec fn is_right_of(from: Point, to: Point, x: Int, y: Int) -> Bool {
   side_of(from, to, x, y) > 0 or (side_of(from, to, x, y) == 0 and to.y < from.y)
 }
-
-// If three products add up to 0, then one is positive just if another is negative.
-proof fn balanced_signs(a: (Int, Int), b: (Int, Int), c: (Int, Int)) {
-  require a.0 * a.1 + b.0 * b.1 + c.0 * c.1 == 0
-  claim (agree(a.0, a.1) or agree(b.0, b.1) or agree(c.0, c.1))
-    == (agree(a.0, -a.1) or agree(b.0, -b.1) or agree(c.0, -c.1))
-
-  product_sign(a.0, a.1)
-  product_sign(b.0, b.1)
-  product_sign(c.0, c.1)
-}
-
-proof fn product_sign(a: Int, b: Int) {
-  claim (a * b > 0) == agree(a, b), (a * b < 0) == agree(a, -b)
-}
-
-spec fn agree(a: Int, b: Int) -> Bool { (a > 0 and b > 0) or (a < 0 and b < 0) }

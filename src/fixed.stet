@@ -171,6 +171,8 @@ pub proof fn quarter_turns_are_exact(rotation: Rotation, vector: Vector) {
     quarter_sines(rotation.yaw)
     quarter_sines(rotation.pitch)
     quarter_sines(rotation.roll)
+
+    // There are only 64 such matrices, so each is checked by itself.
     cases quarters(rotation.yaw), quarters(rotation.pitch), quarters(rotation.roll)
   }
 }

@@ -44,7 +44,6 @@ pub fn Corner.blend(self, values: [u8; 3]) -> u8 {
   claim result >= min(values[0], min(values[1], values[2]))
   claim result <= max(values[0], max(values[1], values[2]))
 
-  proof weighted_sum_is_between(@weights, values)
   total = @weights[0] * values[0] + @weights[1] * values[1] + @weights[2] * values[2]
   u8((total + full_weight / 2) / full_weight)
 }
@@ -112,8 +111,9 @@ pub fn Frustum.cut(self, a: ClipPoint, b: ClipPoint, c: ClipPoint) -> List<Corne
   ]
 
   for plane in 0..plane_count {
-    invariant polygon.size <= 3 << plane
+    // Each cut adds a little rounding, to the corners' margins and to their weights.
     invariant every corner in polygon { @is_cut(corner.point, plane) and corner.is_mixed(plane) }
+    invariant polygon.size <= 3 << plane
     invariant has_edge(polygon, @edge_after(plane, a, b))
     invariant has_edge(polygon, @edge_after(plane, b, c))
     invariant has_edge(polygon, @edge_after(plane, c, a))
@@ -138,8 +138,6 @@ fn Frustum.cut_by(self, plane: Size, polygon: [Corner]) -> List<Corner> {
 
   var kept = List<Corner>()
   for at, corner in polygon {
-    invariant kept.size <= 2 * at
-    invariant every each in kept { @is_cut(each.point, plane + 1) and each.is_mixed(plane + 1) }
     invariant if at > 0 and @margins(polygon[0].point)[plane] >= 0 { kept.first() == polygon[0] }
     invariant every done in 0..at {
       has_step(
@@ -160,27 +158,12 @@ fn Frustum.cut_by(self, plane: Size, polygon: [Corner]) -> List<Corner> {
       kept.push(corner.mixed(next, (next_margin.abs(), margin.abs())))
     }
 
+    // The path only grows, and what's left of this edge is its next step.
     spec longer = @continued(kept, plane, next)
     prove path.is_prefix_of(longer)
     prove if @cut_edge_by(plane, edge_at(polygon, at)) is some(edge) {
       is_step(longer, start, edge)
     }
-
-    prove every done in 0..at {
-      has_step(longer, @cut_edge_by(plane, edge_at(polygon, done)))
-    } by {
-      longer_path_has_step(path, longer, @cut_edge_by(plane, edge_at(polygon, done)))
-    }
-  }
-
-  prove every at in 0..polygon.size {
-    has_edge(kept, @cut_edge_by(plane, edge_at(polygon, at)))
-  } by {
-    closed_path_has_edge(
-      kept,
-      @continued(kept, plane, polygon[0]),
-      @cut_edge_by(plane, edge_at(polygon, at)),
-    )
   }
 
   kept
@@ -210,7 +193,6 @@ fn mix(a: Int, b: Int, shares: (Int, Int)) -> Int {
   claim min(a, b) <= result <= max(a, b)
   claim is_mix(result, a, b, shares)
 
-  proof quotient_is_mix(a, b, shares)
   Int((i128(a) * shares.0 + i128(b) * shares.1) / (i128(shares.0) + shares.1))
 }
 

@@ -81,10 +81,6 @@ fn GeometryUnit.transform(edit self, model: Model) -> u8 {
   for at, vertex in model.mesh.vertices() {
     invariant @vertices.size == at
     invariant every each in @vertices { shared_outcode & each.outcode == shared_outcode }
-    invariant every done in 0..at {
-      @vertices[done]
-        == seen_at(@view, place_of(model, model.mesh.vertices()[done]), model.depth_bias)
-    }
 
     // Joining the two matrices, or turning the origin by itself, would round differently for each
     // model, and open cracks between them.

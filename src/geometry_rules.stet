@@ -16,9 +16,6 @@ pub spec fn packets_for(view: View, model: Model) -> [Packet] {
 pub proof fn packets_are_loaded(view: View, model: Model, texture_count: Int) {
   require model.mesh.is_loaded(texture_count)
   claim every packet in packets_for(view, model) { packet.paint.is_loaded(texture_count) }
-
-  unfold model.mesh.is_loaded(texture_count)
-  unfold packets_for(view, model)
 }
 
 // A face that's at least as deep as another is never in a nearer bucket, whichever of them is cut.
@@ -40,8 +37,6 @@ pub proof fn deeper_faces_get_farther_buckets(
   claim every packet in face_packets(view, model, face) {
     every deeper in face_packets(view, deeper_model, deeper_face) { packet.bucket <= deeper.bucket }
   }
-
-  mul_monotonic(depth, deeper_depth, view.bucket_count)
 }
 
 // Corners at one place in the world are cut and projected alike, whatever their models' biases.

@@ -245,7 +245,6 @@ inline fn Canvas.fill(edit self, corners: [Point; 3], shade: fn(Int, Int) -> [u1
   spec end_row = scanner.end_row
   for y in scanner.row..scanner.end_row {
     invariant scanner.scans(corners) and scanner.row == y and scanner.end_row == end_row
-    invariant 0 <= count <= y * 4096
     invariant every at in 0..width * height {
       (x, row) = (at % width, at / width)
       if row < y and covers(corners, x, row) {
@@ -257,13 +256,6 @@ inline fn Canvas.fill(edit self, corners: [Point; 3], shade: fn(Int, Int) -> [u1
 
     span = scanner.next_span()
     (left, right) = (max(span.0, 0), min(span.1, width))
-    proof scaling_keeps_order(y, height, width)
-    prove every at in 0..width * height {
-      (at / width == y) == (0 <= at - y * width < width)
-        and if at / width == y { at % width == at - y * width }
-    } by {
-      scaling_keeps_order(at / width, y, width)
-    }
 
     if left < right {
       fill_span(edit pixels, y * width, y, left, right, shade)
@@ -295,7 +287,6 @@ inline fn fill_span(
 
   var next = left
   while next < right {
-    invariant left <= next
     invariant every at in 0..pixels.size {
       x = at - start
       if left <= x < min(next, right) {

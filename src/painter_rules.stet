@@ -35,11 +35,10 @@ pub proof fn shows_only_its_texels(
   if packet.paint is :textured(piece) {
     [a, b, c] = piece.corners
     (us, vs) = ([a.u, b.u, c.u], [a.v, b.v, c.v])
-    texel_is_exact(packet.corners, us, x, y, 0)
-    texel_is_exact(packet.corners, vs, x, y, 0)
+    texel_is_exact(packet.corners, us, x, y, 0)  // The column is one of the piece's,
+    texel_is_exact(packet.corners, vs, x, y, 0)  // and so is the row.
     texel =
       Texel(u8(texel_under(packet.corners, us, x, y)), u8(texel_under(packet.corners, vs, x, y)))
-    prove face.has_texel(texel.u, texel.v)
     prove pixel_of(packet, textures, x, y)
       == tinted(textures[face.texture].pixel_at(texel.u, texel.v), face.tint)
   }

@@ -11,8 +11,6 @@ pub fn fan_area(hub: Point, outline: [Point]) -> Int {
 
   var total = 0
   for at, point in outline {
-    invariant 0 <= total <= at << 33
-
     total += doubled_area([hub, point, outline[(at + 1) % outline.size]]).abs()
   }
 

@@ -65,9 +65,4 @@ proof fn last_is_on_top(
   last_hit_wins(buffer.packets, order, textures, x, y, before)
   hit = last_hit(buffer.packets, order, x, y)
   prove if hit >= 0 { buffer.is_on_top(order[hit], x, y) }
-  prove if hit < 0 {
-    every packet in buffer.packets { not covers(packet.corners, x, y) }
-  }
-
-  unfold buffer.shows(textures, x, y, before, pixel)
 }

@@ -9,18 +9,13 @@ proof fn stepping_is_exact(edge: Edge, top: Point, bottom: Point, y: Int) {
   claim (edge.x + edge.step).abs() < 1 << 60
   claim Edge { ..edge, x: edge.x + edge.step }.is_on_row(top, bottom, y + 1)
 
-  unfold edge.is_on_row(top, bottom, y)
   (run, fall, half_rows) = (Int(bottom.x) - top.x, Int(bottom.y) - top.y, 2 * (y - top.y) + 1)
   half_step = (run * half).floor_div(fall)
-  prove half_step * fall <= run * half < half_step * fall + fall
   prove every x: Int {
     (x >= edge.x >> fraction_bits) == (side_of(top, bottom, x, y) <= 0)
   } by {
     rounding_passes_no_center(run, fall, half_step, half_rows, 2 * (x - top.x) + 1)
-    unfold side_of(top, bottom, x, y)
   }
-
-  steps_stay_small(run, fall, half_step, half_rows + 2)
 }
 
 // The columns and rows are counted in halves, from the top of the edge to a pixel's center.
@@ -30,17 +25,4 @@ proof fn rounding_passes_no_center(run: Int, fall: Int, step: Int, rows: Int, co
   claim (step * rows <= columns * half) == (run * rows <= columns * fall)
 
   product_grows(run * half - step * fall, rows, 1 << 16, 1 << 17)
-  scaling_keeps_order(step * rows, columns * half, fall)
-}
-
-proof fn steps_stay_small(run: Int, fall: Int, step: Int, rows: Int) {
-  require run.abs() < 1 << 16, 0 < fall < 1 << 16, 0 < rows <= 3 * fall
-  require step * fall <= run * half < step * fall + fall
-  claim (step * rows).abs() < 1 << 58
-
-  if step >= 0 {
-    product_grows(step, rows, step, 3 * fall)
-  } else {
-    product_grows(-step, rows, -step, 3 * fall)
-  }
 }

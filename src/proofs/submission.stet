@@ -17,8 +17,6 @@ pub proof fn buffer_shows_submission(
     if submission.covering(dropped, source, x, y) is some(packet) {
       is_stored(buffer, source, packet) and covers(packet.corners, x, y)
     }
-  } by {
-    covering_is_stored(buffer, submission, dropped, source, x, y)
   }
 
   prove every top, packet in buffer.packets {
@@ -26,12 +24,7 @@ pub proof fn buffer_shows_submission(
       submission.covering(dropped, source_of(buffer, top), x, y) == packet
         and submission.is_on_top(dropped, source_of(buffer, top), packet, x, y)
     }
-  } by {
-    top_has_a_source(buffer, submission, dropped, top, x, y)
   }
-
-  unfold buffer.shows(textures, x, y, submission.background.pixel(), pixel)
-  unfold submission.shows(dropped, textures, x, y, pixel)
 }
 
 spec fn source_of(buffer: PacketBuffer, address: Int) -> Source {
@@ -47,49 +40,4 @@ spec fn is_stored(buffer: PacketBuffer, source: Source, packet: Packet) -> Bool 
   span.start <= address < span.end
     and buffer.packets[address] == packet
     and buffer.owners[address] == source.model
-}
-
-proof fn covering_is_stored(
-  buffer: PacketBuffer,
-  submission: Submission,
-  dropped: [Size],
-  source: Source,
-  x: Int,
-  y: Int,
-) {
-  require has_kept_models(buffer, submission.view, submission.models, dropped)
-  claim if submission.covering(dropped, source, x, y) is some(packet) {
-    is_stored(buffer, source, packet) and covers(packet.corners, x, y)
-  }
-
-  unfold submission.covering(dropped, source, x, y)
-  unfold buffer.packets_of(source.model)
-}
-
-proof fn top_has_a_source(
-  buffer: PacketBuffer,
-  submission: Submission,
-  dropped: [Size],
-  top: Int,
-  x: Int,
-  y: Int,
-) {
-  require has_kept_models(buffer, submission.view, submission.models, dropped)
-  require buffer.is_on_top(top, x, y)
-
-  spec source = source_of(buffer, top)
-  claim submission.covering(dropped, source, x, y) == buffer.packets[top]
-  claim submission.is_on_top(dropped, source, buffer.packets[top], x, y)
-
-  prove every other: Source {
-    if submission.covering(dropped, other, x, y) is some(packet) {
-      is_stored(buffer, other, packet) and covers(packet.corners, x, y)
-    }
-  } by {
-    covering_is_stored(buffer, submission, dropped, other, x, y)
-  }
-
-  unfold buffer.packets_of(source.model)
-  unfold submission.covering(dropped, source, x, y)
-  unfold submission.is_on_top(dropped, source, buffer.packets[top], x, y)
 }

@@ -13,7 +13,6 @@ proof fn product_wraps(a: u64, b: u64, exact_a: Int, exact_b: Int) {
 
   (turns_a, turns_b) = (exact_a.floor_div(1 << 64), exact_b.floor_div(1 << 64))
   prove exact_a == a + (1 << 64) * turns_a, exact_b == b + (1 << 64) * turns_b
-  prove exact_a * exact_b == a * b + (1 << 64) * (turns_a * exact_b + a * turns_b)
 }
 
 proof fn sum_wraps(axis: TextureAxis, x: Int, y: Int, lane: u64) {
@@ -23,9 +22,7 @@ proof fn sum_wraps(axis: TextureAxis, x: Int, y: Int, lane: u64) {
       +% axis.per_column *% lane
     == axis.sum_at(x + lane, y)
 
-  product_wraps(axis.per_column, u64.wrap(x), axis.per_column, x)
   product_wraps(axis.per_row, u64.wrap(y), axis.per_row, y)
-  product_wraps(axis.per_column, lane, axis.per_column, lane)
 }
 
 proof fn weighted_is_between(corners: [Point; 3], coordinates: [u8; 3], x: Int, y: Int) {
@@ -36,7 +33,6 @@ proof fn weighted_is_between(corners: [Point; 3], coordinates: [u8; 3], x: Int, 
   claim low <= weighted(corners, coordinates, x, y) / (2 * doubled_area(corners)) <= high
 
   covered_is_inside(corners, x, y)
-  unfold weighted(corners, coordinates, x, y)
   [a, b, c] = corners
   mean_is_between(
     coordinates,
@@ -55,21 +51,6 @@ proof fn mean_is_between(values: [u8; 3], weights: (Int, Int, Int), low: Int, hi
     or max(weights.0, max(weights.1, weights.2)) <= 0
 
   claim low <= total / whole <= high
-
-  product_is_between(low, values[0], high, weights.0)
-  product_is_between(low, values[1], high, weights.1)
-  product_is_between(low, values[2], high, weights.2)
-  prove if whole > 0 {
-    low * whole <= total <= high * whole
-  } else {
-    high * whole <= total <= low * whole
-  }
-}
-
-proof fn product_is_between(low: Int, value: Int, high: Int, factor: Int) {
-  require low <= value <= high
-  claim if factor >= 0 { low * factor <= value * factor <= high * factor }
-  claim if factor <= 0 { high * factor <= value * factor <= low * factor }
 }
 
 // The wrapped sum is the one that has no wrapping, and that lies in the true texel.
@@ -131,8 +112,6 @@ proof fn steps_wrap(
 
   product_wraps(steps.0, u64.wrap(back.0), slopes.0, back.0)
   product_wraps(steps.1, u64.wrap(back.1), slopes.1, back.1)
-  prove axis.at_origin == wrapped(start + slopes.0 * back.0 + slopes.1 * back.1)
-  prove axis.per_column == wrapped(2 * slopes.0), axis.per_row == wrapped(2 * slopes.1)
   parts_wrap(axis, start + slopes.0 * back.0 + slopes.1 * back.1, 2 * slopes.0, 2 * slopes.1, to)
 }
 
@@ -143,8 +122,6 @@ proof fn parts_wrap(axis: TextureAxis, origin: Int, column: Int, row: Int, to: (
 
   (column_turns, row_turns) = (column.floor_div(1 << 64), row.floor_div(1 << 64))
   multiply_both_sides(column, axis.per_column + (1 << 64) * column_turns, to.0)
-  multiply_both_sides(row, axis.per_row + (1 << 64) * row_turns, to.1)
-  unfold axis.sum_at(to.0, to.1)
 }
 
 proof fn rounding_keeps_texel(first: Int, rises: (Int, Int), halves: (Int, Int), area: Int) {
@@ -162,8 +139,6 @@ proof fn rounding_keeps_texel(first: Int, rises: (Int, Int), halves: (Int, Int),
 
   slope_error(rises.0, area, halves.0)
   slope_error(rises.1, area, halves.1)
-  prove (sum * area - (total << (fraction_bits - 1)) - bias * area).abs() <= area.abs() << 18
-  if area > 0 { bias_is_enough(sum, total, area) } else { bias_is_enough(sum, -total, -area) }
 }
 
 proof fn slope_error(rise: Int, run: Int, halves: Int) {
@@ -171,18 +146,4 @@ proof fn slope_error(rise: Int, run: Int, halves: Int) {
 
   spec error = rise * (1 << (fraction_bits - 1)) - slope(rise, run) * run
   claim (error * halves).abs() <= run.abs() << 17
-
-  product_grows(error.abs(), halves.abs(), run.abs(), 1 << 17)
-}
-
-proof fn bias_is_enough(sum: Int, total: Int, area: Int) {
-  require 0 < area <= 1 << 33, total >= 0
-  require (sum * area - (total << (fraction_bits - 1)) - bias * area).abs() <= area << 18
-
-  spec texel = total / (2 * area)
-  claim texel << fraction_bits <= sum < (texel + 1) << fraction_bits
-
-  prove texel * 2 * area <= total < (texel + 1) * 2 * area
-  scaling_keeps_order(sum, texel << fraction_bits, area)
-  scaling_keeps_order(sum, (texel + 1) << fraction_bits, area)
 }

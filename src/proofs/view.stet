@@ -12,15 +12,6 @@ proof fn inner_pieces_make_a_fan(view: View, packets: [Packet], face: Face, poly
   }
 
   claim view.is_fan(packets, face, polygon, 0)
-
-  if polygon.size > 0 {
-    unfold view.fan_piece(polygon, 0, 0)
-    unfold view.fan_piece(polygon, 0, polygon.size - 1)
-    prove view.has_piece(packets, face, view.fan_piece(polygon, 0, 0))
-    prove view.has_piece(packets, face, view.fan_piece(polygon, 0, polygon.size - 1))
-  }
-
-  unfold view.is_fan(packets, face, polygon, 0)
 }
 
 proof fn fan_rotates(
@@ -36,7 +27,6 @@ proof fn fan_rotates(
   claim view.is_fan(packets, face, polygon, hub)
 
   size = polygon.size
-  unfold view.is_fan(packets, face, rotated, 0)
   prove every at in 0..size {
     view.has_piece(packets, face, view.fan_piece(polygon, hub, at))
   } by {
@@ -45,11 +35,7 @@ proof fn fan_rotates(
 
   prove every at in 0..size {
     view.fan_piece(rotated, 0, at) == view.fan_piece(polygon, hub, around(at + hub, size))
-  } by {
-    piece_rotates(view, polygon, rotated, hub, at)
   }
-
-  unfold view.is_fan(packets, face, polygon, hub)
 }
 
 proof fn piece_rotates(view: View, polygon: [Corner], rotated: [Corner], hub: Int, at: Int) {
@@ -58,11 +44,6 @@ proof fn piece_rotates(view: View, polygon: [Corner], rotated: [Corner], hub: In
     rotated == polygon[hub..] + polygon[..hub]
   claim view.fan_piece(rotated, 0, at)
     == view.fan_piece(polygon, hub, around(at + hub, polygon.size))
-
-  prove edge_at(rotated, at) == edge_at(polygon, around(at + hub, polygon.size))
-
-  unfold view.fan_piece(rotated, 0, at)
-  unfold view.fan_piece(polygon, hub, around(at + hub, polygon.size))
 }
 
 spec fn around(at: Int, size: Int) -> Int {

@@ -2,6 +2,7 @@
 
 ## Open questions
 - **May a pixel be painted twice where snapping turns a sliver over?** A face that's seen almost edge-on, or the tip of a cut face, can be so thin that rounding takes a corner across the opposite edge. The faces around it then overlap there, in one mesh as between models, though no gap opens. Ruling that out would take finer corners or a memory for each pixel, and the look forbids both. So here it's the one exception to rule 7.
+- **May a count of cycles that overflows panic?** Nothing limits how much a frame draws, so valid input can pass the 2^56 cycles that a `Frame` holds, or the 2^63 of a `Timeline`. The first takes painting the largest screen some 65,000 times over in one frame, at the highest cost for a pixel. A count that stopped or wrapped would break rule 6, and a wider one would change the public types. So here it's the one exception to rule 10.
 
 ## Rules that must always hold
 1. A packet is never overwritten before it is painted: every frame that I submit comes back once, a frame later, just as I submitted it.
@@ -13,9 +14,11 @@
 7. Triangles that share an edge leave no gap and paint no pixel twice, whether they're in one model or, within the limit of rule 8, in two.
 8. Corners at the same place in the world land at the same place on the screen, for any camera, even on faces that are cut. Between models, that's limited to those that aren't turned or are turned by whole quarter turns, and to those with the same position and rotation. At other angles a corner falls between whole units.
 9. A face never shows a texel from outside the part of the texture that it was given, even if it's cut. Along each axis, that's from its corners' lowest coordinate up to, but not including, their highest. If all three are the same, it's the texel that starts there.
+10. Valid settings, cameras and models never cause a panic.
 
 ## Other rules
 - If the required models alone don't fit, the frame is refused, with the number of packets that it needs. The frame that's waiting for the painter is kept.
+- A frame is refused if any of its models names a texture that the pipeline lacks, even one that's optional, out of view or would be dropped. That's checked before space is.
 - A model's distance is the straight line from the camera to the middle of its bounding box, so turning the camera never reorders the models.
 - A small far model may not use room that a dropped nearer one left.
 - Stalls are returned both as a number of waits and as their length in simulated cycles. Speeds and sizes are settings.

@@ -120,7 +120,12 @@ pub fn assemble(
 
   var waiting = farthest_first(camera, models)
   spec ranked = waiting
-  prove kept_packets(view, models, waiting) == required_packets(view, models)
+
+  // So far, just the required models are kept.
+  prove every count in 0..=models.size {
+    kept_among(view, models, waiting, count) == required_packets(view, models[..count])
+  }
+
   while waiting.last() is some(nearest) {
     invariant waiting.size <= ranked.size and waiting == ranked[..waiting.size]
     invariant every index in waiting { not buffer.owners.has(index) }

@@ -8,14 +8,19 @@ pub spec fn required_packets(view: View, models: [Model]) -> Int {
 
 pub spec fn kept_packets(view: View, models: [Model], dropped: [Size]) -> Int {
   opaque
+
+  require models.size <= Size.max_items()
+
   kept_among(view, models, dropped, models.size)
 }
 
+// The same, among the first few models.
 spec fn kept_among(view: View, models: [Model], dropped: [Size], count: Int) -> Int {
-  require 0 <= count <= models.size
+  require 0 <= count <= models.size <= Size.max_items()
 
-  range_list(0, count)
-    .sum(index => if dropped.has(index) { 0 } else { packets_for(view, models[index]).size })
+  if count == 0 { return 0 }
+  last = if dropped.has(count - 1) { 0 } else { packets_for(view, models[count - 1]).size }
+  kept_among(view, models, dropped, count - 1) + last
 }
 
 // Whether these are the farthest of the optional models, from far to near.
@@ -41,6 +46,8 @@ spec fn is_farther(camera: Camera, models: [Model], a: Int, b: Int) -> Bool {
 
 // Whether the rest fit, and wouldn't if the last of these were kept too.
 pub spec fn are_just_enough(view: View, models: [Model], dropped: [Size], capacity: Int) -> Bool {
+  require models.size <= Size.max_items()
+
   room = capacity - kept_packets(view, models, dropped)
   room >= 0
     and if dropped.last() is some(nearest) {
@@ -71,7 +78,7 @@ proof fn keeping_adds_packets(
   fewer: [Size],
   kept: Size,
 ) {
-  require kept < models.size, dropped == fewer + [kept], not fewer.has(kept)
+  require kept < models.size <= Size.max_items(), dropped == fewer + [kept], not fewer.has(kept)
   claim kept_packets(view, models, fewer)
     == kept_packets(view, models, dropped) + packets_for(view, models[kept]).size
 

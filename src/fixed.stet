@@ -137,8 +137,8 @@ fn row_times(row: [i32; 3], matrix: Matrix) -> [i32; 3] {
   claim is_within(result, 9 * one)
   claim if is_within(row, one) { is_within(result, 3 * one) }
 
-  Vector { x, y, z } = matrix.transposed().apply(Vector { x: row[0], y: row[1], z: row[2] })
-  [i32(x), i32(y), i32(z)]
+  ([a, b, c], vector) = (matrix.transposed().rows, Vector { x: row[0], y: row[1], z: row[2] })
+  [i32(dot(a, vector)), i32(dot(b, vector)), i32(dot(c, vector))]
 }
 
 // The transpose of a rotation undoes it.
@@ -158,6 +158,8 @@ pub inline fn Matrix.apply(self, vector: Vector) -> Vector {
 
 inline fn dot(row: [i32; 3], vector: Vector) -> Int {
   proved require is_within(row, 9 * one) and vector.is_within(max_offset)
+  claim if is_within(row, one) and vector.is_within(one) { result.abs() <= 3 * one }
+  claim if is_within(row, one) and vector.is_within(3 * one) { result.abs() <= 9 * one }
 
   (row[0] * vector.x + row[1] * vector.y + row[2] * vector.z) >> fraction_bits
 }
@@ -167,12 +169,17 @@ pub proof fn quarter_turns_are_exact(rotation: Rotation, vector: Vector) {
   require is_by_quarters(rotation), vector.is_within(max_offset)
 
   spec moved = Matrix.rotating(rotation).apply(vector)
-  claim (moved.x, moved.y, moved.z) == turned_by_quarters(vector, rotation) by {
-    quarter_sines(rotation.yaw)
-    quarter_sines(rotation.pitch)
-    quarter_sines(rotation.roll)
+  claim (moved.x, moved.y, moved.z) == turned_by_quarters(vector, rotation)
 
-    // There are only 64 such matrices, so each is checked by itself.
-    cases quarters(rotation.yaw), quarters(rotation.pitch), quarters(rotation.roll)
-  }
+  // Each of the three turns is exact, and so is each product.
+  yawing = about_y(sine(rotation.yaw), cosine(rotation.yaw))
+  pitching = about_x(sine(rotation.pitch), cosine(rotation.pitch))
+  rolled = about_z(sine(rotation.roll), cosine(rotation.roll)).apply(vector)
+  roll_is_exact(
+    if rotation.pitch != 0 { yawing.times(pitching) } else { yawing },
+    rotation.roll,
+    vector,
+  )
+  pitch_is_exact(yawing, rotation.pitch, rolled)
+  yaw_is_exact(rotation.yaw, pitching.apply(rolled))
 }

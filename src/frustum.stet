@@ -118,8 +118,16 @@ pub fn Frustum.cut(self, a: ClipPoint, b: ClipPoint, c: ClipPoint) -> List<Corne
     invariant has_edge(polygon, @edge_after(plane, b, c))
     invariant has_edge(polygon, @edge_after(plane, c, a))
 
+    spec before = polygon
     if polygon.any(corner => @margins(corner.point)[plane] < 0) {
       polygon = @cut_by(plane, polygon)
+    }
+
+    // This plane leaves of each of the triangle's edges just what it would of that edge alone.
+    proof {
+      edge_follows_cut(self, plane, before, polygon, a, b)
+      edge_follows_cut(self, plane, before, polygon, b, c)
+      edge_follows_cut(self, plane, before, polygon, c, a)
     }
   }
 
@@ -206,7 +214,10 @@ spec fn is_mix(mixed: Int, a: Int, b: Int, shares: (Int, Int)) -> Bool {
   (mixed - 1) * whole < a * shares.0 + b * shares.1 < (mixed + 1) * whole
 }
 
-pub spec fn Frustum.can_project(self, point: ClipPoint) -> Bool { @is_cut(point, plane_count) }
+pub spec fn Frustum.can_project(self, point: ClipPoint) -> Bool {
+  opaque
+  @is_cut(point, plane_count)
+}
 
 pub spec fn Corner.can_blend(self) -> Bool { @is_mixed(plane_count) }
 

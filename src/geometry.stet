@@ -82,6 +82,12 @@ fn GeometryUnit.transform(edit self, model: Model) -> u8 {
     invariant @vertices.size == at
     invariant every each in @vertices { shared_outcode & each.outcode == shared_outcode }
 
+    // Skipping the matrix and subtracting the camera early change nothing that's seen.
+    invariant every done in 0..at {
+      @vertices[done]
+        == seen_at(@view, place_of(model, model.mesh.vertices()[done]), model.depth_bias)
+    }
+
     // Joining the two matrices, or turning the origin by itself, would round differently for each
     // model, and open cracks between them.
     turned = if is_turned { rotation.apply(vertex.vector()) } else { vertex.vector() }

@@ -34,6 +34,15 @@ pub inline fn Gradient.new(corners: [Point; 3], levels: [u8; 3]) -> Gradient {
 pub inline fn Gradient.level(self, x: Int, y: Int, lane: u32) -> u32 {
   claim result == @level_at(x + lane, y)
 
+  // Wrapping at each step gives the same as wrapping once at the end.
+  proof {
+    product_wraps(@per_column, x)
+    product_wraps(@per_row, y)
+    product_wraps(@per_column, lane)
+    sum_wraps(@at_origin, @per_column * x, @per_row * y, Int(@per_column) * lane)
+    unfold @level_at(x + lane, y)
+  }
+
   start = @at_origin +% @per_column *% u32.wrap(x) +% @per_row *% u32.wrap(y)
   (start +% @per_column *% lane) >> fraction_bits
 }
@@ -43,5 +52,17 @@ pub spec fn Gradient.level_at(self, x: Int, y: Int) -> u32 {
 
   claim result < 256
 
-  u32((@at_origin + @per_column * x + @per_row * y).floor_mod(1 << 32) >> fraction_bits)
+  wrapped(@at_origin + @per_column * x + @per_row * y) >> fraction_bits
+}
+
+spec fn wrapped(number: Int) -> u32 { u32(number.floor_mod(1 << 32)) }
+
+proof fn product_wraps(step: u32, count: Int) {
+  claim step *% u32.wrap(count) == wrapped(step * count)
+
+  multiply_both_sides(count, u32.wrap(count) + (1 << 32) * count.floor_div(1 << 32), step)
+}
+
+proof fn sum_wraps(start: u32, a: Int, b: Int, c: Int) {
+  claim start +% wrapped(a) +% wrapped(b) +% wrapped(c) == wrapped(start + a + b + c)
 }

@@ -35,6 +35,7 @@ pub spec fn Mapping.has_texel(self, u: Int, v: Int) -> Bool {
 
 // Whether it's the same kind of paint as `whole`, and has no texel that `whole` lacks.
 pub spec fn Paint.is_part_of(self, whole: Paint) -> Bool {
+  opaque
   match whole {
     :flat(_) => self == whole
     :smooth(_) => self is :smooth(_)

@@ -81,12 +81,9 @@ pub fn View.cut_face(self, face: Face, points: [ClipPoint; 3], bucket: u16) -> L
   }
 
   var polygon = @frustum.cut(points[0], points[1], points[2])
-
-  // Snapping can dent the outline, and then a fan from the wrong corner folds over, onto itself or
-  // the next face. A fold only adds area, so the smallest fan is the one to use.
-  outline = polygon.map(corner => @frustum.project(corner.point))
-  hub = outline.find_min_by(point => fan_area(point, outline)) else return []
+  hub = @best_hub(polygon) else return []
   polygon.rotate_left(hub)
+  proof corners_rotate(self, left, polygon, hub)
 
   var packets = List<Packet>()
   for last in 2..polygon.size {
@@ -95,22 +92,36 @@ pub fn View.cut_face(self, face: Face, points: [ClipPoint; 3], bucket: u16) -> L
       packet.bucket == bucket and packet.paint.is_part_of(face.paint)
     }
 
-    invariant every at in 1..last - 1 { @has_piece(packets, face, @fan_piece(polygon, 0, at)) }
-    invariant every packet in packets {
-      any at in 1..last - 1 { packet.corners == @fan_piece(polygon, 0, at) }
-    }
+    invariant @has_inner_pieces(packets, face, polygon, last - 1)
 
+    spec before = packets
     piece = [polygon[0], polygon[last - 1], polygon[last]]
     corners = map_corners(piece, corner => @frustum.project(corner.point))
-    prove corners == @fan_piece(polygon, 0, last - 1)
+
+    // This is the piece for the edge that ends at `last`.
+    prove corners == @fan_piece(polygon, 0, last - 1) by { unfold @fan_piece(polygon, 0, last - 1) }
     if @can_see(corners, face) {
       packets.push(Packet { bucket, corners, paint: paint_for_piece(face.paint, piece) })
     }
+
+    proof fan_grows(self, before, packets, face, polygon, last - 1, corners)
   }
 
   proof inner_pieces_make_a_fan(self, packets, face, polygon)
   proof fan_rotates(self, packets, face, left, polygon, hub)
   packets
+}
+
+// Snapping can dent the outline, and then a fan from the wrong corner folds over, onto itself or
+// the next face. A fold only adds area, so the smallest fan is the one to use.
+fn View.best_hub(self, polygon: [Corner]) -> Size? {
+  proved require polygon.size <= max_corners
+  proved require every corner in polygon { @frustum.can_project(corner.point) }
+  claim never panics
+  claim if result is some(hub) { hub < polygon.size } else { polygon.is_empty() }
+
+  outline = polygon.map(corner => @frustum.project(corner.point))
+  outline.find_min_by(point => fan_area(point, outline))
 }
 
 spec fn View.is_fan(self, packets: [Packet], face: Face, polygon: [Corner], hub: Int) -> Bool {

@@ -104,6 +104,10 @@ proof fn cuts_ignore_direction(frustum: Frustum, cuts: Int, a: ClipPoint, b: Cli
 proof fn cut_ignores_direction(frustum: Frustum, plane: Int, a: ClipPoint, b: ClipPoint) {
   require 0 <= plane < plane_count
   claim frustum.cut_edge_by(plane, (b, a)) == reversed(frustum.cut_edge_by(plane, (a, b)))
+
+  // Both are the same sums, with their terms in the other order.
+  unfold frustum.cut_edge_by(plane, (b, a))
+  unfold frustum.cut_edge_by(plane, (a, b))
 }
 
 // The corners that a cut has kept so far, with the next one if it's going to keep that too.
@@ -123,4 +127,21 @@ spec fn has_step(path: [Corner], edge: Edge?) -> Bool {
 
 spec fn is_step(path: [Corner], at: Int, edge: Edge) -> Bool {
   0 <= at < path.size - 1 and (path[at].point, path[at + 1].point) == edge
+}
+
+proof fn edge_follows_cut(
+  frustum: Frustum,
+  plane: Int,
+  before: [Corner],
+  after: [Corner],
+  a: ClipPoint,
+  b: ClipPoint,
+) {
+  require 0 <= plane < plane_count, has_edge(before, frustum.edge_after(plane, a, b))
+  require (after == before and every corner in before { frustum.margins(corner.point)[plane] >= 0 })
+    or every at in 0..before.size {
+      has_edge(after, frustum.cut_edge_by(plane, edge_at(before, at)))
+    }
+
+  claim has_edge(after, frustum.edge_after(plane + 1, a, b))
 }

@@ -114,9 +114,11 @@ pub fn Frustum.cut(self, a: ClipPoint, b: ClipPoint, c: ClipPoint) -> List<Corne
     // Each cut adds a little rounding, to the corners' margins and to their weights.
     invariant every corner in polygon { @is_cut(corner.point, plane) and corner.is_mixed(plane) }
     invariant polygon.size <= 3 << plane
+
+    // The polygon has what the planes so far have left of each edge.
     invariant has_edge(polygon, @edge_after(plane, a, b))
-    invariant has_edge(polygon, @edge_after(plane, b, c))
-    invariant has_edge(polygon, @edge_after(plane, c, a))
+      and has_edge(polygon, @edge_after(plane, b, c))
+      and has_edge(polygon, @edge_after(plane, c, a))
 
     spec before = polygon
     if polygon.any(corner => @margins(corner.point)[plane] < 0) {

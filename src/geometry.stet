@@ -80,7 +80,6 @@ fn GeometryUnit.transform(edit self, model: Model) -> u8 {
   @vertices.clear()
   for at, vertex in model.mesh.vertices() {
     invariant @vertices.size == at
-    invariant every each in @vertices { shared_outcode & each.outcode == shared_outcode }
 
     // Skipping the matrix and subtracting the camera early change nothing that's seen.
     invariant every done in 0..at {

@@ -59,8 +59,6 @@ spec fn wrapped(number: Int) -> u32 { u32(number.floor_mod(1 << 32)) }
 
 proof fn product_wraps(step: u32, count: Int) {
   claim step *% u32.wrap(count) == wrapped(step * count)
-
-  multiply_both_sides(count, u32.wrap(count) + (1 << 32) * count.floor_div(1 << 32), step)
 }
 
 proof fn sum_wraps(start: u32, a: Int, b: Int, c: Int) {

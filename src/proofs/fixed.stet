@@ -21,24 +21,12 @@ proof fn roll_is_exact(then: Matrix, angle: Int, vector: Vector) {
   claim then.times(turn).apply(vector) == then.apply(moved)
 
   quarter_sines(angle)
-  prove (moved.y, moved.x) == turned(vector.y, vector.x, angle) and moved.z == vector.z by {
-    cases quarters(angle)
-  }
+  prove (moved.y, moved.x) == turned(vector.y, vector.x, angle) and moved.z == vector.z
 
   prove every row in then.rows { dot(row_times(row, turn), vector) == dot(row, moved) } by {
     product = row_times(row, turn)
     prove (Int(product[0]), Int(product[1])) == turned(row[0], row[1], angle)
-        and product[2] == row[2] by {
-      cases quarters(angle)
-    }
-
-    turning_either_is_alike(
-      (row[1], row[0]),
-      (product[1], product[0]),
-      (vector.y, vector.x),
-      (moved.y, moved.x),
-      angle,
-    )
+      and product[2] == row[2]
   }
 }
 
@@ -51,24 +39,12 @@ proof fn pitch_is_exact(then: Matrix, angle: Int, vector: Vector) {
   claim then.times(turn).apply(vector) == then.apply(moved)
 
   quarter_sines(angle)
-  prove (moved.z, moved.y) == turned(vector.z, vector.y, angle) and moved.x == vector.x by {
-    cases quarters(angle)
-  }
+  prove (moved.z, moved.y) == turned(vector.z, vector.y, angle) and moved.x == vector.x
 
   prove every row in then.rows { dot(row_times(row, turn), vector) == dot(row, moved) } by {
     product = row_times(row, turn)
     prove (Int(product[1]), Int(product[2])) == turned(row[1], row[2], angle)
-        and product[0] == row[0] by {
-      cases quarters(angle)
-    }
-
-    turning_either_is_alike(
-      (row[2], row[1]),
-      (product[2], product[1]),
-      (vector.z, vector.y),
-      (moved.z, moved.y),
-      angle,
-    )
+      and product[0] == row[0]
   }
 }
 
@@ -80,18 +56,4 @@ proof fn yaw_is_exact(angle: Int, vector: Vector) {
   claim (moved.z, moved.x) == turned(vector.z, vector.x, angle) and moved.y == vector.y
 
   quarter_sines(angle)
-  cases quarters(angle)
-}
-
-// Turning a row back gives the same dot product as turning the vector forward.
-proof fn turning_either_is_alike(
-  row: (Int, Int),
-  back: (Int, Int),
-  vector: (Int, Int),
-  moved: (Int, Int),
-  angle: Int,
-) {
-  require (back.1, back.0) == turned(row.1, row.0, angle),
-    moved == turned(vector.0, vector.1, angle)
-  claim back.0 * vector.0 + back.1 * vector.1 == row.0 * moved.0 + row.1 * moved.1
 }

@@ -13,12 +13,6 @@ pub proof fn buffer_shows_submission(
   require buffer.shows(textures, x, y, submission.background.pixel(), pixel)
   claim submission.shows(dropped, textures, x, y, pixel)
 
-  prove every source: Source {
-    if submission.covering(dropped, source, x, y) is some(packet) {
-      is_stored(buffer, source, packet) and covers(packet.corners, x, y)
-    }
-  }
-
   prove every top, packet in buffer.packets {
     if buffer.is_on_top(top, x, y) {
       submission.covering(dropped, source_of(buffer, top), x, y) == packet
@@ -32,12 +26,4 @@ spec fn source_of(buffer: PacketBuffer, address: Int) -> Source {
 
   model = buffer.owners[address]
   Source { model, packet: address - buffer.spans[model].start }
-}
-
-spec fn is_stored(buffer: PacketBuffer, source: Source, packet: Packet) -> Bool {
-  span = buffer.spans.get(source.model) else return false
-  address = span.start + source.packet
-  span.start <= address < span.end
-    and buffer.packets[address] == packet
-    and buffer.owners[address] == source.model
 }

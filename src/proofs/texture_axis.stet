@@ -21,8 +21,6 @@ proof fn sum_wraps(axis: TextureAxis, x: Int, y: Int, lane: u64) {
       +% axis.per_row *% u64.wrap(y)
       +% axis.per_column *% lane
     == axis.sum_at(x + lane, y)
-
-  product_wraps(axis.per_row, u64.wrap(y), axis.per_row, y)
 }
 
 proof fn weighted_is_between(corners: [Point; 3], coordinates: [u8; 3], x: Int, y: Int) {
@@ -33,24 +31,6 @@ proof fn weighted_is_between(corners: [Point; 3], coordinates: [u8; 3], x: Int, 
   claim low <= weighted(corners, coordinates, x, y) / (2 * doubled_area(corners)) <= high
 
   covered_is_inside(corners, x, y)
-  [a, b, c] = corners
-  mean_is_between(
-    coordinates,
-    (side_of(b, c, x, y), side_of(c, a, x, y), side_of(a, b, x, y)),
-    low,
-    high,
-  )
-}
-
-proof fn mean_is_between(values: [u8; 3], weights: (Int, Int, Int), low: Int, high: Int) {
-  spec total = values[0] * weights.0 + values[1] * weights.1 + values[2] * weights.2
-  spec whole = weights.0 + weights.1 + weights.2
-
-  require whole != 0, every value in values { low <= value <= high }
-  require min(weights.0, min(weights.1, weights.2)) >= 0
-    or max(weights.0, max(weights.1, weights.2)) <= 0
-
-  claim low <= total / whole <= high
 }
 
 // The wrapped sum is the one that has no wrapping, and that lies in the true texel.

@@ -137,3 +137,20 @@ test "two texels meet in the middle of the widest screen" {
 
   expect pixels_of(frame, red) == 2 * 2000 and pixels_of(frame, green) == 2 * 2000
 }
+
+test "a texture stays in place as the camera comes up to it, and its face is cut" {
+  mesh = mapped(square, Texel(0, 0), Texel(2, 1))
+  model = Model { mesh, position: Position(0, 0, each(104, 100, 60, 40, 16)) }
+  frame = render(Camera {}, [model], [Texture(2, 1, [red, green])])
+  expect (pixels_of(frame, red), pixels_of(frame, green)) == (160 * 240, 160 * 240)
+}
+
+test "texels meet where they should on a cut face that's off center" {
+  model = Model { mesh: mapped(square, Texel(0, 0), Texel(2, 1)), position: Position(20, 0, 64) }
+  picture = render(Camera {}, [model], [Texture(2, 1, [red, green])]).picture
+
+  // They meet 80 pixels right of the middle, give or take the pixel that a corner snaps to.
+  for y in 0..240 {
+    expect (picture.color_at(238, y), picture.color_at(241, y)) == (red, green)
+  }
+}

@@ -1,8 +1,8 @@
-// A face shows only the texels that were mapped onto it.
+// A face shows only the texels that were mapped onto it, and each in its place.
 
 import polycon {
-  Camera, Color, Face, Mapping, Mesh, Model, Paint, Position, Rotation, Settings, Texel, Texture,
-  Vertex,
+  Camera, Color, Face, Mapping, Mesh, Model, Paint, Picture, Position, Rotation, Settings, Texel,
+  Texture, Vertex,
 }
 import random
 import ./quads { black, green, pixels_of, quad, render, tile }
@@ -152,5 +152,61 @@ test "texels meet where they should on a cut face that's off center" {
   // They meet 80 pixels right of the middle, give or take the pixel that a corner snaps to.
   for y in 0..240 {
     expect (picture.color_at(238, y), picture.color_at(241, y)) == (red, green)
+  }
+}
+
+// Returns the coordinate at (x, y) of a face that squarely faces the camera.
+fn coordinate_at(vertices: [Vertex], coordinates: [u8], x: F64, y: F64) -> F64 {
+  var total = 0.0, whole = 0.0
+  for at, coordinate in coordinates {
+    (b, c) = (vertices[(at + 1) % 3], vertices[(at + 2) % 3])
+    weight = (F64(b.x) - x) * (F64(c.y) - y) - (F64(c.x) - x) * (F64(b.y) - y)
+    total += weight * F64(coordinate)
+    whole += weight
+  }
+
+  total / whole
+}
+
+// Such a face doesn't warp, so each of its texels has one right place.
+test "a face that squarely faces the camera has each texel in its place, however it's cut" (
+  seed: u32,
+) {
+  var rng = random.new(seed)
+  strips = [numbered_strip(256, 1), numbered_strip(1, 256)]
+  for _ in 0..20 {
+    (us, vs) = (random_coordinates(edit rng), random_coordinates(edit rng))
+    corners = [Texel(us[0], vs[0]), Texel(us[1], vs[1]), Texel(us[2], vs[2])]
+    paint = Paint.textured(Mapping { texture: 0, corners })
+    (reach, z) = ([20, 200, 2000][rng.below(3)], i16(16 + rng.below(100)))
+    vertices = [0, 1, 2].map(_ => Vertex { ..random_vertex(edit rng, reach), z })
+    mesh = Mesh(vertices, [Face { corners: [0, 1, 2], paint, is_two_sided: true }])
+
+    // Three corners in a line give no texel a place.
+    if not coordinate_at(vertices, us, 0.0, 0.0).is_finite() { continue }
+
+    for axis, coordinates in [us, vs] {
+      settings = Settings { width: 40, height: 30 }
+      picture = render(Camera {}, [Model { mesh }], [strips[axis]], settings).picture
+      expect_texels_in_place(picture, vertices, coordinates)
+    }
+  }
+}
+
+fn expect_texels_in_place(picture: Picture, vertices: [Vertex], coordinates: [u8]) {
+  pixel_size = F64(vertices[0].z) / F64(Camera {}.focal_length)
+  at_middle = coordinate_at(vertices, coordinates, 0.0, 0.0)
+  per_column = coordinate_at(vertices, coordinates, pixel_size, 0.0) - at_middle
+  per_row = coordinate_at(vertices, coordinates, 0.0, -pixel_size) - at_middle
+
+  // A corner may be off by half a pixel each way, a 256th of a texel and a 4096th of its face.
+  spread = F64(coordinates.sorted()[2] - coordinates.sorted()[0])
+  slack = (per_column.abs() + per_row.abs()) / 2.0 + 1.0 / 256.0 + spread / 4096.0
+  for at, pixel in picture.pixels {
+    if pixel == black.pixel() { continue }
+    x = F64(at % picture.width - picture.width / 2) + 0.5
+    y = F64(at / picture.width - picture.height / 2) + 0.5
+    exact = at_middle + per_column * x + per_row * y
+    expect F64(pixel & 255) - slack <= exact <= F64(pixel & 255) + 1.0 + slack
   }
 }

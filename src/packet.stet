@@ -48,6 +48,30 @@ pub spec fn Paint.is_part_of(self, whole: Paint) -> Bool {
   }
 }
 
+// A cut can fall inside a texel, and close to the camera one texel is hundreds of pixels.
+pub const subtexels = 256
+
+// Where a triangle's corners are along one axis of its texture, in subtexels. It shows no texel
+// past `last`, even if it lies wholly on the line where that one ends.
+pub data Coordinates { corners: [u16; 3], last: u8 }
+
+// Returns those of a whole face.
+pub inline fn Coordinates.new(texels: [u8; 3]) -> Coordinates {
+  claim every at in 0..3 { result.corners[at] == texels[at] * subtexels }
+  claim every texel: Int { result.has_texel(texel) == is_mapped(texel, texels) }
+
+  // The highest is where the last texel ends. But if all three are the same, they name the texel
+  // that starts there.
+  [a, b, c] = texels
+  last = if a == b and b == c { a } else { max(a, max(b, c)) - 1 }
+  Coordinates { corners: [u16(a) * subtexels, u16(b) * subtexels, u16(c) * subtexels], last }
+}
+
+pub spec fn Coordinates.has_texel(self, texel: Int) -> Bool {
+  [a, b, c] = @corners
+  min(a, min(b, c)) / subtexels <= texel < @last or texel == @last
+}
+
 // A higher bucket is farther away.
 pub data Packet { bucket: u16, corners: [Point; 3], paint: Paint }
 

@@ -3,7 +3,7 @@
 import ./counts { count_up }
 import ./coverage { covered_is_inside, covers }
 import ./gradient { Gradient }
-import ./packet { Mapping, Packet, Point, Texel, doubled_area }
+import ./packet { Coordinates, Mapping, Packet, Point, Texel, doubled_area }
 import ./picture { Color, Picture, Side }
 import ./spans { Scanner }
 import ./texture { Texture }
@@ -167,8 +167,8 @@ simd fn Canvas.draw_textured(
   }
 
   [a, b, c] = mapping.corners
-  u = TextureAxis(corners, [a.u, b.u, c.u])
-  v = TextureAxis(corners, [a.v, b.v, c.v])
+  u = TextureAxis(corners, Coordinates([a.u, b.u, c.u]))
+  v = TextureAxis(corners, Coordinates([a.v, b.v, c.v]))
   prove every at in 0..@width * @height {
     every k in 0..lanes {
       (x, y) = (at % @width, at / @width)
@@ -178,8 +178,8 @@ simd fn Canvas.draw_textured(
       }
     }
   } by {
-    texel_is_exact(corners, [a.u, b.u, c.u], at % @width - k, at / @width, u64(k))
-    texel_is_exact(corners, [a.v, b.v, c.v], at % @width - k, at / @width, u64(k))
+    texel_is_exact(corners, Coordinates([a.u, b.u, c.u]), at % @width - k, at / @width, u64(k))
+    texel_is_exact(corners, Coordinates([a.v, b.v, c.v]), at % @width - k, at / @width, u64(k))
   }
 
   @fill(corners, (x, y) => textured_block(u, v, texture, mapping.tint, x, y))

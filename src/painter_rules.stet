@@ -34,7 +34,7 @@ pub proof fn shows_only_its_texels(
   covered_is_inside(packet.corners, x, y)
   if packet.paint is :textured(piece) {
     [a, b, c] = piece.corners
-    (us, vs) = ([a.u, b.u, c.u], [a.v, b.v, c.v])
+    (us, vs) = (Coordinates([a.u, b.u, c.u]), Coordinates([a.v, b.v, c.v]))
     texel_is_exact(packet.corners, us, x, y, 0)  // The column is one of the piece's,
     texel_is_exact(packet.corners, vs, x, y, 0)  // and so is the row.
     texel =
@@ -72,8 +72,8 @@ spec fn textured_pixel(
 ) -> u16 {
   opaque
   [a, b, c] = mapping.corners
-  u = texel_under(corners, [a.u, b.u, c.u], x, y)
-  v = texel_under(corners, [a.v, b.v, c.v], x, y)
+  u = texel_under(corners, Coordinates([a.u, b.u, c.u]), x, y)
+  v = texel_under(corners, Coordinates([a.v, b.v, c.v]), x, y)
   tinted(texture.pixel_at(u, v), mapping.tint)
 }
 

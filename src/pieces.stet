@@ -1,9 +1,8 @@
 // The triangles that are left of a face that's cut.
 
 import ./frustum { Corner, max_corners }
-import ./packet { Mapping, Paint, Point, Texel, doubled_area, is_mapped }
+import ./packet { Coordinates, Mapping, Paint, Point, Texel, doubled_area, is_mapped }
 import ./picture { Color }
-import ./texture_axis { last_texel }
 
 // Returns twice the area of the triangles that join a hub to each edge of an outline.
 pub fn fan_area(hub: Point, outline: [Point]) -> Int {
@@ -47,8 +46,8 @@ fn coordinates_for_piece(whole: [u8; 3], piece: [Corner; 3]) -> [u8; 3] {
   }
 
   rounded = map_corners(piece, corner => corner.blend(whole))
-  last = last_texel(whole)
-  if last_texel(rounded) > last { [last; 3] } else { rounded }
+  last = Coordinates(whole).last
+  if Coordinates(rounded).last > last { [last; 3] } else { rounded }
 }
 
 pub inline fn map_corners<T: Plain>(piece: [Corner; 3], convert: fn(Corner) -> T) -> [T; 3] {

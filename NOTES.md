@@ -31,5 +31,5 @@
 - Inside a bucket, a model's later face covers its earlier one.
 - A face gets no packet if all its corners are at or past the camera's far, or if it faces away, snaps to no area or lies beyond one side of the screen. That isn't a drop, and applies to required models too.
 - Only smooth faces are dithered. A texture repeats, and isn't filtered.
-- A pixel shows the texel under its center. The corners that a cut makes snap to whole texels, so a coarse texture shifts on a face that's cut.
+- A pixel shows the texel under its center. The corners that a cut makes snap to 256ths of a texel. They get the coordinates that the face truly has there, so a face warps less once it's cut.
 - The number formats set these limits: 16 bits for a mesh's coordinates and vertex indexes, 32 bits for a position, 4,096 pixels for a side of the screen, 65,536 buckets, and a power of two up to 256 for a side of a texture.

@@ -39,13 +39,15 @@ pub type ClipPoint { x: Int, y: Int, z: Int }
 pub data Corner { point: ClipPoint, weights: [Int; 3] }
 
 // Returns the value here of something that has these values at the original corners.
-pub fn Corner.blend(self, values: [u8; 3]) -> u8 {
+pub fn Corner.blend(self, values: [u16; 3]) -> u16 {
   proved require @can_blend()
   claim result >= min(values[0], min(values[1], values[2]))
   claim result <= max(values[0], max(values[1], values[2]))
 
+  // Each cut rounds the weights down, so they may add up to a little less than a full weight.
+  whole = @weights[0] + @weights[1] + @weights[2]
   total = @weights[0] * values[0] + @weights[1] * values[1] + @weights[2] * values[2]
-  u8((total + full_weight / 2) / full_weight)
+  u16((total + whole / 2) / whole)
 }
 
 pub fn Frustum.new(camera: Camera, width: Side, height: Side) -> Frustum {

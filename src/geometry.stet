@@ -3,7 +3,7 @@
 import ./counts { count_up }
 import ./fixed { Matrix, Vector, identity }
 import ./frustum { needs_cutting }
-import ./packet { Packet }
+import ./packet { Packet, PacketPaint }
 import ./picture { Side }
 import ./scene { Camera, Face, Model, Vertex }
 import ./view { BucketCount, Transformed, View }
@@ -125,6 +125,10 @@ inline fn GeometryUnit.add_face(edit self, face: Face) {
 
   corners = [a.on_screen, b.on_screen, c.on_screen]
   if @view.can_see(corners, face) {
-    @packets.push(Packet { bucket: @view.bucket_for(total_depth), corners, paint: face.paint })
+    @packets.push(Packet {
+      bucket: @view.bucket_for(total_depth),
+      corners,
+      paint: PacketPaint(face.paint),
+    })
   }
 }

@@ -1,7 +1,7 @@
 import math { tau }
 import random
 import ./fixed { Rotation }
-import ./packet { Mapping, Paint, Texel }
+import ./packet { Coordinates, Mapping, PacketMapping, Paint, Texel }
 import ./picture { Color }
 import ./scene { Mesh, Position }
 import ./spans { Scanner }
@@ -32,7 +32,7 @@ test "a face becomes a packet, in the bucket for its mean depth" {
   leaning = [Vertex(0, 0, 0), Vertex(0, 100, 512), Vertex(100, 0, 0)]
   [packet] = packets_of(triangle(leaning, Position(0, 0, 512))) else panic("it has one face")
   expect coordinates(packet) == [(160, 120), (160, 95), (210, 120)]
-  expect packet.bucket == 85 and packet.paint == gray
+  expect packet.bucket == 85 and packet.paint == :flat(Color(99, 99, 99))
 }
 
 test "only a two-sided face can be seen from behind" (is_two_sided: Bool) {
@@ -77,7 +77,7 @@ test "each corner counts once toward a face's bucket, whether or not it's cut" {
 
 // Returns the paint of a piece of a face whose first corner is cut off, three quarters of the way
 // to the other two.
-fn paint_after_cut(paint: Paint) -> Paint {
+fn paint_after_cut(paint: Paint) -> PacketPaint {
   floor = [Vertex(0, 0, -284), Vertex(-8, 0, 116), Vertex(8, 0, 116)]
   packets_of(triangle(floor, Position(0, -4, 0), paint: paint))[0].paint
 }
@@ -90,8 +90,10 @@ test "a cut corner gets the color that the face has there" {
 test "a cut corner gets the texel that the face has there" {
   (a, b, c) = (Texel(0, 80), Texel(40, 0), Texel(9, 9))
   mapping = Mapping { texture: 3, corners: [a, b, c], tint: Color(1, 2, 3) }
+  u = Coordinates { corners: [30 * 256, 40 * 256, 9 * 256], last: 39 }
+  v = Coordinates { corners: [20 * 256, 0, 9 * 256], last: 79 }
   expect paint_after_cut(:textured(mapping))
-    == :textured(Mapping { ..mapping, corners: [Texel(30, 20), b, c] })
+    == :textured(PacketMapping { texture: 3, u, v, tint: mapping.tint })
 }
 
 test "the faces of a model that's wholly out of view aren't looked at" {

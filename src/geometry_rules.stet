@@ -107,7 +107,11 @@ spec fn triangle_packets(
   }
 
   corners = [a.on_screen, b.on_screen, c.on_screen]
-  if view.can_see(corners, face) { [Packet { bucket, corners, paint: face.paint }] } else { [] }
+  if view.can_see(corners, face) {
+    [Packet { bucket, corners, paint: PacketPaint(face.paint) }]
+  } else {
+    []
+  }
 }
 
 // Where a model puts one of its vertices in the world.

@@ -33,21 +33,6 @@ pub spec fn Mapping.has_texel(self, u: Int, v: Int) -> Bool {
   is_mapped(u, [a.u, b.u, c.u]) and is_mapped(v, [a.v, b.v, c.v])
 }
 
-// Whether it's the same kind of paint as `whole`, and has no texel that `whole` lacks.
-pub spec fn Paint.is_part_of(self, whole: Paint) -> Bool {
-  opaque
-  match whole {
-    :flat(_) => self == whole
-    :smooth(_) => self is :smooth(_)
-    :textured(outer) => self is :textured(inner)
-      and inner.texture == outer.texture
-      and inner.tint == outer.tint
-      and every texel: Texel {
-        if inner.has_texel(texel.u, texel.v) { outer.has_texel(texel.u, texel.v) }
-      }
-  }
-}
-
 // A cut can fall inside a texel, and close to the camera one texel is hundreds of pixels.
 pub const subtexels = 256
 
@@ -72,8 +57,47 @@ pub spec fn Coordinates.has_texel(self, texel: Int) -> Bool {
   min(a, min(b, c)) / subtexels <= texel < @last or texel == @last
 }
 
+// The paint of a whole face, or of a piece of one.
+pub type PacketPaint = flat(Color) | smooth([Color; 3]) | textured(PacketMapping)
+
+pub data PacketMapping { texture: u16, u: Coordinates, v: Coordinates, tint: Color }
+
+pub inline fn PacketPaint.new(whole: Paint) -> PacketPaint {
+  claim result.is_part_of(whole)
+
+  match whole {
+    :flat(color) => :flat(color)
+    :smooth(colors) => :smooth(colors)
+    :textured(Mapping { texture, corners: [a, b, c], tint }) => {
+      (u, v) = (Coordinates([a.u, b.u, c.u]), Coordinates([a.v, b.v, c.v]))
+      :textured(PacketMapping { texture, u, v, tint })
+    }
+  }
+}
+
+pub spec fn PacketPaint.is_loaded(self, texture_count: Int) -> Bool {
+  if self is :textured(mapping) { mapping.texture < texture_count } else { true }
+}
+
+// Whether it's the same kind of paint as `whole`, and has no texel that `whole` lacks.
+pub spec fn PacketPaint.is_part_of(self, whole: Paint) -> Bool {
+  opaque
+  match whole {
+    :flat(color) => self == :flat(color)
+    :smooth(_) => self is :smooth(_)
+    :textured(outer) => self is :textured(inner)
+      and inner.texture == outer.texture
+      and inner.tint == outer.tint
+      and every texel: Texel {
+        if inner.u.has_texel(texel.u) and inner.v.has_texel(texel.v) {
+          outer.has_texel(texel.u, texel.v)
+        }
+      }
+  }
+}
+
 // A higher bucket is farther away.
-pub data Packet { bucket: u16, corners: [Point; 3], paint: Paint }
+pub data Packet { bucket: u16, corners: [Point; 3], paint: PacketPaint }
 
 // Returns twice a triangle's area, which is negative if its corners run counterclockwise.
 pub fn doubled_area(corners: [Point; 3]) -> Int {

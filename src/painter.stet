@@ -3,7 +3,7 @@
 import ./counts { count_up }
 import ./coverage { covered_is_inside, covers }
 import ./gradient { Gradient }
-import ./packet { Coordinates, Mapping, Packet, Point, Texel, doubled_area }
+import ./packet { Mapping, Packet, PacketMapping, Point, Texel, doubled_area }
 import ./picture { Color, Picture, Side }
 import ./spans { Scanner }
 import ./texture { Texture }
@@ -152,7 +152,7 @@ inline fn dithered(level: u32, offset: i32) -> i32 { (i32(level) + offset).clamp
 simd fn Canvas.draw_textured(
   edit self,
   corners: [Point; 3],
-  mapping: Mapping,
+  mapping: PacketMapping,
   texture: Texture,
 ) -> Int {
   proved require doubled_area(corners) != 0
@@ -166,9 +166,8 @@ simd fn Canvas.draw_textured(
       }
   }
 
-  [a, b, c] = mapping.corners
-  u = TextureAxis(corners, Coordinates([a.u, b.u, c.u]))
-  v = TextureAxis(corners, Coordinates([a.v, b.v, c.v]))
+  u = TextureAxis(corners, mapping.u)
+  v = TextureAxis(corners, mapping.v)
   prove every at in 0..@width * @height {
     every k in 0..lanes {
       (x, y) = (at % @width, at / @width)
@@ -178,8 +177,8 @@ simd fn Canvas.draw_textured(
       }
     }
   } by {
-    texel_is_exact(corners, Coordinates([a.u, b.u, c.u]), at % @width - k, at / @width, u64(k))
-    texel_is_exact(corners, Coordinates([a.v, b.v, c.v]), at % @width - k, at / @width, u64(k))
+    texel_is_exact(corners, mapping.u, at % @width - k, at / @width, u64(k))
+    texel_is_exact(corners, mapping.v, at % @width - k, at / @width, u64(k))
   }
 
   @fill(corners, (x, y) => textured_block(u, v, texture, mapping.tint, x, y))

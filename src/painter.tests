@@ -1,5 +1,5 @@
 import random
-import ./packet { Paint, Texel }
+import ./packet { PacketPaint, Paint }
 import ./plain_painter
 
 const screen_width = 37
@@ -10,14 +10,13 @@ const white = Color(255, 255, 255)
 fn point(x: Int, y: Int) -> Point { Point { x: i16(x), y: i16(y) } }
 
 // A pipeline refuses a texture that it doesn't have, so a generated paint gets the only one here.
-fn triangle(a: Point, b: Point, c: Point, paint: Paint = :flat(white)) -> Packet {
-  loaded: Paint = if paint is :textured(mapping) {
-    :textured(Mapping { ..mapping, texture: 0 })
-  } else {
-    paint
-  }
+fn loaded(packet: Packet) -> Packet {
+  :textured(mapping) = packet.paint else return packet
+  Packet { ..packet, paint: :textured(PacketMapping { ..mapping, texture: 0 }) }
+}
 
-  Packet { bucket: 0, corners: [a, b, c], paint: loaded }
+fn triangle(a: Point, b: Point, c: Point, paint: Paint = :flat(white)) -> Packet {
+  loaded(Packet { bucket: 0, corners: [a, b, c], paint: PacketPaint(paint) })
 }
 
 fn drawn(packets: [Packet]) -> Canvas {
@@ -55,8 +54,7 @@ test "overlapping triangles match the plain painter's" (seed: u32, paints: [Pain
 }
 
 test "any packet at all matches the plain painter's" (packet: Packet) {
-  [a, b, c] = packet.corners
-  expect_plain_picture([triangle(a, b, c, packet.paint)])
+  expect_plain_picture([loaded(packet)])
 }
 
 test "a fan of triangles paints each pixel exactly once" (seed: u32) {

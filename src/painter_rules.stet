@@ -33,12 +33,12 @@ pub proof fn shows_only_its_texels(
 
   covered_is_inside(packet.corners, x, y)
   if packet.paint is :textured(piece) {
-    [a, b, c] = piece.corners
-    (us, vs) = (Coordinates([a.u, b.u, c.u]), Coordinates([a.v, b.v, c.v]))
-    texel_is_exact(packet.corners, us, x, y, 0)  // The column is one of the piece's,
-    texel_is_exact(packet.corners, vs, x, y, 0)  // and so is the row.
-    texel =
-      Texel(u8(texel_under(packet.corners, us, x, y)), u8(texel_under(packet.corners, vs, x, y)))
+    texel_is_exact(packet.corners, piece.u, x, y, 0)  // The column is one of the piece's,
+    texel_is_exact(packet.corners, piece.v, x, y, 0)  // and so is the row.
+    texel = Texel(
+      u8(texel_under(packet.corners, piece.u, x, y)),
+      u8(texel_under(packet.corners, piece.v, x, y)),
+    )
     prove pixel_of(packet, textures, x, y)
       == tinted(textures[face.texture].pixel_at(texel.u, texel.v), face.tint)
   }
@@ -65,15 +65,14 @@ spec fn dithered_pixel(red: Gradient, green: Gradient, blue: Gradient, x: Int, y
 
 spec fn textured_pixel(
   corners: [Point; 3],
-  mapping: Mapping,
+  mapping: PacketMapping,
   texture: Texture,
   x: Int,
   y: Int,
 ) -> u16 {
   opaque
-  [a, b, c] = mapping.corners
-  u = texel_under(corners, Coordinates([a.u, b.u, c.u]), x, y)
-  v = texel_under(corners, Coordinates([a.v, b.v, c.v]), x, y)
+  u = texel_under(corners, mapping.u, x, y)
+  v = texel_under(corners, mapping.v, x, y)
   tinted(texture.pixel_at(u, v), mapping.tint)
 }
 

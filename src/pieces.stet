@@ -1,7 +1,7 @@
 // The triangles that are left of a face that's cut.
 
 import ./frustum { Corner, max_corners }
-import ./packet { Coordinates, Mapping, Paint, Point, Texel, doubled_area, is_mapped }
+import ./packet { Coordinates, PacketMapping, PacketPaint, Paint, Point, doubled_area }
 import ./picture { Color }
 
 // Returns twice the area of the triangles that join a hub to each edge of an outline.
@@ -16,38 +16,38 @@ pub fn fan_area(hub: Point, outline: [Point]) -> Int {
   total
 }
 
-pub fn paint_for_piece(whole: Paint, piece: [Corner; 3]) -> Paint {
+pub fn paint_for_piece(whole: Paint, piece: [Corner; 3]) -> PacketPaint {
   proved require every corner in piece { corner.can_blend() }
   claim result.is_part_of(whole)
 
-  match whole {
-    :flat(_) => whole
+  match PacketPaint(whole) {
+    :flat(color) => :flat(color)
     :smooth([a, b, c]) => :smooth(map_corners(piece, corner => Color {
-      red: corner.blend([a.red, b.red, c.red]),
-      green: corner.blend([a.green, b.green, c.green]),
-      blue: corner.blend([a.blue, b.blue, c.blue]),
+      red: level_at(corner, [a.red, b.red, c.red]),
+      green: level_at(corner, [a.green, b.green, c.green]),
+      blue: level_at(corner, [a.blue, b.blue, c.blue]),
     }))
-    :textured(mapping) => {
-      [a, b, c] = mapping.corners
-      u = coordinates_for_piece([a.u, b.u, c.u], piece)
-      v = coordinates_for_piece([a.v, b.v, c.v], piece)
-      corners = [Texel(u[0], v[0]), Texel(u[1], v[1]), Texel(u[2], v[2])]
-      :textured(Mapping { ..mapping, corners })
-    }
+    :textured(mapping) => :textured(PacketMapping {
+      ..mapping,
+      u: coordinates_for_piece(mapping.u, piece),
+      v: coordinates_for_piece(mapping.v, piece),
+    })
   }
 }
 
-// A thin piece can round wholly onto its face's highest coordinate. That would name the texel that
-// starts there, which isn't the face's.
-fn coordinates_for_piece(whole: [u8; 3], piece: [Corner; 3]) -> [u8; 3] {
+fn level_at(corner: Corner, levels: [u8; 3]) -> u8 {
+  proved require corner.can_blend()
+
+  u8(corner.blend([levels[0], levels[1], levels[2]]))
+}
+
+fn coordinates_for_piece(whole: Coordinates, piece: [Corner; 3]) -> Coordinates {
   proved require every corner in piece { corner.can_blend() }
-  claim every texel: u8 {
-    if is_mapped(texel, result) { is_mapped(texel, whole) }
+  claim every texel: Int {
+    if result.has_texel(texel) { whole.has_texel(texel) }
   }
 
-  rounded = map_corners(piece, corner => corner.blend(whole))
-  last = Coordinates(whole).last
-  if Coordinates(rounded).last > last { [last; 3] } else { rounded }
+  Coordinates { ..whole, corners: map_corners(piece, corner => corner.blend(whole.corners)) }
 }
 
 pub inline fn map_corners<T: Plain>(piece: [Corner; 3], convert: fn(Corner) -> T) -> [T; 3] {

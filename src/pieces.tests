@@ -1,20 +1,23 @@
 import ./frustum { Frustum }
+import ./packet { Mapping }
 import ./scene { Camera, Vertex }
 
-// The weights make a whole of 65,536, and a half rounds up.
-fn weighted_mean(corner: Corner, values: [u8]) -> u8 {
-  total = [0, 1, 2].sum(i => corner.weights[i] * values[i])
-  u8((F64(total) / 65_536.0).round().to_int() else panic("it's finite"))
+// A half rounds up.
+fn weighted_mean(corner: Corner, values: [u8], scale: Int = 1) -> Int {
+  total = [0, 1, 2].sum(i => corner.weights[i] * values[i] * scale)
+  (F64(total) / F64(corner.weights.sum())).round().to_int() else panic("it's finite")
 }
 
-// A piece that lies wholly on its face's highest coordinate shows the texel that ends there.
-fn snapped(piece: [Corner; 3], whole: [u8]) -> List<u8> {
-  nearest = piece.map(corner => weighted_mean(corner, whole))
-  is_on_end = nearest.min() == whole.max() and whole.min() != whole.max()
-  if is_on_end { nearest.map(at => at - 1) } else { nearest }
+// A piece ends on the same texel as its face.
+fn snapped(piece: [Corner; 3], whole: [u8]) -> Coordinates {
+  highest = whole.sorted()[2]
+  Coordinates {
+    corners: map_corners(piece, corner => u16(weighted_mean(corner, whole, scale: 256))),
+    last: if whole.min() == highest { highest } else { highest - 1 },
+  }
 }
 
-test "each corner of a piece gets the nearest color and texel to its mix of the face's" (
+test "each corner of a piece gets the nearest color and subtexel to its mix of the face's" (
   vertices: [Vertex; 3],
   colors: [Color; 3],
   mapping: Mapping,
@@ -28,16 +31,16 @@ test "each corner of a piece gets the nearest color and texel to its mix of the 
       map_corners(
         piece,
         corner => Color(
-          weighted_mean(corner, colors.map(color => color.red)),
-          weighted_mean(corner, colors.map(color => color.green)),
-          weighted_mean(corner, colors.map(color => color.blue)),
+          u8(weighted_mean(corner, colors.map(color => color.red))),
+          u8(weighted_mean(corner, colors.map(color => color.green))),
+          u8(weighted_mean(corner, colors.map(color => color.blue))),
         ),
       )
     )
 
     u = snapped(piece, mapping.corners.map(texel => texel.u))
     v = snapped(piece, mapping.corners.map(texel => texel.v))
-    corners = [Texel(u[0], v[0]), Texel(u[1], v[1]), Texel(u[2], v[2])]
-    expect paint_for_piece(:textured(mapping), piece) == :textured(Mapping { ..mapping, corners })
+    expect paint_for_piece(:textured(mapping), piece)
+      == :textured(PacketMapping { texture: mapping.texture, u, v, tint: mapping.tint })
   }
 }

@@ -1,6 +1,6 @@
 // A slow painter that asks of each pixel whether it's inside a triangle, for tests to compare with.
 
-import ./packet { Packet, Point }
+import ./packet { Coordinates, Packet, Point }
 import ./picture { Color }
 import ./texture { Texture }
 
@@ -44,8 +44,8 @@ fn pixel_of(packet: Packet, x: Int, y: Int) -> u16 {
       (level + bayer[y % 4][x % 4] / 2 - 4).clamp(0, 255)
     }))
     :textured(mapping) => {
-      u = texel_at(packet.corners, mapping.corners.map(texel => Int(texel.u)), x, y)
-      v = texel_at(packet.corners, mapping.corners.map(texel => Int(texel.v)), x, y)
+      u = texel_at(packet.corners, mapping.u, x, y)
+      v = texel_at(packet.corners, mapping.v, x, y)
       (texel, tint) = (channels(pattern(u, v)), channels(mapping.tint))
       packed([0, 1, 2].map(channel => texel[channel] / 8 * 8 * (tint[channel] + 1) / 256))
     }
@@ -59,11 +59,10 @@ fn weighted(corners: [Point; 3], levels: [Int], x: Int, y: Int) -> i128 {
   [0, 1, 2].sum(i => levels[i] * side_of(corners[(i + 1) % 3], corners[(i + 2) % 3], x, y))
 }
 
-// Returns the texel that's exactly under a pixel's center, along one axis. The highest coordinate
-// is the far side of the last texel that was mapped, and not the start of the next.
-fn texel_at(corners: [Point; 3], coordinates: [Int], x: Int, y: Int) -> Int {
-  texel = Int(weighted(corners, coordinates, x, y) / weighted(corners, [1, 1, 1], x, y))
-  if texel == coordinates.max() and texel != coordinates.min() { texel - 1 } else { texel }
+// Returns the texel that's exactly under a pixel's center, along one axis.
+fn texel_at(corners: [Point; 3], coordinates: Coordinates, x: Int, y: Int) -> Int {
+  total = weighted(corners, coordinates.corners.map(at => Int(at)), x, y)
+  min(Int(total / weighted(corners, [256, 256, 256], x, y)), Int(coordinates.last))
 }
 
 // The console steps a color from the first corner by half pixels, on slopes with 24 fraction bits.

@@ -127,7 +127,6 @@ test "any face, cut or whole, shows only the texels between its corners" (seed: 
 }
 
 test "two texels meet in the middle of the widest screen" {
-  // The strip is too low to be cut, which would snap its new corners to whole texels.
   strip = [Vertex(-100, 1, 0), Vertex(100, 1, 0), Vertex(100, -1, 0), Vertex(-100, -1, 0)]
   model = Model { mesh: mapped(strip, Texel(0, 0), Texel(2, 1)), position: Position(0, 0, 256) }
   frame = render(Camera { focal_length: 5120 }, [model], [Texture(2, 1, [red, green])], Settings {

@@ -4,10 +4,12 @@
 // It borrows two things from the package: its matrices, and the pieces of a face that's cut, for
 // which it gives a new geometry unit just that face.
 
-import polycon { Camera, Color, Face, Frame, Mesh, Model, OutOfSpace, Picture, Settings }
+import polycon {
+  Camera, Color, Face, Frame, Mapping, Mesh, Model, OutOfSpace, Paint, Picture, Settings,
+}
 import ../src/fixed { Matrix, Vector }
 import ../src/geometry { GeometryUnit }
-import ../src/packet { Packet, Point }
+import ../src/packet { Coordinates, Packet, PacketMapping, PacketPaint, Point }
 import ../src/plain_painter
 
 pub data Scene { settings: Settings, camera: Camera, models: List<Model>, background: Color }
@@ -118,7 +120,32 @@ fn Scene.packets_of(self, model: Model, face: Face) -> List<Packet> {
   }
 
   corners = [@snapped(seen[0]), @snapped(seen[1]), @snapped(seen[2])]
-  if @shows(corners, face) { [Packet { bucket, corners, paint: face.paint }] } else { [] }
+  if @shows(corners, face) {
+    [Packet { bucket, corners, paint: whole_paint(face.paint) }]
+  } else {
+    []
+  }
+}
+
+fn whole_paint(paint: Paint) -> PacketPaint {
+  match paint {
+    :flat(color) => :flat(color)
+    :smooth(colors) => :smooth(colors)
+    :textured(Mapping { texture, corners, tint }) => :textured(PacketMapping {
+      texture,
+      u: whole_coordinates(corners.map(texel => texel.u)),
+      v: whole_coordinates(corners.map(texel => texel.v)),
+      tint,
+    })
+  }
+}
+
+// The highest coordinate is the far side of the last texel that was mapped, and not the start of
+// the next.
+fn whole_coordinates(texels: [u8]) -> Coordinates {
+  (fine, sorted) = (texels.map(at => u16(at) * 256), texels.sorted())
+  last = if sorted[0] < sorted[2] { sorted[2] - 1 } else { sorted[2] }
+  Coordinates { corners: [fine[0], fine[1], fine[2]], last }
 }
 
 fn Scene.snapped(self, seen: Vector) -> Point {

@@ -36,6 +36,15 @@ test "of two models at one distance, the later is dropped" {
   expect assembled(1, [costing(1, 300), costing(1, 300)]) == ([1], 1)
 }
 
+test "a model whose middle lies between whole units is dropped before a nearer one" {
+  flat = costing(1, 300)
+  thick = Model { ..flat, mesh: Mesh(flat.mesh.vertices() + [Vertex(0, 0, 1)], flat.mesh.faces()) }
+  aside = Model { ..flat, position: Position(10, 0, 300) }
+
+  // Their middles are 300.5 and 300.17 away.
+  expect assembled(1, [thick, aside]) == ([0], 1)
+}
+
 test "a model behind the camera takes no room" {
   expect assembled(1, [costing(9, -200), costing(1, 300)]) == ([], 1)
 }

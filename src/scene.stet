@@ -1,8 +1,10 @@
 // What a caller gives the console: meshes, the models that place them, and a camera.
 // Everywhere, x is to the right, y is up and z is ahead.
 
-import ./fixed { Matrix, Rotation, Vector }
+import ./fixed { Matrix, Rotation, Vector, is_by_quarters, turned_by_quarters }
 import ./packet { Paint }
+
+part scene_rules
 
 // A point of a mesh, measured from the mesh's own origin.
 pub data Vertex { x: i16, y: i16, z: i16 }
@@ -29,7 +31,8 @@ pub spec fn Face.has_corners_in(self, vertex_count: Int) -> Bool {
 // A mesh can't change, and its copies share their memory, so any number of models can have one.
 pub type Mesh { shape: Frozen<Shape> }
 
-type Shape { vertices: List<Vertex>, faces: List<Face>, middle: Vertex, last_texture: u16? }
+type Shape { vertices: List<Vertex>, faces: List<Face>, bounds: Bounds, last_texture: u16? }
+  claim @bounds.fits(@vertices)
   claim every face in @faces { face.has_corners_in(@vertices.size) }
   claim every face in @faces { face.paint.is_loaded(textures_needed(@last_texture)) }
   claim if @last_texture is some(highest) {
@@ -61,22 +64,30 @@ pub fn Mesh.new(take vertices: List<Vertex>, take faces: List<Face>) -> Mesh fai
     }
   }
 
-  middle = Vertex {
-    x: midrange(vertices.map(vertex => vertex.x)),
-    y: midrange(vertices.map(vertex => vertex.y)),
-    z: midrange(vertices.map(vertex => vertex.z)),
-  }
-
   last_texture = faces.filter_map(texture_of).max()
-  Mesh { shape: Frozen.of(Shape { vertices, faces, middle, last_texture }) }
+  bounds = Bounds(vertices)
+  Mesh { shape: Frozen.of(Shape { vertices, faces, bounds, last_texture }) }
 }
 
 fn texture_of(face: Face) -> u16? {
   if face.paint is :textured(mapping) { mapping.texture } else { none }
 }
 
-// An empty mesh's middle is its origin.
-fn midrange(values: [i16]) -> i16 { i16((Int(values.min() else 0) + (values.max() else 0)) / 2) }
+// Two opposite corners of a mesh's bounding box.
+data Bounds { low: Vertex, high: Vertex }
+
+// An empty mesh's box is its origin.
+fn Bounds.new(vertices: [Vertex]) -> Bounds {
+  claim result.fits(vertices)
+
+  xs = vertices.map(vertex => vertex.x)
+  ys = vertices.map(vertex => vertex.y)
+  zs = vertices.map(vertex => vertex.z)
+  Bounds {
+    low: Vertex(xs.min() else 0, ys.min() else 0, zs.min() else 0),
+    high: Vertex(xs.max() else 0, ys.max() else 0, zs.max() else 0),
+  }
+}
 
 pub fn Mesh.vertices(self) -> [Vertex] { @shape.vertices }
 
@@ -120,7 +131,10 @@ pub data Camera {
 pub fn Camera.squared_distance(self, model: Model) -> i128 {
   claim never panics
 
-  middle = Matrix.rotating(model.rotation).apply(model.mesh.shape.middle.vector())
+  Bounds { low, high } = model.mesh.shape.bounds
+  sum = low.vector().plus(high.vector())
+  middle =
+    Matrix.rotating(model.rotation).apply(Vector { x: sum.x / 2, y: sum.y / 2, z: sum.z / 2 })
   Vector { x, y, z } = middle.plus(model.position.vector()).minus(@position.vector())
   i128(x) * x + i128(y) * y + i128(z) * z
 }

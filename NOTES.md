@@ -19,7 +19,7 @@
 ## Other rules
 - If the required models alone don't fit, the frame is refused, with the number of packets that it needs. The frame that's waiting for the painter is kept.
 - A frame is refused if any of its models names a texture that the pipeline lacks, even one that's optional, out of view or would be dropped. That's checked before space is.
-- A model's distance is the straight line from the camera to the middle of its bounding box, so turning the camera never reorders the models.
+- A model's distance is the straight line from the camera to the middle of its bounding box, so turning the camera never reorders the models. The box is its mesh's, and turns with it. At angles other than quarter turns, its middle is rounded by the fixed-point arithmetic.
 - A small far model may not use room that a dropped nearer one left.
 - Stalls are returned both as a number of waits and as their length in simulated cycles. Speeds and sizes are settings.
 - Of two optional models at the same distance, the later in the list is dropped first.

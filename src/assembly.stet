@@ -51,9 +51,7 @@ pub fn assemble(
   claim if succeeds {
     every index, model in models {
       if model.is_optional and not result.has(index) {
-        every gone in result {
-          camera.squared_distance(model) <= camera.squared_distance(models[gone])
-        }
+        every gone in result { camera.farness(model) <= camera.farness(models[gone]) }
       }
     }
   }
@@ -148,7 +146,7 @@ pub fn assemble(
   waiting
 }
 
-data Rank { squared_distance: i128, index: Size }
+data Rank { farness: i128, index: Size }
 
 // Returns the indexes of the optional models. Of two at one distance, the later counts as farther.
 fn farthest_first(camera: Camera, models: [Model]) -> List<Size> {
@@ -160,7 +158,7 @@ fn farthest_first(camera: Camera, models: [Model]) -> List<Size> {
   claim every j in 0..result.size {
     every i in 0..j {
       result[i] != result[j]
-        and camera.squared_distance(models[result[i]]) >= camera.squared_distance(models[result[j]])
+        and camera.farness(models[result[i]]) >= camera.farness(models[result[j]])
     }
   }
 
@@ -171,7 +169,7 @@ fn farthest_first(camera: Camera, models: [Model]) -> List<Size> {
     invariant every rank in ranks {
       rank.index < index
         and models[rank.index].is_optional
-        and rank.squared_distance == camera.squared_distance(models[rank.index])
+        and rank.farness == camera.farness(models[rank.index])
     }
 
     invariant every done in 0..index {
@@ -184,11 +182,9 @@ fn farthest_first(camera: Camera, models: [Model]) -> List<Size> {
       every i in 0..j { ranks[i].index != ranks[j].index }
     }
 
-    if model.is_optional {
-      ranks.push(Rank { squared_distance: camera.squared_distance(model), index })
-    }
+    if model.is_optional { ranks.push(Rank { farness: camera.farness(model), index }) }
   }
 
-  ranks.sort_with((a, b) => (a.squared_distance, a.index) > (b.squared_distance, b.index))
+  ranks.sort_with((a, b) => (a.farness, a.index) > (b.farness, b.index))
   ranks.map(rank => rank.index)
 }

@@ -40,7 +40,7 @@ pub spec fn are_the_farthest(camera: Camera, models: [Model], dropped: [Size]) -
 spec fn is_farther(camera: Camera, models: [Model], a: Int, b: Int) -> Bool {
   require 0 <= a < models.size, 0 <= b < models.size
 
-  (to_a, to_b) = (camera.squared_distance(models[a]), camera.squared_distance(models[b]))
+  (to_a, to_b) = (camera.farness(models[a]), camera.farness(models[b]))
   to_a > to_b or (to_a == to_b and a > b)
 }
 

@@ -1,7 +1,9 @@
 // What a caller gives the console: meshes, the models that place them, and a camera.
 // Everywhere, x is to the right, y is up and z is ahead.
 
-import ./fixed { Matrix, Rotation, Vector, is_by_quarters, turned_by_quarters }
+import ./fixed {
+  Matrix, Rotation, Vector, is_by_quarters, quarter_turns_are_exact, turned_by_quarters,
+}
 import ./packet { Paint }
 
 part scene_rules
@@ -126,15 +128,15 @@ pub data Camera {
   far: i32 = 8192,          // The buckets divide the depths from 0 to here evenly.
 } where focal_length > 0 and 0 < near < far
 
-// Returns the square of the distance to the middle of a model's bounding box. That's used in place
-// of its position, since the pieces of a level often share one origin.
-pub fn Camera.squared_distance(self, model: Model) -> i128 {
+// Returns the square of the distance to the middle of a model's bounding box, in half units, since
+// the middle can lie between whole ones. That's used in place of its position, since the pieces of
+// a level often share one origin.
+pub fn Camera.farness(self, model: Model) -> i128 {
   claim never panics
 
   Bounds { low, high } = model.mesh.shape.bounds
-  sum = low.vector().plus(high.vector())
-  middle =
-    Matrix.rotating(model.rotation).apply(Vector { x: sum.x / 2, y: sum.y / 2, z: sum.z / 2 })
-  Vector { x, y, z } = middle.plus(model.position.vector()).minus(@position.vector())
+  middle = Matrix.rotating(model.rotation).apply(low.vector().plus(high.vector()))
+  origin = model.position.vector().minus(@position.vector())
+  (x, y, z) = (2 * origin.x + middle.x, 2 * origin.y + middle.y, 2 * origin.z + middle.z)
   i128(x) * x + i128(y) * y + i128(z) * z
 }

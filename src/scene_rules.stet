@@ -2,20 +2,40 @@
 
 part of scene
 
-// Models are ranked by their true distances, unless an angle puts them between whole units.
-pub proof fn distances_rank_models_exactly(camera: Camera, a: Model, b: Model) {
-  require is_by_quarters(a.rotation), is_by_quarters(b.rotation)
-  claim (camera.squared_distance(a) < camera.squared_distance(b))
-    == (true_farness(camera, a) < true_farness(camera, b))
+// Models are ranked by their true distances, unless an angle puts their corners between whole
+// units.
+pub proof fn farness_is_exact(camera: Camera, model: Model) {
+  require is_by_quarters(model.rotation)
+  claim camera.farness(model) == true_farness(camera, model)
+
+  Bounds { low, high } = model.mesh.shape.bounds
+  ways_add_up(camera, model, low, high)
+}
+
+// Turning the sum of two corners is the same as turning each.
+proof fn ways_add_up(camera: Camera, model: Model, low: Vertex, high: Vertex) {
+  require is_by_quarters(model.rotation)
+
+  spec sum = Matrix.rotating(model.rotation).apply(low.vector().plus(high.vector()))
+  spec origin = model.position.vector().minus(camera.position.vector())
+  claim both_ways(camera, model, low, high)
+    == (2 * origin.x + sum.x, 2 * origin.y + sum.y, 2 * origin.z + sum.z)
+
+  quarter_turns_are_exact(model.rotation, low.vector().plus(high.vector()))
 }
 
 // The ways from the camera to two opposite corners of a model's box add up to twice the way to its
 // middle. This is the square of their sum's length.
 spec fn true_farness(camera: Camera, model: Model) -> Int {
   Bounds { low, high } = model.mesh.shape.bounds
-  (a, b) = (way_to(camera, model, low), way_to(camera, model, high))
-  (x, y, z) = (a.0 + b.0, a.1 + b.1, a.2 + b.2)
+  (x, y, z) = both_ways(camera, model, low, high)
   x * x + y * y + z * z
+}
+
+spec fn both_ways(camera: Camera, model: Model, low: Vertex, high: Vertex) -> (Int, Int, Int) {
+  opaque
+  (a, b) = (way_to(camera, model, low), way_to(camera, model, high))
+  (a.0 + b.0, a.1 + b.1, a.2 + b.2)
 }
 
 spec fn way_to(camera: Camera, model: Model, vertex: Vertex) -> (Int, Int, Int) {

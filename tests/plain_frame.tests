@@ -25,7 +25,7 @@ pub fn plain_frame(scene: Scene) -> Frame fails OutOfSpace {
     needed = kept.sum(index => made[index].size)
     if needed <= settings.packets_per_buffer { break }
     optional = kept.filter(index => models[index].is_optional)
-    farthest = optional.max_by(index => (scene.squared_distance(models[index]), index))
+    farthest = optional.max_by(index => (scene.farness(models[index]), index))
       else fail OutOfSpace { needed, capacity: settings.packets_per_buffer }
     kept.retain(index => index != farthest)
     dropped.push(farthest)
@@ -68,20 +68,22 @@ fn Scene.seen_vertices(self, model: Model) -> List<Vector> {
   model.mesh.vertices().map(vertex => to_view.apply(@offset(model, vertex.x, vertex.y, vertex.z)))
 }
 
-fn middle(values: [i16]) -> Int {
+fn doubled_middle(values: [i16]) -> Int {
   sorted = values.sorted()
-  (Int(sorted[0]) + sorted[sorted.size - 1]) / 2
+  Int(sorted[0]) + sorted[sorted.size - 1]
 }
 
-fn Scene.squared_distance(self, model: Model) -> Int {
+// This is the square of twice the distance.
+fn Scene.farness(self, model: Model) -> Int {
   vertices = model.mesh.vertices()
-  Vector { x, y, z } = @offset(
+  to_doubled = @offset(
     model,
-    middle(vertices.map(vertex => vertex.x)),
-    middle(vertices.map(vertex => vertex.y)),
-    middle(vertices.map(vertex => vertex.z)),
+    doubled_middle(vertices.map(vertex => vertex.x)),
+    doubled_middle(vertices.map(vertex => vertex.y)),
+    doubled_middle(vertices.map(vertex => vertex.z)),
   )
 
+  Vector { x, y, z } = to_doubled.plus(@offset(model, 0, 0, 0))
   x * x + y * y + z * z
 }
 

@@ -75,6 +75,25 @@ pub proof fn covered_is_inside(corners: [Point; 3], x: Int, y: Int) {
   prove for_a * to_a + for_b * to_b + for_c * to_c == 0
 }
 
+pub proof fn covered_is_between_corners(corners: [Point; 3], x: Int, y: Int) {
+  require covers(corners, x, y)
+
+  spec a = corners[0]
+  spec b = corners[1]
+  spec c = corners[2]
+  claim min(a.x, min(b.x, c.x)) <= x < max(a.x, max(b.x, c.x))
+  claim min(a.y, min(b.y, c.y)) <= y < max(a.y, max(b.y, c.y))
+
+  edge_passes_between_its_ends(a, b, x, y)
+  edge_passes_between_its_ends(b, c, x, y)
+  edge_passes_between_its_ends(c, a, x, y)
+}
+
+proof fn edge_passes_between_its_ends(a: Point, b: Point, x: Int, y: Int) {
+  claim if x < min(a.x, b.x) { not passes_left(a, b, x, y) }
+  claim if x >= max(a.x, b.x) { passes_left(a, b, x, y) == ((a.y <= y) != (b.y <= y)) }
+}
+
 // Whether a center is on your right as you go along an edge. One that's on it belongs to an edge
 // that goes up the screen.
 spec fn is_right_of(from: Point, to: Point, x: Int, y: Int) -> Bool {

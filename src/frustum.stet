@@ -76,16 +76,26 @@ inline fn Frustum.margins(self, point: ClipPoint) -> [Int; plane_count] {
 
 pub inline fn Frustum.outcode(self, point: ClipPoint) -> u8 {
   claim if (result & needs_cutting) == 0 { @can_project(point) }
+  claim ((result & needs_cutting) == 0) == @holds(point)
+  claim (result == 0) == (@holds(point) and point.z < @far)
 
   margins = @margins(point)
   var code: u8 = if point.z >= @far { too_far } else { 0 }
-  for plane in 0..plane_count { code |= u8(Int(margins[plane] < 0)) << plane }
+  for plane in 0..plane_count {
+    invariant ((code & needs_cutting) == 0) == every done in 0..plane { margins[done] >= 0 }
+    invariant code >> plane_count == Int(point.z >= @far)
+
+    code |= u8(Int(margins[plane] < 0)) << plane
+  }
+
   code
 }
 
 // Snaps a point that needs no cutting to the nearest corner of a pixel.
 pub inline fn Frustum.project(self, point: ClipPoint) -> Point {
   proved require @can_project(point)
+  claim is_nearest(result.x - @half_width, point.x, point.z)
+  claim is_nearest(@half_height - result.y, point.y, point.z)
 
   proof snaps_near_screen(point.x, point.z, @half_width + guard_band)
   proof snaps_near_screen(point.y, point.z, @half_height + guard_band)
@@ -216,6 +226,16 @@ spec fn are_shares(shares: (Int, Int)) -> Bool {
 spec fn is_mix(mixed: Int, a: Int, b: Int, shares: (Int, Int)) -> Bool {
   whole = shares.0 + shares.1
   (mixed - 1) * whole < a * shares.0 + b * shares.1 < (mixed + 1) * whole
+}
+
+// Whether it's the nearest whole number to top / bottom. A half rounds up.
+pub spec fn is_nearest(whole: Int, top: Int, bottom: Int) -> Bool {
+  (2 * whole - 1) * bottom <= 2 * top < (2 * whole + 1) * bottom
+}
+
+spec fn Frustum.holds(self, point: ClipPoint) -> Bool {
+  [near, left, right, bottom, top] = @margins(point)
+  near >= 0 and left >= 0 and right >= 0 and bottom >= 0 and top >= 0
 }
 
 pub spec fn Frustum.can_project(self, point: ClipPoint) -> Bool {

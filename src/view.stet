@@ -1,13 +1,14 @@
 // How one frame's camera sees corners and faces. It keeps nothing from one model to the next.
 
+import ./coverage { covered_is_between_corners, covered_is_inside, covers }
 import ./fixed { Matrix, Vector, max_offset }
-import ./frustum { ClipPoint, Corner, Frustum, edge_at, max_corners, needs_cutting }
+import ./frustum { ClipPoint, Corner, Frustum, edge_at, is_nearest, max_corners, needs_cutting }
 import ./packet { Packet, Point, doubled_area }
 import ./picture { Side }
 import ./pieces { fan_area, map_corners, paint_for_piece }
 import ./scene { Camera, Face }
 
-part proofs/view
+part view_rules, proofs/view
 
 // A packet holds its bucket in 16 bits.
 pub type BucketCount = Int where 1 <= it <= 1 << 16

@@ -1,0 +1,55 @@
+// What a camera should see, in terms of what the caller gave, and not of what a view makes of it.
+// Nothing here runs.
+
+part of view
+
+// The way from a camera to a corner, along the camera's own axes.
+spec fn turned_to(camera: Camera, offset: Vector) -> Vector {
+  require offset.is_within(max_offset)
+
+  Matrix.rotating(camera.rotation).transposed().apply(offset)
+}
+
+// A corner is cut off just when it's too near or over 128 pixels off the screen. Any other lands on
+// the nearest corner of a pixel, and is in view unless it's too far.
+pub proof fn corners_are_seen_in_place(
+  camera: Camera,
+  width: Side,
+  height: Side,
+  buckets: BucketCount,
+  offset: Vector,
+  depth_bias: i32,
+) {
+  require offset.is_within(max_offset)
+
+  spec corner = View(camera, width, height, buckets).transform(offset, depth_bias)
+  spec seen = turned_to(camera, offset)
+  spec is_kept = seen.z >= camera.near
+    and seen.x.abs() * camera.focal_length <= (width / 2 + 128) * seen.z
+    and seen.y.abs() * camera.focal_length <= (height / 2 + 128) * seen.z
+  claim ((corner.outcode & needs_cutting) == 0) == is_kept
+  claim (corner.outcode == 0) == (is_kept and seen.z < camera.far)
+  claim if is_kept {
+    is_nearest(corner.on_screen.x - width / 2, seen.x * camera.focal_length, seen.z)
+      and is_nearest(height / 2 - corner.on_screen.y, seen.y * camera.focal_length, seen.z)
+  }
+}
+
+// A triangle that has a pixel on the screen is left out just when it faces away.
+pub proof fn only_backs_are_left_out(
+  camera: Camera,
+  width: Side,
+  height: Side,
+  buckets: BucketCount,
+  corners: [Point; 3],
+  face: Face,
+  x: Int,
+  y: Int,
+) {
+  require 0 <= x < width, 0 <= y < height, covers(corners, x, y)
+  claim View(camera, width, height, buckets).can_see(corners, face)
+    == (face.is_two_sided or doubled_area(corners) > 0)
+
+  covered_is_inside(corners, x, y)
+  covered_is_between_corners(corners, x, y)
+}

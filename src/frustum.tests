@@ -40,3 +40,17 @@ test "what's left of any triangle lands near the screen" (
     expect full_weight - 3 * plane_count <= corner.weights.sum() <= full_weight
   }
 }
+
+// Its colors and texels are blended by those weights, so this keeps them in place on any face.
+test "a cut corner's weights lead to where it is on its face" (vertices: [Vertex; 3]) {
+  points = vertices.map(vertex => frustum.clip_point(vertex.vector()))
+  for corner in frustum.cut(points[0], points[1], points[2]) {
+    for axis, found in parts(corner.point) {
+      offsets = points.map(point => parts(point)[axis] - found)
+      error = [0, 1, 2].sum(at => corner.weights[at] * offsets[at]) / corner.weights.sum()
+      expect error.abs() <= plane_count + (offsets.sorted()[2] - offsets.sorted()[0]) / 4096
+    }
+  }
+}
+
+fn parts(point: ClipPoint) -> [Int; 3] { [point.x, point.y, point.z] }

@@ -1,0 +1,79 @@
+// Compares faces, most of them cut, with what a ray through each pixel would hit. This is in
+// floating point, and shares none of the package's cutting or projection.
+
+import polycon { Camera, Face, Mesh, Model, Settings, Vertex }
+import random { Rng }
+import ./quads { green, render }
+
+type Triple = [F64; 3]
+
+fn dot(a: Triple, b: Triple) -> F64 { a[0] * b[0] + a[1] * b[1] + a[2] * b[2] }
+
+fn cross(a: Triple, b: Triple) -> Triple {
+  [a[1] * b[2] - a[2] * b[1], a[2] * b[0] - a[0] * b[2], a[0] * b[1] - a[1] * b[0]]
+}
+
+// Returns the lines on the screen that bound a face: its three edges, and where it gets too near. A
+// line's product with a pixel's ray is how many pixels that one is inside it.
+fn outline(corners: [Triple], near: F64) -> List<Triple> {
+  edges = [0, 1, 2].map(at => cross(corners[at], corners[(at + 1) % 3]))
+  normal = [0, 1, 2].map(axis => edges[0][axis] + edges[1][axis] + edges[2][axis])
+  too_near: Triple = [-near * normal[0], -near * normal[1], volume(corners) - near * normal[2]]
+  (edges + [too_near]).map(line => {
+    // A face that's all at one depth has its last line infinitely far off.
+    length = max((line[0] * line[0] + line[1] * line[1]).sqrt(), F64.epsilon())
+    scale = if volume(corners) > 0.0 { length } else { -length }
+    [line[0] / scale, line[1] / scale, line[2] / scale]
+  })
+}
+
+// This is negative if the camera sees the face's front, and 0 if it sees it edge-on.
+fn volume(corners: [Triple]) -> F64 { dot(corners[0], cross(corners[1], corners[2])) }
+
+fn within(edit rng: Rng, reach: Int) -> i16 { i16(rng.below(2 * reach + 1) - reach) }
+
+test "a face is painted just where rays hit it, for any lens and screen" (seed: u32) {
+  var rng = random.new(seed)
+  for _ in 0..10 {
+    (width, height) = [(41, 30), (4096, 2), (3, 4095)][rng.below(3)]
+    depth = 4 << rng.below(13)
+    camera = Camera {
+      focal_length: u16(1 + rng.below((2 << rng.below(16)) - 1)),
+      near: i32(1 + rng.below(depth / 2)),
+      far: i32.max_value(),
+    }
+
+    // The corners reach well past the screen and behind the camera, if a mesh can hold them.
+    reach = (depth * (max(width, height) + 300) / camera.focal_length).clamp(2, 32_767)
+    vertices = [0, 1, 2].map(_ => {
+      Vertex(within(edit rng, reach), within(edit rng, reach), within(edit rng, depth))
+    })
+
+    expect_hits(camera, Settings { width, height }, vertices, is_two_sided: rng.below(2) == 0)
+  }
+}
+
+fn expect_hits(camera: Camera, settings: Settings, vertices: [Vertex], is_two_sided: Bool) {
+  corners: List<Triple> = vertices.map(vertex => [F64(vertex.x), F64(vertex.y), F64(vertex.z)])
+  if volume(corners) == 0.0 { return }
+
+  // A face with one side is turned toward the camera.
+  order: [u16; 3] = if volume(corners) < 0.0 or is_two_sided { [0, 1, 2] } else { [2, 1, 0] }
+  mesh = Mesh(vertices, [Face { corners: order, paint: :flat(green), is_two_sided }])
+  pixels = render(camera, [Model { mesh }], settings: settings).picture.pixels
+
+  // A corner snaps by half a pixel each way. Before that, each of five cuts can move it by a 256th
+  // of a unit, which matters most if it's near, and out at the guard band.
+  Settings { width, height, .. } = settings
+  slack = 0.71 + 5.0 * F64(max(width, height) / 2 + 128) / (256.0 * F64(camera.near))
+  lines = outline(corners, F64(camera.near))
+  for at, pixel in pixels {
+    (x, y) = (F64(at % width - width / 2) + 0.5, F64(height / 2 - at / width) - 0.5)
+    ray = [x, y, F64(camera.focal_length)]
+    if pixel == green.pixel() {
+      expect lines.all(line => dot(line, ray) > -slack)
+    } else {
+      expect lines.any(line => dot(line, ray) < slack)
+    }
+  }
+}

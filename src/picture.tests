@@ -26,3 +26,21 @@ test "a bmp file has padded rows, from the bottom" {
   expect file.le32(18) == 1 and file.le32(22) == 2 and file.le16(28) == 16
   expect file[54..] == [0x1f, 0, 0, 0, 0, 0x7c, 0, 0]
 }
+
+test "every pixel is in its place in a bmp file and in rgba, at any width" {
+  (width, height) = (each(1..=9), each(1..=3))
+  pixels = List.filled_by(width * height, at => u16(1 + at * 1200))
+  picture = Picture { width, height, pixels }
+  (file, rgba) = (picture.bmp(), picture.rgba())
+
+  row_size = (width + 1) / 2 * 4
+  expect file.size == 54 + row_size * height and file.le32(2) == u32(file.size)
+  expect file.le32(14) == 40 and file.le32(18) == u32(width) and file.le32(22) == u32(height)
+  expect file.le16(26) == 1 and file.le32(30) == 0
+  for at, pixel in pixels {
+    (x, y) = (at % width, at / width)
+    color = picture.color_at(x, y)
+    expect color.pixel() == pixel and file.le16(file.size - (y + 1) * row_size + 2 * x) == pixel
+    expect rgba[4 * at..4 * at + 4] == [color.red, color.green, color.blue, 255]
+  }
+}

@@ -30,7 +30,15 @@ BadTexture is Shown {
 
 // The colors are in rows from the top left.
 pub fn Texture.new(width: Int, height: Int, colors: [Color]) -> Texture fails BadTexture {
+  spec sides = [1, 2, 4, 8, 16, 32, 64, 128, 256]
+
   claim never panics
+  claim succeeds == (sides.has(width) and sides.has(height) and colors.size == width * height)
+  claim if succeeds {
+    result.width == width
+      and result.height == height
+      and every at, color in colors { result.pixels[at] == color.pixel() }
+  }
 
   if not (is_side(width) and is_side(height) and colors.size == width * height) {
     fail BadTexture { width, height, colors: colors.size }

@@ -66,6 +66,11 @@ test "a floor that passes under the camera is cut, and its pieces share a bucket
   expect coordinates(packets[0]) == [(-81, 248), (153, 122), (168, 122)]
 }
 
+test "only a two-sided floor can be seen from below, even if it's cut" (is_two_sided: Bool) {
+  floor = [Vertex(0, 0, -1000), Vertex(-30, 0, 1024), Vertex(30, 0, 1024)]
+  expect packets_of(triangle(floor, Position(0, 4, 0), is_two_sided)).size == 2 * Int(is_two_sided)
+}
+
 test "each corner counts once toward a face's bucket, whether or not it's cut" {
   // A corner behind the camera counts as being at its near, 16.
   (nearest, bucket) = each((i16(400), (400 + 1000 + 4000) / 24), (-400, (16 + 1000 + 4000) / 24))

@@ -70,7 +70,9 @@ pub fn View.cut_face(self, face: Face, points: [ClipPoint; 3], bucket: u16) -> L
   claim never panics
   claim result.size <= max_corners
   claim every packet in result {
-    packet.bucket == bucket and packet.paint.is_part_of(face.paint)
+    packet.bucket == bucket
+      and packet.paint.is_part_of(face.paint)
+      and @can_see(packet.corners, face)
   }
 
   // The pieces join one corner of what's left to each of its edges.
@@ -90,7 +92,9 @@ pub fn View.cut_face(self, face: Face, points: [ClipPoint; 3], bucket: u16) -> L
   for last in 2..polygon.size {
     invariant packets.size <= last - 2
     invariant every packet in packets {
-      packet.bucket == bucket and packet.paint.is_part_of(face.paint)
+      packet.bucket == bucket
+        and packet.paint.is_part_of(face.paint)
+        and @can_see(packet.corners, face)
     }
 
     invariant @has_inner_pieces(packets, face, polygon, last - 1)

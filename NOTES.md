@@ -1,8 +1,10 @@
 # Notes
 
 ## Open questions
-- **May a pixel be painted twice where snapping turns a sliver over?** A face that's seen almost edge-on, or the tip of a cut face, can be so thin that rounding takes a corner across the opposite edge. The faces around it then overlap there, in one mesh as between models, though no gap opens. Ruling that out would take finer corners or a memory for each pixel, and the look forbids both. So here it's the one exception to rule 7.
-- **May a count of cycles that overflows panic?** Nothing limits how much a frame draws, so valid input can pass the 2^56 cycles that a `Frame` holds, or the 2^63 of a `Timeline`. The first takes painting the largest screen some 65,000 times over in one frame, at the highest cost for a pixel. A count that stopped or wrapped would break rule 6, and a wider one would change the public types. So here it's the one exception to rule 10.
+- **May a pixel be painted twice where snapping turns a sliver over?** A face that's seen almost edge-on, or the tip of a cut face, can be so thin that rounding takes a corner across the opposite edge. The faces around it then overlap there, in one mesh as between models, though no gap opens. A sliver can be long: from a few units above a tiled floor, about one view in four has an overlap, of up to 300 pixels. Ruling that out would take finer corners or a memory for each pixel, and the look forbids both. So here it's the one exception to rule 7.
+- **May a count of cycles that overflows panic?** Nothing limits how much a frame draws, so valid input can pass the 2^56 cycles that a `Frame` holds, or the 2^63 of a `Timeline`. The first takes painting the largest screen some 65,000 times over in one frame, at the highest cost for a pixel, which is a run of some minutes. A count that stopped or wrapped would break rule 6, and a wider one would change the public types. So here it's the one exception to rule 10.
+- **Should a texture coordinate reach 256?** Coordinates are bytes and lie between texels, so a mapping can't include the last row or column of a texture that's 256 on that side. Such a texture can't be shown whole, and the last patches of such a sheet are a texel short. Allowing 256 would change the type of `Texel`'s fields, so here they stay bytes.
+- **Should a corner past the camera's near or far count at its true depth?** Each corner is held between the two before the mean is taken. So with the default camera, a face at depths 1,000, 1,000 and 30,000 covers one at 4,000, though its true mean is deeper. Holding only the mean would turn that around, but would bring a floor that passes under the camera forward, over what stands on it. So here each corner is held.
 
 ## Rules that must always hold
 1. A packet is never overwritten before it is painted: every frame that I submit comes back once, a frame later, just as I submitted it.
@@ -30,6 +32,7 @@
 - A face's bucket comes from the mean depth of its corners, each with the model's bias and held between the camera's near and far. The pieces of a cut face share that bucket.
 - Inside a bucket, a model's later face covers its earlier one.
 - A face gets no packet if all its corners are at or past the camera's far, or if it faces away, snaps to no area or lies beyond one side of the screen. That isn't a drop, and applies to required models too.
+- The camera looks at a corner between pixels. If a side of the screen is odd, that's half a pixel left of its middle, or above it.
 - Only smooth faces are dithered. A texture repeats, and isn't filtered.
-- A pixel shows the texel under its center. The corners that a cut makes snap to 256ths of a texel. They get the coordinates that the face truly has there, so a face warps less once it's cut.
+- A pixel shows the texel under its center. The corners that a cut makes get the coordinates that the face truly has there, so a face warps less once it's cut. Those snap to 256ths of a texel, which shows only where a texel is over 500 pixels wide.
 - The number formats set these limits: 16 bits for a mesh's coordinates and vertex indexes, 32 bits for a position, 4,096 pixels for a side of the screen, 65,536 buckets, and a power of two up to 256 for a side of a texture.

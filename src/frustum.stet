@@ -97,6 +97,7 @@ pub inline fn Frustum.project(self, point: ClipPoint) -> Point {
   claim is_nearest(result.x - @half_width, point.x, point.z)
   claim is_nearest(@half_height - result.y, point.y, point.z)
 
+  // Each coordinate lands near the screen, so it fits in 16 bits.
   proof snaps_near_screen(point.x, point.z, @half_width + guard_band)
   proof snaps_near_screen(point.y, point.z, @half_height + guard_band)
   Point {

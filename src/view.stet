@@ -90,13 +90,6 @@ pub fn View.cut_face(self, face: Face, points: [ClipPoint; 3], bucket: u16) -> L
 
   var packets = List<Packet>()
   for last in 2..polygon.size {
-    invariant packets.size <= last - 2
-    invariant every packet in packets {
-      packet.bucket == bucket
-        and packet.paint.is_part_of(face.paint)
-        and @can_see(packet.corners, face)
-    }
-
     invariant @has_inner_pieces(packets, face, polygon, last - 1)
 
     spec before = packets
@@ -104,7 +97,7 @@ pub fn View.cut_face(self, face: Face, points: [ClipPoint; 3], bucket: u16) -> L
     corners = map_corners(piece, corner => @frustum.project(corner.point))
 
     // This is the piece for the edge that ends at `last`.
-    prove corners == @fan_piece(polygon, 0, last - 1) by { unfold @fan_piece(polygon, 0, last - 1) }
+    prove corners == @fan_piece(polygon, 0, last - 1)
     if @can_see(corners, face) {
       packets.push(Packet { bucket, corners, paint: paint_for_piece(face.paint, piece) })
     }

@@ -80,6 +80,7 @@ proof fn rounding_keeps_subtexel(origin: Int, rises: (Int, Int), run: Int, to: (
   spec sum = raised(origin, run) + raised(rises.0, run) * to.0 + raised(rises.1, run) * to.1
   claim total / run * one_subtexel <= sum < (total / run + 1) * one_subtexel
 
+  // The origin errs once, and each slope errs once for each step.
   error_adds_up(origin, run, 1)
   error_adds_up(rises.0, run, to.0)
   error_adds_up(rises.1, run, to.1)

@@ -12,6 +12,7 @@ import ./src/assembly {
   are_just_enough, are_the_farthest, has_kept_models, kept_models_are_loaded, kept_packets,
   required_packets,
 }
+import ./src/blend
 import ./src/buffer { PacketBuffer }
 import ./src/counts { count_is_full, count_up }
 import ./src/fixed
@@ -34,6 +35,7 @@ pub type Mesh = scene.Mesh
 pub type Vertex = scene.Vertex
 pub type Face = scene.Face
 pub type Paint = packet.Paint
+pub type Blend = blend.Blend
 pub type Color = picture.Color
 pub type Mapping = packet.Mapping
 pub type Texel = packet.Texel

@@ -129,6 +129,7 @@ inline fn GeometryUnit.add_face(edit self, face: Face) {
       bucket: @view.bucket_for(total_depth),
       corners,
       paint: PacketPaint(face.paint),
+      blend: face.blend,
     })
   }
 }

@@ -108,7 +108,7 @@ spec fn triangle_packets(
 
   corners = [a.on_screen, b.on_screen, c.on_screen]
   if view.can_see(corners, face) {
-    [Packet { bucket, corners, paint: PacketPaint(face.paint) }]
+    [Packet { bucket, corners, paint: PacketPaint(face.paint), blend: face.blend }]
   } else {
     []
   }

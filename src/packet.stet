@@ -1,12 +1,13 @@
 // What the geometry unit tells the painter. A packet has everything that's needed to draw one
 // triangle, so the caller's models are free to change while it waits.
 
+import ./blend { Blend }
 import ./picture { Color }
 
 // A corner between pixels, from the top left of the screen. It has no fraction and no depth.
 pub data Point { x: i16, y: i16 }
 
-// A smooth triangle blends the colors of its corners, and is dithered.
+// A smooth triangle shades between the colors of its corners, and is dithered.
 pub type Paint = flat(Color) | smooth([Color; 3]) | textured(Mapping)
 
 // Whether a pipeline with this many textures can paint it.
@@ -97,7 +98,7 @@ pub spec fn PacketPaint.is_part_of(self, whole: Paint) -> Bool {
 }
 
 // A higher bucket is farther away.
-pub data Packet { bucket: u16, corners: [Point; 3], paint: PacketPaint }
+pub data Packet { bucket: u16, corners: [Point; 3], paint: PacketPaint, blend: Blend = :solid }
 
 // Returns twice a triangle's area, which is negative if its corners run counterclockwise.
 pub fn doubled_area(corners: [Point; 3]) -> Int {

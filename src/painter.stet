@@ -1,5 +1,6 @@
-// The polygon painter. It has no depth memory, so each packet covers whatever was drawn before it.
+// The polygon painter. It has no depth memory, so each packet goes over whatever was drawn before.
 
+import ./blend { Blend }
 import ./counts { count_up }
 import ./coverage { covered_is_inside, covers }
 import ./gradient { Gradient }
@@ -35,6 +36,7 @@ pub data Work {
   flat_pixels: Int = 0,
   smooth_pixels: Int = 0,
   textured_pixels: Int = 0,
+  blended_pixels: Int = 0,  // These are also counted under their paints.
 }
 
 // A picture that's being painted. Its pixels end with a spare block, so that a block can start at
@@ -60,13 +62,7 @@ pub fn Canvas.draw(edit self, packet: Packet, textures: [Texture]) {
   proved require packet.paint.is_loaded(textures.size)
   claim @width == old @width and @height == old @height
   claim every at in 0..@width * @height {
-    (x, y) = (at % @width, at / @width)
-    @pixels[at]
-      == if covers(packet.corners, x, y) {
-        pixel_of(packet, textures, x, y)
-      } else {
-        (old @pixels)[at]
-      }
+    @pixels[at] == pixel_after(packet, textures, at % @width, at / @width, (old @pixels)[at])
   }
 
   count_up(edit @work.packets, 1)
@@ -82,43 +78,48 @@ pub fn Canvas.draw(edit self, packet: Packet, textures: [Texture]) {
 
   match packet.paint {
     :flat(color) => {
-      pixels = @draw_flat(packet.corners, color)
+      pixels = @draw_flat(packet.corners, packet.blend, color)
       count_up(edit @work.flat_pixels, pixels)
     }
     :smooth(colors) => {
-      pixels = @draw_smooth(packet.corners, colors)
+      pixels = @draw_smooth(packet.corners, packet.blend, colors)
       count_up(edit @work.smooth_pixels, pixels)
     }
     :textured(mapping) => {
-      pixels = @draw_textured(packet.corners, mapping, textures[mapping.texture])
+      pixels = @draw_textured(packet.corners, packet.blend, mapping, textures[mapping.texture])
       count_up(edit @work.textured_pixels, pixels)
     }
   }
 }
 
-simd fn Canvas.draw_flat(edit self, corners: [Point; 3], color: Color) -> Int {
+simd fn Canvas.draw_flat(edit self, corners: [Point; 3], blend: Blend, color: Color) -> Int {
   claim every at in 0..@width * @height {
-    (x, y) = (at % @width, at / @width)
-    @pixels[at] == if covers(corners, x, y) { color.pixel() } else { (old @pixels)[at] }
+    (x, y, back) = (at % @width, at / @width, (old @pixels)[at])
+    @pixels[at] == if covers(corners, x, y) { blend.apply(back, color.pixel()) } else { back }
   }
 
   block = [color.pixel(); lanes]
-  @fill(corners, (_, _) => block)
+  @fill(corners, blend, (_, _) => block)
 }
 
-simd fn Canvas.draw_smooth(edit self, corners: [Point; 3], colors: [Color; 3]) -> Int {
+simd fn Canvas.draw_smooth(
+  edit self,
+  corners: [Point; 3],
+  blend: Blend,
+  colors: [Color; 3],
+) -> Int {
   proved require doubled_area(corners) != 0
   claim every at in 0..@width * @height {
-    (x, y) = (at % @width, at / @width)
-    @pixels[at]
-      == if covers(corners, x, y) { smooth_pixel(corners, colors, x, y) } else { (old @pixels)[at] }
+    (x, y, back) = (at % @width, at / @width, (old @pixels)[at])
+    front = smooth_pixel(corners, colors, x, y)
+    @pixels[at] == if covers(corners, x, y) { blend.apply(back, front) } else { back }
   }
 
   [a, b, c] = colors
   red = Gradient(corners, [a.red, b.red, c.red])
   green = Gradient(corners, [a.green, b.green, c.green])
   blue = Gradient(corners, [a.blue, b.blue, c.blue])
-  @fill(corners, (x, y) => smooth_block(red, green, blue, x, y))
+  @fill(corners, blend, (x, y) => smooth_block(red, green, blue, x, y))
 }
 
 inline fn smooth_block(
@@ -152,18 +153,15 @@ inline fn dithered(level: u32, offset: i32) -> i32 { (i32(level) + offset).clamp
 simd fn Canvas.draw_textured(
   edit self,
   corners: [Point; 3],
+  blend: Blend,
   mapping: PacketMapping,
   texture: Texture,
 ) -> Int {
   proved require doubled_area(corners) != 0
   claim every at in 0..@width * @height {
-    (x, y) = (at % @width, at / @width)
-    @pixels[at]
-      == if covers(corners, x, y) {
-        textured_pixel(corners, mapping, texture, x, y)
-      } else {
-        (old @pixels)[at]
-      }
+    (x, y, back) = (at % @width, at / @width, (old @pixels)[at])
+    front = textured_pixel(corners, mapping, texture, x, y)
+    @pixels[at] == if covers(corners, x, y) { blend.apply(back, front) } else { back }
   }
 
   u = TextureAxis(corners, mapping.u)
@@ -181,7 +179,7 @@ simd fn Canvas.draw_textured(
     texel_is_exact(corners, mapping.v, at % @width - k, at / @width, u64(k))
   }
 
-  @fill(corners, (x, y) => textured_block(u, v, texture, mapping.tint, x, y))
+  @fill(corners, blend, (x, y) => textured_block(u, v, texture, mapping.tint, x, y))
 }
 
 inline fn textured_block(
@@ -225,13 +223,33 @@ inline fn tinted(pixel: u16, tint: Color) -> u16 {
 inline fn dimmed(bits: u16, strength: u8) -> u16 { ((bits & 31) * (u16(strength) + 1)) >> 8 }
 
 // Paints a triangle with the blocks that `shade(x, y)` makes, and returns its number of pixels.
-inline fn Canvas.fill(edit self, corners: [Point; 3], shade: fn(Int, Int) -> [u16; lanes]) -> Int {
+inline fn Canvas.fill(
+  edit self,
+  corners: [Point; 3],
+  blend: Blend,
+  shade: fn(Int, Int) -> [u16; lanes],
+) -> Int {
+  // Solid faces get their own copy of the loops, so that blending doesn't slow them down.
+  if blend is :solid { return @fill_rows(corners, :solid, shade) }
+  count = @fill_rows(corners, blend, shade)
+  count_up(edit @work.blended_pixels, count)
+  count
+}
+
+inline fn Canvas.fill_rows(
+  edit self,
+  corners: [Point; 3],
+  blend: Blend,
+  shade: fn(Int, Int) -> [u16; lanes],
+) -> Int {
   claim every at in 0..@width * @height {
-    (x, y) = (at % @width, at / @width)
+    (x, y, back) = (at % @width, at / @width, (old @pixels)[at])
     if covers(corners, x, y) {
-      any k in 0..lanes { k <= x and @pixels[at] == shade(x - k, y)[k] }
+      any k in 0..lanes {
+        k <= x and @pixels[at] == blend.apply(back, shade(x - k, y)[k])
+      }
     } else {
-      @pixels[at] == (old @pixels)[at]
+      @pixels[at] == back
     }
   }
 
@@ -247,7 +265,9 @@ inline fn Canvas.fill(edit self, corners: [Point; 3], shade: fn(Int, Int) -> [u1
     invariant every at in 0..width * height {
       (x, row) = (at % width, at / width)
       if row < y and covers(corners, x, row) {
-        any k in 0..lanes { k <= x and pixels[at] == shade(x - k, row)[k] }
+        any k in 0..lanes {
+          k <= x and pixels[at] == blend.apply(before[at], shade(x - k, row)[k])
+        }
       } else {
         pixels[at] == before[at]
       }
@@ -257,7 +277,7 @@ inline fn Canvas.fill(edit self, corners: [Point; 3], shade: fn(Int, Int) -> [u1
     (left, right) = (max(span.0, 0), min(span.1, width))
 
     if left < right {
-      fill_span(edit pixels, y * width, y, left, right, shade)
+      fill_span(edit pixels, y * width, y, left, right, blend, shade)
       count += right - left
     }
   }
@@ -272,13 +292,16 @@ inline fn fill_span(
   y: Int,
   left: Int,
   right: Int,
+  blend: Blend,
   shade: fn(Int, Int) -> [u16; lanes],
 ) {
   proved require 0 <= start and 0 <= left < right and start + right + lanes <= pixels.size
   claim every at in 0..pixels.size {
     x = at - start
     if left <= x < right {
-      any k in 0..lanes { k <= x and pixels[at] == shade(x - k, y)[k] }
+      any k in 0..lanes {
+        k <= x and pixels[at] == blend.apply((old pixels)[at], shade(x - k, y)[k])
+      }
     } else {
       pixels[at] == (old pixels)[at]
     }
@@ -289,29 +312,33 @@ inline fn fill_span(
     invariant every at in 0..pixels.size {
       x = at - start
       if left <= x < min(next, right) {
-        any k in 0..lanes { k <= x and pixels[at] == shade(x - k, y)[k] }
+        any k in 0..lanes {
+          k <= x and pixels[at] == blend.apply((old pixels)[at], shade(x - k, y)[k])
+        }
       } else {
         pixels[at] == (old pixels)[at]
       }
     }
 
-    store(edit pixels, start + next, shade(next, y), right - next)
+    store(edit pixels, start + next, blend, shade(next, y), right - next)
     next += lanes
   }
 }
 
 // Stores the first `count` pixels of a block, or all of them if it has fewer.
-inline fn store(edit pixels: [u16], at: Int, block: [u16; lanes], count: Int) {
+inline fn store(edit pixels: [u16], at: Int, blend: Blend, block: [u16; lanes], count: Int) {
   require 0 <= at <= pixels.size - lanes, count > 0
   claim every i in 0..pixels.size {
-    pixels[i] == if at <= i < at + min(count, lanes) { block[i - at] } else { (old pixels)[i] }
+    back = (old pixels)[i]
+    pixels[i]
+      == if at <= i < at + min(count, lanes) { blend.apply(back, block[i - at]) } else { back }
   }
 
   kept = i16(min(count, lanes))
   var merged = [u16(0); lanes]
   for k in 0..lanes { merged[k] = pixels[at + k] }
   for k in 0..lanes {
-    merged[k] = if i16(k) < kept { block[k] } else { merged[k] }
+    merged[k] = if i16(k) < kept { blend.apply(merged[k], block[k]) } else { merged[k] }
   }
 
   for k in 0..lanes { pixels[at + k] = merged[k] }

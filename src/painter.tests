@@ -53,6 +53,14 @@ test "overlapping triangles match the plain painter's" (seed: u32, paints: [Pain
   }))
 }
 
+test "blended triangles match the plain painter's" (seed: u32, layers: [(Paint, Blend); 6]) {
+  var rng = random.new(seed)
+  expect_plain_picture(layers.map(((paint, blend)) => {
+    corners = [0, 1, 2].map(_ => point_near_screen(edit rng, 20))
+    Packet { ..triangle(corners[0], corners[1], corners[2], paint), blend }
+  }))
+}
+
 test "any packet at all matches the plain painter's" (packet: Packet) {
   expect_plain_picture([loaded(packet)])
 }

@@ -3,6 +3,14 @@
 
 part of painter
 
+// What the pixel `back` becomes when a packet is drawn.
+pub spec fn pixel_after(packet: Packet, textures: [Texture], x: Int, y: Int, back: u16) -> u16 {
+  opaque
+  if not covers(packet.corners, x, y) { return back }
+  packet.blend.apply(back, pixel_of(packet, textures, x, y))
+}
+
+// What a packet would paint if it were solid.
 pub spec fn pixel_of(packet: Packet, textures: [Texture], x: Int, y: Int) -> u16 {
   opaque
   match packet.paint {

@@ -1,5 +1,6 @@
 // A slow painter that asks of each pixel whether it's inside a triangle, for tests to compare with.
 
+import ./blend { Blend }
 import ./packet { Coordinates, Packet, Point }
 import ./picture { Color }
 import ./texture { Texture }
@@ -14,10 +15,28 @@ pub fn pattern_texture() -> Texture {
 pub fn paint(packets: [Packet], width: Size, height: Size, background: Color) -> List<u16> {
   List.filled_by(width * height, at => {
     (x, y) = (at % width, at / width)
-    packet = packets.last_where(each => covers(each.corners, x, y))
-      else return packed(channels(background))
-    pixel_of(packet, x, y)
+    var pixel = packed(channels(background))
+    for packet in packets {
+      if covers(packet.corners, x, y) { pixel = mixed(packet.blend, pixel, pixel_of(packet, x, y)) }
+    }
+
+    pixel
   })
+}
+
+fn mixed(blend: Blend, back: u16, front: u16) -> u16 {
+  u16([1024, 32, 1].sum(place => {
+    (b, f) = (Int(back) / place % 32, Int(front) / place % 32)
+    level = match blend {
+      :solid => f
+      :half => (b + f) / 2
+      :add => b + f
+      :subtract => b - f
+      :quarter => b + f / 4
+    }
+
+    level.clamp(0, 31) * place
+  }))
 }
 
 fn covers(corners: [Point; 3], x: Int, y: Int) -> Bool {

@@ -1,6 +1,7 @@
 // What a caller gives the console: meshes, the models that place them, and a camera.
 // Everywhere, x is to the right, y is up and z is ahead.
 
+import ./blend { Blend }
 import ./fixed {
   Matrix, Rotation, Vector, is_by_quarters, quarter_turns_are_exact, turned_by_quarters,
 }
@@ -24,7 +25,7 @@ internal fn Position.vector(self) -> Vector { Vector { x: @x, y: @y, z: @z } }
 
 // A triangle, whose corners index its mesh's vertices. They run clockwise when it's seen from the
 // front, and unless it's two-sided, it can't be seen from behind.
-pub data Face { corners: [u16; 3], paint: Paint, is_two_sided: Bool = false }
+pub data Face { corners: [u16; 3], paint: Paint, is_two_sided: Bool = false, blend: Blend = :solid }
 
 pub spec fn Face.has_corners_in(self, vertex_count: Int) -> Bool {
   @corners[0] < vertex_count and @corners[1] < vertex_count and @corners[2] < vertex_count

@@ -26,6 +26,7 @@ pub data Costs {
   flat_pixel: u16 = 1,
   smooth_pixel: u16 = 2,
   textured_pixel: u16 = 2,
+  blended_pixel: u16 = 1,  // This is on top of what the pixel's paint costs.
 }
 
 pub fn geometry_time(
@@ -51,6 +52,7 @@ pub fn painting_time(costs: Costs, work: painter.Work, buckets: BucketCount, row
       + i128(work.flat_pixels) * costs.flat_pixel
       + i128(work.smooth_pixels) * costs.smooth_pixel
       + i128(work.textured_pixels) * costs.textured_pixel
+      + i128(work.blended_pixels) * costs.blended_pixel
   )
 }
 

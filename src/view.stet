@@ -72,6 +72,7 @@ pub fn View.cut_face(self, face: Face, points: [ClipPoint; 3], bucket: u16) -> L
   claim every packet in result {
     packet.bucket == bucket
       and packet.paint.is_part_of(face.paint)
+      and packet.blend == face.blend
       and @can_see(packet.corners, face)
   }
 
@@ -99,7 +100,8 @@ pub fn View.cut_face(self, face: Face, points: [ClipPoint; 3], bucket: u16) -> L
     // This is the piece for the edge that ends at `last`.
     prove corners == @fan_piece(polygon, 0, last - 1)
     if @can_see(corners, face) {
-      packets.push(Packet { bucket, corners, paint: paint_for_piece(face.paint, piece) })
+      paint = paint_for_piece(face.paint, piece)
+      packets.push(Packet { bucket, corners, paint, blend: face.blend })
     }
 
     proof fan_grows(self, before, packets, face, polygon, last - 1, corners)

@@ -5,16 +5,7 @@ import polycon {
   Texture, Vertex,
 }
 import random
-import ./quads { black, green, pixels_of, quad, render, tile }
-
-const red = Color(255, 0, 0)
-
-const square = [
-  Vertex(-100, 100, 0),
-  Vertex(100, 100, 0),
-  Vertex(100, -100, 0),
-  Vertex(-100, -100, 0),
-]
+import ./quads { black, green, pixels_of, quad, red, render, square, tile }
 
 fn mapped(corners: [Vertex; 4], from: Texel, to: Texel) -> Mesh {
   quad(corners, [

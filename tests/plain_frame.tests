@@ -118,12 +118,12 @@ fn Scene.packets_of(self, model: Model, face: Face) -> List<Packet> {
     var unit = GeometryUnit(@camera, @settings.width, @settings.height, 1)
     mesh = Mesh(model.mesh.vertices(), [face]) catch _ { panic("the face is this mesh's") }
     unit.process(Model { ..model, mesh })
-    return unit.packets.map(piece => Packet { ..piece, bucket })
+    return unit.packets.map(piece => Packet { ..piece, bucket, blend: face.blend })
   }
 
   corners = [@snapped(seen[0]), @snapped(seen[1]), @snapped(seen[2])]
   if @shows(corners, face) {
-    [Packet { bucket, corners, paint: whole_paint(face.paint) }]
+    [Packet { bucket, corners, paint: whole_paint(face.paint), blend: face.blend }]
   } else {
     []
   }
@@ -173,7 +173,7 @@ fn Scene.transform_cycles(self, model: Model) -> Int {
 
 fn Scene.paint_cycles(self, packet: Packet) -> Int {
   Settings { width, height, costs, .. } = @settings
-  white = Packet { ..packet, paint: :flat(Color(255, 255, 255)) }
+  white = Packet { ..packet, paint: :flat(Color(255, 255, 255)), blend: :solid }
   pixels = plain_painter.paint([white], width, height, Color(0, 0, 0)).count(pixel => pixel != 0)
   pixel_cost = match packet.paint {
     :flat(_) => costs.flat_pixel
@@ -181,5 +181,6 @@ fn Scene.paint_cycles(self, packet: Packet) -> Int {
     :textured(_) => costs.textured_pixel
   }
 
-  costs.packet_setup + pixels * pixel_cost
+  blended = if packet.blend is :solid { 0 } else { pixels }
+  costs.packet_setup + pixels * pixel_cost + blended * costs.blended_pixel
 }

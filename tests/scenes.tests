@@ -2,8 +2,8 @@
 
 import ../src/plain_painter { pattern_texture }
 import polycon {
-  Camera, Color, Costs, Face, Frame, Mapping, Mesh, Model, OutOfSpace, Paint, Pipeline, Position,
-  Rotation, Settings, Texel, Vertex,
+  Blend, Camera, Color, Costs, Face, Frame, Mapping, Mesh, Model, OutOfSpace, Paint, Pipeline,
+  Position, Rotation, Settings, Texel, Vertex,
 }
 import random { Rng }
 import ./plain_frame { Scene, plain_frame }
@@ -28,6 +28,10 @@ fn random_paint(edit rng: Rng) -> Paint {
   }
 }
 
+fn random_blend(edit rng: Rng) -> Blend {
+  if rng.below(2) == 0 { :solid } else { Blend.all[rng.below(Blend.all.size)] }
+}
+
 fn random_mesh(edit rng: Rng) -> Mesh {
   reach = [60, 200, 900][rng.below(3)]
   vertices = List.filled_by(3 + rng.below(6), _ => {
@@ -40,6 +44,7 @@ fn random_mesh(edit rng: Rng) -> Mesh {
       corners: [corners[0], corners[1], corners[2]],
       paint: random_paint(edit rng),
       is_two_sided: rng.below(3) > 0,
+      blend: random_blend(edit rng),
     }
   }))
 }

@@ -1,7 +1,7 @@
 // Models that meet edge to edge leave no gap, and paint no pixel twice.
 
 import polycon { Camera, Face, Frame, Mesh, Model, Position, Rotation, Settings, Vertex }
-import ./quads { black, green, pixels_of, quad, render, tile }
+import ./quads { black, green, levels, pixels_of, quad, render, tile, with_blend }
 
 const above = Camera {
   position: Position(41, 170, 19),
@@ -53,6 +53,13 @@ test "a floor of tiles paints each pixel once, as one mesh does" {
 
   whole = render(above, [Model { mesh: as_one_mesh(tiled_floor()) }])
   expect frame.packets == whole.packets and frame.painter_cycles == whole.painter_cycles
+}
+
+test "a see-through floor blends each pixel once, even on the tiles that are cut" {
+  mesh = with_blend(quad(tile), :half)
+  frame = render(above, tiled_floor().map(model => Model { ..model, mesh }))
+  expect pixels_of(frame, levels(0, 15, 0)) == 76_800
+  expect frame.packets == 35 and frame.painter_cycles == 160_264
 }
 
 test "no crack opens in a floor of tiles as the camera turns" {

@@ -1,0 +1,42 @@
+// See-through faces.
+
+import polycon { Blend, Camera, Color, Costs, Model, Paint, Position, Settings }
+import ./quads { black, blue, green, levels, pixels_of, quad, red, render, square, with_blend }
+
+const rust = Color(168, 56, 24)
+const sky = Color(80, 160, 240)
+
+fn pane(color: Color, blend: Blend, z: i32 = 256) -> Model {
+  mesh = with_blend(quad(square, [Paint.flat(color); 2]), blend)
+  Model { mesh, position: Position(0, 0, z) }
+}
+
+fn center(models: [Model]) -> u16 { render(Camera {}, models).picture.color_at(160, 120).pixel() }
+
+test "each blend mixes a face with the background, for a cycle more on each pixel" {
+  (blend, color, cycles) = each(
+    (Blend.solid, levels(21, 7, 3), 45_872),
+    (Blend.half, levels(15, 13, 16), 85_872),
+    (Blend.add, levels(31, 27, 31), 85_872),
+    (Blend.subtract, levels(0, 13, 27), 85_872),
+    (Blend.quarter, levels(15, 21, 30), 85_872),
+  )
+
+  frame = render(Camera {}, [pane(rust, blend)], background: sky)
+  expect pixels_of(frame, color) == 40_000 and pixels_of(frame, sky) == 36_800
+  expect frame.painter_cycles == cycles
+}
+
+test "the cost of blending is a setting, and is paid even if no color changes" {
+  settings = Settings { costs: Costs { blended_pixel: 7 } }
+  frame = render(Camera {}, [pane(black, :add)], settings: settings, background: sky)
+  expect pixels_of(frame, sky) == 76_800 and frame.painter_cycles == 45_872 + 7 * 40_000
+}
+
+test "blended faces share the buckets and their order with solid ones" {
+  (near, far) = (pane(red, :half), pane(green, :half, 300))
+  expect center([near, far]) == levels(15, 7, 0).pixel()
+  expect center([far, near]) == levels(15, 7, 0).pixel()
+  expect center([near, far, pane(blue, :solid, 280)]) == levels(15, 0, 15).pixel()
+  expect center([near, pane(green, :half)]) == levels(7, 15, 0).pixel()
+}

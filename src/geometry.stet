@@ -1,5 +1,6 @@
 // The geometry unit, which turns a model into packets.
 
+import ./blend { Blend }
 import ./counts { count_up }
 import ./fixed { Matrix, Vector, identity }
 import ./frustum { needs_cutting }
@@ -50,7 +51,7 @@ pub fn GeometryUnit.process(edit self, model: Model) {
       invariant @packets
         == model.mesh.faces()[..at].flat_map(each => face_packets(@view, model, each))
 
-      @add_face(face)
+      @add_face(face, model.blend_of(face))
     }
 
     count_up(edit @work.faces, model.mesh.faces().size)
@@ -98,13 +99,14 @@ fn GeometryUnit.transform(edit self, model: Model) -> u8 {
   shared_outcode
 }
 
-inline fn GeometryUnit.add_face(edit self, face: Face) {
+inline fn GeometryUnit.add_face(edit self, face: Face, blend: Blend) {
   proved require face.has_corners_in(@vertices.size)
   proved require every corner in face.corners { @view.has_depth(@vertices[corner].depth) }
   claim @packets
     == old @packets + triangle_packets(
       @view,
       face,
+      blend,
       @vertices[face.corners[0]],
       @vertices[face.corners[1]],
       @vertices[face.corners[2]],
@@ -118,7 +120,7 @@ inline fn GeometryUnit.add_face(edit self, face: Face) {
   total_depth = a.depth + b.depth + c.depth
   if ((a.outcode | b.outcode | c.outcode) & needs_cutting) != 0 {
     @packets.append(
-      @view.cut_face(face, [a.point, b.point, c.point], @view.bucket_for(total_depth))
+      @view.cut_face(face, blend, [a.point, b.point, c.point], @view.bucket_for(total_depth))
     )
     return
   }
@@ -129,7 +131,7 @@ inline fn GeometryUnit.add_face(edit self, face: Face) {
       bucket: @view.bucket_for(total_depth),
       corners,
       paint: PacketPaint(face.paint),
-      blend: face.blend,
+      blend,
     })
   }
 }

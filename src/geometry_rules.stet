@@ -78,6 +78,9 @@ spec fn face_packets(view: View, model: Model, face: Face) -> [Packet] {
   }
 
   claim every packet in result { packet.paint.is_part_of(face.paint) }
+  claim every packet in result {
+    packet.blend == if face.blend == :solid { model.blend } else { face.blend }
+  }
 
   vertices = model.mesh.vertices()
   if not face.has_corners_in(vertices.size) { return [] }
@@ -85,6 +88,7 @@ spec fn face_packets(view: View, model: Model, face: Face) -> [Packet] {
   triangle_packets(
     view,
     face,
+    model.blend_of(face),
     seen_at(view, place_of(model, vertices[a]), model.depth_bias),
     seen_at(view, place_of(model, vertices[b]), model.depth_bias),
     seen_at(view, place_of(model, vertices[c]), model.depth_bias),
@@ -94,6 +98,7 @@ spec fn face_packets(view: View, model: Model, face: Face) -> [Packet] {
 spec fn triangle_packets(
   view: View,
   face: Face,
+  blend: Blend,
   a: Transformed,
   b: Transformed,
   c: Transformed,
@@ -103,12 +108,12 @@ spec fn triangle_packets(
   if (a.outcode & b.outcode & c.outcode) != 0 { return [] }
   bucket = view.bucket_for(a.depth + b.depth + c.depth)
   if ((a.outcode | b.outcode | c.outcode) & needs_cutting) != 0 {
-    return view.cut_face(face, [a.point, b.point, c.point], bucket)
+    return view.cut_face(face, blend, [a.point, b.point, c.point], bucket)
   }
 
   corners = [a.on_screen, b.on_screen, c.on_screen]
   if view.can_see(corners, face) {
-    [Packet { bucket, corners, paint: PacketPaint(face.paint), blend: face.blend }]
+    [Packet { bucket, corners, paint: PacketPaint(face.paint), blend }]
   } else {
     []
   }

@@ -119,6 +119,13 @@ pub data Model {
   // Its faces go into buckets as if they were this much farther away, which keeps a floor under
   // whatever stands on it. That doesn't change when the model is dropped.
   depth_bias: i32 = 0,
+
+  // Its solid faces take this blend, and the others keep their own.
+  blend: Blend = :solid,
+}
+
+internal inline fn Model.blend_of(self, face: Face) -> Blend {
+  if face.blend is :solid { @blend } else { face.blend }
 }
 
 pub data Camera {

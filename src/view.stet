@@ -1,5 +1,6 @@
 // How one frame's camera sees corners and faces. It keeps nothing from one model to the next.
 
+import ./blend { Blend }
 import ./coverage { covered_is_between_corners, covered_is_inside, covers }
 import ./fixed { Matrix, Vector, max_offset }
 import ./frustum { ClipPoint, Corner, Frustum, edge_at, is_nearest, max_corners, needs_cutting }
@@ -66,13 +67,19 @@ pub spec fn View.is_bucket_for(self, bucket: Int, total_depth: Int) -> Bool {
 pub spec fn View.has_depth(self, depth: Int) -> Bool { @camera.near <= depth < @camera.far }
 
 // The pieces share one bucket, so that nothing is drawn between them.
-pub fn View.cut_face(self, face: Face, points: [ClipPoint; 3], bucket: u16) -> List<Packet> {
+pub fn View.cut_face(
+  self,
+  face: Face,
+  blend: Blend,
+  points: [ClipPoint; 3],
+  bucket: u16,
+) -> List<Packet> {
   claim never panics
   claim result.size <= max_corners
   claim every packet in result {
     packet.bucket == bucket
       and packet.paint.is_part_of(face.paint)
-      and packet.blend == face.blend
+      and packet.blend == blend
       and @can_see(packet.corners, face)
   }
 
@@ -101,7 +108,7 @@ pub fn View.cut_face(self, face: Face, points: [ClipPoint; 3], bucket: u16) -> L
     prove corners == @fan_piece(polygon, 0, last - 1)
     if @can_see(corners, face) {
       paint = paint_for_piece(face.paint, piece)
-      packets.push(Packet { bucket, corners, paint, blend: face.blend })
+      packets.push(Packet { bucket, corners, paint, blend })
     }
 
     proof fan_grows(self, before, packets, face, polygon, last - 1, corners)

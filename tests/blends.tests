@@ -1,6 +1,6 @@
 // See-through faces.
 
-import polycon { Blend, Camera, Color, Costs, Model, Paint, Position, Settings }
+import polycon { Blend, Camera, Color, Costs, Face, Mesh, Model, Paint, Position, Settings }
 import ./quads { black, blue, green, levels, pixels_of, quad, red, render, square, with_blend }
 
 const rust = Color(168, 56, 24)
@@ -31,6 +31,15 @@ test "the cost of blending is a setting, and is paid even if no color changes" {
   settings = Settings { costs: Costs { blended_pixel: 7 } }
   frame = render(Camera {}, [pane(black, :add)], settings: settings, background: sky)
   expect pixels_of(frame, sky) == 76_800 and frame.painter_cycles == 45_872 + 7 * 40_000
+}
+
+test "a model's blend goes to its solid faces, and the others keep their own" {
+  solid = pane(rust, :solid)
+  faces = solid.mesh.faces()
+  mesh = Mesh(square, [Face { ..faces[0], blend: :add }, faces[1]])
+  frame = render(Camera {}, [Model { ..solid, mesh, blend: :half }], background: sky)
+  expect pixels_of(frame, levels(31, 27, 31)) == 20_100
+  expect pixels_of(frame, levels(15, 13, 16)) == 19_900
 }
 
 test "blended faces share the buckets and their order with solid ones" {

@@ -114,16 +114,17 @@ fn Scene.packets_of(self, model: Model, face: Face) -> List<Packet> {
 
   depths = seen.map(point => min(max(point.z + model.depth_bias, @camera.near), @camera.far - 1))
   bucket = u16(depths.sum() * @settings.buckets / @camera.far / 3)
+  blend = [face.blend, model.blend].first_where(each => each != :solid) else :solid
   if Limit.all.any(limit => limit != :far and seen.any(point => @is_past(point, limit))) {
     var unit = GeometryUnit(@camera, @settings.width, @settings.height, 1)
     mesh = Mesh(model.mesh.vertices(), [face]) catch _ { panic("the face is this mesh's") }
     unit.process(Model { ..model, mesh })
-    return unit.packets.map(piece => Packet { ..piece, bucket, blend: face.blend })
+    return unit.packets.map(piece => Packet { ..piece, bucket, blend })
   }
 
   corners = [@snapped(seen[0]), @snapped(seen[1]), @snapped(seen[2])]
   if @shows(corners, face) {
-    [Packet { bucket, corners, paint: whole_paint(face.paint), blend: face.blend }]
+    [Packet { bucket, corners, paint: whole_paint(face.paint), blend }]
   } else {
     []
   }

@@ -74,6 +74,7 @@ fn random_scene(edit rng: Rng, settings: Settings) -> Scene {
     rotation: random_rotation(edit rng, 5000),
     is_optional: rng.below(3) > 0,
     depth_bias: within(edit rng, 200),
+    blend: random_blend(edit rng),
   })
 
   // A model's twin ties with it for distance and for buckets.

@@ -1,6 +1,6 @@
 // Models that meet edge to edge leave no gap, and paint no pixel twice.
 
-import polycon { Camera, Face, Frame, Mesh, Model, Position, Rotation, Settings, Vertex }
+import polycon { Blend, Camera, Face, Frame, Mesh, Model, Position, Rotation, Settings, Vertex }
 import ./quads { black, green, levels, pixels_of, quad, render, tile, with_blend }
 
 const above = Camera {
@@ -56,8 +56,8 @@ test "a floor of tiles paints each pixel once, as one mesh does" {
 }
 
 test "a see-through floor blends each pixel once, even on the tiles that are cut" {
-  mesh = with_blend(quad(tile), :half)
-  frame = render(above, tiled_floor().map(model => Model { ..model, mesh }))
+  (mesh, blend) = each((with_blend(quad(tile), :half), Blend.solid), (quad(tile), Blend.half))
+  frame = render(above, tiled_floor().map(model => Model { ..model, mesh, blend }))
   expect pixels_of(frame, levels(0, 15, 0)) == 76_800
   expect frame.packets == 35 and frame.painter_cycles == 160_264
 }

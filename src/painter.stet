@@ -7,7 +7,7 @@ import ./gradient { Gradient }
 import ./packet { Mapping, Packet, PacketMapping, Point, Texel, doubled_area }
 import ./picture { Color, Picture, Side }
 import ./spans { Scanner }
-import ./texture { Texture }
+import ./texture { Texture, clear_bit, is_clear }
 import ./texture_axis { TextureAxis, texel_is_exact, texel_under }
 
 part painter_rules
@@ -95,7 +95,7 @@ pub fn Canvas.draw(edit self, packet: Packet, textures: [Texture]) {
 simd fn Canvas.draw_flat(edit self, corners: [Point; 3], blend: Blend, color: Color) -> Int {
   claim every at in 0..@width * @height {
     (x, y, back) = (at % @width, at / @width, (old @pixels)[at])
-    @pixels[at] == if covers(corners, x, y) { blend.apply(back, color.pixel()) } else { back }
+    @pixels[at] == if covers(corners, x, y) { laid_over(blend, back, color.pixel()) } else { back }
   }
 
   block = [color.pixel(); lanes]
@@ -112,7 +112,7 @@ simd fn Canvas.draw_smooth(
   claim every at in 0..@width * @height {
     (x, y, back) = (at % @width, at / @width, (old @pixels)[at])
     front = smooth_pixel(corners, colors, x, y)
-    @pixels[at] == if covers(corners, x, y) { blend.apply(back, front) } else { back }
+    @pixels[at] == if covers(corners, x, y) { laid_over(blend, back, front) } else { back }
   }
 
   [a, b, c] = colors
@@ -161,7 +161,7 @@ simd fn Canvas.draw_textured(
   claim every at in 0..@width * @height {
     (x, y, back) = (at % @width, at / @width, (old @pixels)[at])
     front = textured_pixel(corners, mapping, texture, x, y)
-    @pixels[at] == if covers(corners, x, y) { blend.apply(back, front) } else { back }
+    @pixels[at] == if covers(corners, x, y) { laid_over(blend, back, front) } else { back }
   }
 
   u = TextureAxis(corners, mapping.u)
@@ -213,8 +213,10 @@ inline fn textured_block(
   block
 }
 
+// A clear texel stays clear.
 inline fn tinted(pixel: u16, tint: Color) -> u16 {
-  (dimmed(pixel >> 10, tint.red) << 10)
+  (pixel & clear_bit)
+    | (dimmed(pixel >> 10, tint.red) << 10)
     | (dimmed(pixel >> 5, tint.green) << 5)
     | dimmed(pixel, tint.blue)
 }
@@ -230,23 +232,26 @@ inline fn Canvas.fill(
   shade: fn(Int, Int) -> [u16; lanes],
 ) -> Int {
   // Solid faces get their own copy of the loops, so that blending doesn't slow them down.
-  if blend is :solid { return @fill_rows(corners, :solid, shade) }
-  count = @fill_rows(corners, blend, shade)
-  count_up(edit @work.blended_pixels, count)
-  count
+  if blend is :solid { return @fill_rows(corners, :solid, shade).covered }
+  filled = @fill_rows(corners, blend, shade)
+  count_up(edit @work.blended_pixels, filled.painted)
+  filled.covered
 }
+
+// Counts of a triangle's pixels. Those that land on clear texels are covered, but aren't painted.
+data Filled { covered: Int = 0, painted: Int = 0 }
 
 inline fn Canvas.fill_rows(
   edit self,
   corners: [Point; 3],
   blend: Blend,
   shade: fn(Int, Int) -> [u16; lanes],
-) -> Int {
+) -> Filled {
   claim every at in 0..@width * @height {
     (x, y, back) = (at % @width, at / @width, (old @pixels)[at])
     if covers(corners, x, y) {
       any k in 0..lanes {
-        k <= x and @pixels[at] == blend.apply(back, shade(x - k, y)[k])
+        k <= x and @pixels[at] == laid_over(blend, back, shade(x - k, y)[k])
       }
     } else {
       @pixels[at] == back
@@ -256,9 +261,9 @@ inline fn Canvas.fill_rows(
   width = @width
   spec before = @pixels
   spec height = @height
-  var scanner = Scanner.of(corners, @height) else return 0
+  var scanner = Scanner.of(corners, @height) else return Filled {}
   edit pixels = @pixels[..]
-  var count = 0
+  var covered = 0, painted = 0
   spec end_row = scanner.end_row
   for y in scanner.row..scanner.end_row {
     invariant scanner.scans(corners) and scanner.row == y and scanner.end_row == end_row
@@ -266,7 +271,7 @@ inline fn Canvas.fill_rows(
       (x, row) = (at % width, at / width)
       if row < y and covers(corners, x, row) {
         any k in 0..lanes {
-          k <= x and pixels[at] == blend.apply(before[at], shade(x - k, row)[k])
+          k <= x and pixels[at] == laid_over(blend, before[at], shade(x - k, row)[k])
         }
       } else {
         pixels[at] == before[at]
@@ -277,15 +282,15 @@ inline fn Canvas.fill_rows(
     (left, right) = (max(span.0, 0), min(span.1, width))
 
     if left < right {
-      fill_span(edit pixels, y * width, y, left, right, blend, shade)
-      count += right - left
+      painted += fill_span(edit pixels, y * width, y, left, right, blend, shade)
+      covered += right - left
     }
   }
 
-  count
+  Filled { covered, painted }
 }
 
-// Paints part of row y, whose first pixel is at `start`.
+// Paints part of row y, whose first pixel is at `start`. Returns how many pixels it painted.
 inline fn fill_span(
   edit pixels: [u16],
   start: Int,
@@ -294,52 +299,69 @@ inline fn fill_span(
   right: Int,
   blend: Blend,
   shade: fn(Int, Int) -> [u16; lanes],
-) {
+) -> Int {
   proved require 0 <= start and 0 <= left < right and start + right + lanes <= pixels.size
+  claim 0 <= result <= right - left
   claim every at in 0..pixels.size {
     x = at - start
     if left <= x < right {
       any k in 0..lanes {
-        k <= x and pixels[at] == blend.apply((old pixels)[at], shade(x - k, y)[k])
+        k <= x and pixels[at] == laid_over(blend, (old pixels)[at], shade(x - k, y)[k])
       }
     } else {
       pixels[at] == (old pixels)[at]
     }
   }
 
-  var next = left
+  var next = left, painted = 0
   while next < right {
+    invariant 0 <= painted <= min(next, right) - left
     invariant every at in 0..pixels.size {
       x = at - start
       if left <= x < min(next, right) {
         any k in 0..lanes {
-          k <= x and pixels[at] == blend.apply((old pixels)[at], shade(x - k, y)[k])
+          k <= x and pixels[at] == laid_over(blend, (old pixels)[at], shade(x - k, y)[k])
         }
       } else {
         pixels[at] == (old pixels)[at]
       }
     }
 
-    store(edit pixels, start + next, blend, shade(next, y), right - next)
+    painted += store(edit pixels, start + next, blend, shade(next, y), right - next)
     next += lanes
   }
+
+  painted
 }
 
-// Stores the first `count` pixels of a block, or all of them if it has fewer.
-inline fn store(edit pixels: [u16], at: Int, blend: Blend, block: [u16; lanes], count: Int) {
+// Stores the first `count` pixels of a block, or all of them if it has fewer. Returns how many of
+// those weren't clear.
+inline fn store(edit pixels: [u16], at: Int, blend: Blend, block: [u16; lanes], count: Int) -> Int {
   require 0 <= at <= pixels.size - lanes, count > 0
+  claim 0 <= result <= min(count, lanes)
   claim every i in 0..pixels.size {
     back = (old pixels)[i]
     pixels[i]
-      == if at <= i < at + min(count, lanes) { blend.apply(back, block[i - at]) } else { back }
+      == if at <= i < at + min(count, lanes) { laid_over(blend, back, block[i - at]) } else { back }
   }
 
   kept = i16(min(count, lanes))
   var merged = [u16(0); lanes]
   for k in 0..lanes { merged[k] = pixels[at + k] }
   for k in 0..lanes {
-    merged[k] = if i16(k) < kept { blend.apply(merged[k], block[k]) } else { merged[k] }
+    merged[k] = if i16(k) < kept { laid_over(blend, merged[k], block[k]) } else { merged[k] }
   }
 
   for k in 0..lanes { pixels[at + k] = merged[k] }
+
+  var painted: u16 = 0
+  for k in 0..lanes {
+    painted += u16(Int(i16(k) < kept and not is_clear(block[k])))
+  }
+
+  painted
+}
+
+inline fn laid_over(blend: Blend, back: u16, front: u16) -> u16 {
+  if is_clear(front) { back } else { blend.apply(back, front) }
 }

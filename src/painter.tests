@@ -9,10 +9,10 @@ const white = Color(255, 255, 255)
 
 fn point(x: Int, y: Int) -> Point { Point { x: i16(x), y: i16(y) } }
 
-// A pipeline refuses a texture that it doesn't have, so a generated paint gets the only one here.
+// A pipeline refuses a texture that it doesn't have, so a generated paint gets one of these two.
 fn loaded(packet: Packet) -> Packet {
   :textured(mapping) = packet.paint else return packet
-  Packet { ..packet, paint: :textured(PacketMapping { ..mapping, texture: 0 }) }
+  Packet { ..packet, paint: :textured(PacketMapping { ..mapping, texture: mapping.texture % 2 }) }
 }
 
 fn triangle(a: Point, b: Point, c: Point, paint: Paint = :flat(white)) -> Packet {
@@ -21,7 +21,7 @@ fn triangle(a: Point, b: Point, c: Point, paint: Paint = :flat(white)) -> Packet
 
 fn drawn(packets: [Packet]) -> Canvas {
   var canvas = Canvas(screen_width, screen_height, black)
-  textures = [plain_painter.pattern_texture()]
+  textures = plain_painter.pattern_textures()
   for packet in packets { canvas.draw(packet, textures) }
   canvas
 }
@@ -92,7 +92,7 @@ test "a color between two of the picture's levels is dithered into a checkerboar
 test "a texture at its own size is copied exactly, and repeats" {
   paint = Paint.textured(Mapping { texture: 0, corners: [Texel(0, 0), Texel(99, 0), Texel(0, 99)] })
   picture = drawn([triangle(point(0, 0), point(99, 0), point(0, 99), paint)]).into_picture()
-  texture = plain_painter.pattern_texture()
+  texture = plain_painter.pattern_textures()[0]
   for at, pixel in picture.pixels {
     expect pixel == texture.pixels[at / screen_width % 8 * 32 + at % screen_width % 32]
   }

@@ -7,7 +7,7 @@ part of painter
 pub spec fn pixel_after(packet: Packet, textures: [Texture], x: Int, y: Int, back: u16) -> u16 {
   opaque
   if not covers(packet.corners, x, y) { return back }
-  packet.blend.apply(back, pixel_of(packet, textures, x, y))
+  laid_over(packet.blend, back, pixel_of(packet, textures, x, y))
 }
 
 // What a packet would paint if it were solid.

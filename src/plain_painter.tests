@@ -8,8 +8,19 @@ import ./texture { Texture }
 // Every textured packet in these tests is painted with this pattern, which repeats.
 fn pattern(u: Int, v: Int) -> Color { Color(u8(u % 32 * 8), u8(v % 8 * 32), 255) }
 
-pub fn pattern_texture() -> Texture {
-  Texture(32, 8, List.filled_by(32 * 8, at => pattern(at % 32, at / 32)))
+// Texture 0 is the whole pattern, and texture 1 has holes in it.
+fn is_hole(texture: Int, u: Int, v: Int) -> Bool { texture == 1 and (u % 32 + v % 8) % 3 == 0 }
+
+pub fn pattern_textures() -> List<Texture> {
+  // This has the same 15 bits as one of the pattern's colors.
+  clear = Color(9, 0, 255)
+  [0, 1].map(texture => {
+    colors = List.filled_by(32 * 8, at => {
+      if is_hole(texture, at % 32, at / 32) { clear } else { pattern(at % 32, at / 32) }
+    })
+
+    Texture(32, 8, colors, clear)
+  })
 }
 
 pub fn paint(packets: [Packet], width: Size, height: Size, background: Color) -> List<u16> {
@@ -17,7 +28,7 @@ pub fn paint(packets: [Packet], width: Size, height: Size, background: Color) ->
     (x, y) = (at % width, at / width)
     var pixel = packed(channels(background))
     for packet in packets {
-      if covers(packet.corners, x, y) { pixel = mixed(packet.blend, pixel, pixel_of(packet, x, y)) }
+      if paints(packet, x, y) { pixel = mixed(packet.blend, pixel, pixel_of(packet, x, y)) }
     }
 
     pixel
@@ -39,7 +50,15 @@ fn mixed(blend: Blend, back: u16, front: u16) -> u16 {
   }))
 }
 
-fn covers(corners: [Point; 3], x: Int, y: Int) -> Bool {
+pub fn paints(packet: Packet, x: Int, y: Int) -> Bool {
+  if not covers(packet.corners, x, y) { return false }
+  :textured(mapping) = packet.paint else return true
+  u = texel_at(packet.corners, mapping.u, x, y)
+  v = texel_at(packet.corners, mapping.v, x, y)
+  not is_hole(mapping.texture, u, v)
+}
+
+pub fn covers(corners: [Point; 3], x: Int, y: Int) -> Bool {
   // A center that's on an edge counts as being a hair to its right.
   sides = [0, 1, 2].map(i => {
     (from, to) = (corners[i], corners[(i + 1) % 3])

@@ -5,14 +5,7 @@ import polycon {
   Texture, Vertex,
 }
 import random
-import ./quads { black, green, pixels_of, quad, red, render, square, tile }
-
-fn mapped(corners: [Vertex; 4], from: Texel, to: Texel) -> Mesh {
-  quad(corners, [
-    Paint.textured(Mapping { texture: 0, corners: [from, Texel(to.u, from.v), to] }),
-    Paint.textured(Mapping { texture: 0, corners: [from, to, Texel(from.u, to.v)] }),
-  ])
-}
+import ./quads { black, green, mapped, pixels_of, quad, red, render, square, tile }
 
 // Maps a red and a green texel onto a square of 200 pixels, and expects stripes of equal width.
 fn expect_stripes(from: Texel, to: Texel, stripes: [Color]) {

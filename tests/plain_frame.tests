@@ -174,14 +174,15 @@ fn Scene.transform_cycles(self, model: Model) -> Int {
 
 fn Scene.paint_cycles(self, packet: Packet) -> Int {
   Settings { width, height, costs, .. } = @settings
-  white = Packet { ..packet, paint: :flat(Color(255, 255, 255)), blend: :solid }
-  pixels = plain_painter.paint([white], width, height, Color(0, 0, 0)).count(pixel => pixel != 0)
+  places = List.filled_by(width * height, at => (at % width, at / width))
+  pixels = places.count(((x, y)) => plain_painter.covers(packet.corners, x, y))
+  painted = places.count(((x, y)) => plain_painter.paints(packet, x, y))
   pixel_cost = match packet.paint {
     :flat(_) => costs.flat_pixel
     :smooth(_) => costs.smooth_pixel
     :textured(_) => costs.textured_pixel
   }
 
-  blended = if packet.blend is :solid { 0 } else { pixels }
+  blended = if packet.blend is :solid { 0 } else { painted }
   costs.packet_setup + pixels * pixel_cost + blended * costs.blended_pixel
 }

@@ -1,12 +1,13 @@
 // Runs random consoles on random scenes, and compares each frame with one that's worked out alone.
 
-import ../src/plain_painter { pattern_texture }
+import ../src/plain_painter { pattern_textures }
 import polycon {
   Blend, Camera, Color, Costs, Face, Frame, Mapping, Mesh, Model, OutOfSpace, Paint, Pipeline,
   Position, Rotation, Settings, Texel, Vertex,
 }
 import random { Rng }
 import ./plain_frame { Scene, plain_frame }
+import ./quads { render, with_blend }
 
 fn within(edit rng: Rng, reach: Size) -> i16 { i16(rng.below(2 * reach + 1) - reach) }
 
@@ -21,7 +22,7 @@ fn random_paint(edit rng: Rng) -> Paint {
     0 => :flat(random_color(edit rng))
     1 => :smooth([random_color(edit rng), random_color(edit rng), random_color(edit rng)])
     else => :textured(Mapping {
-      texture: 0,
+      texture: u16(rng.below(2)),
       corners: [random_texel(edit rng), random_texel(edit rng), random_texel(edit rng)],
       tint: random_color(edit rng),
     })
@@ -95,7 +96,7 @@ test "every frame comes back as it was submitted, whatever its models and camera
     costs,
   }
 
-  var pipeline = Pipeline(settings, [pattern_texture()]), waiting: Frame? = none, number = 0
+  var pipeline = Pipeline(settings, pattern_textures()), waiting: Frame? = none, number = 0
   for _ in 0..8 {
     scene = random_scene(edit rng, settings)
     Scene { camera, models, background, .. } = scene
@@ -118,4 +119,27 @@ test "every frame comes back as it was submitted, whatever its models and camera
 
   expect pipeline.flush()
     == waiting.map(frame => Frame { ..frame, geometry_stall: frame.painter_cycles })
+}
+
+test "clear texels and blends change no frame's packets, drops or geometry cycles" (seed: u32) {
+  var rng = random.new(seed)
+  settings = Settings { width: 20, height: 8, packets_per_buffer: rng.below(20) }
+  Scene { camera, models, .. } = random_scene(edit rng, settings)
+  solids =
+    models.map(model => Model { ..model, mesh: with_blend(model.mesh, :solid), blend: :solid })
+  textures = pattern_textures()
+
+  solid = render(
+    camera,
+    solids,
+    [textures[0], textures[0]],
+    settings,
+  ) catch OutOfSpace { needed, capacity } {
+    expect render(camera, models, textures, settings) fails OutOfSpace { needed, capacity }
+    return
+  }
+
+  frame = render(camera, models, textures, settings)
+  expect frame.packets == solid.packets and frame.dropped == solid.dropped
+  expect frame.geometry_cycles == solid.geometry_cycles
 }

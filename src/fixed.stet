@@ -20,12 +20,15 @@ pub data Vector { x: Int, y: Int, z: Int }
 // Along any axis, no corner of a model is farther than this from any camera.
 pub const max_offset = (1 << 32) + (1 << 21)
 
+// This is the same limit along the camera's own axes. It's loose, but is easy to prove.
+pub const max_seen = 1 << 37
+
 pub spec fn Vector.is_within(self, limit: Int) -> Bool {
   -limit <= @x <= limit and -limit <= @y <= limit and -limit <= @z <= limit
 }
 
 pub fn Vector.plus(self, other: Vector) -> Vector {
-  proved require @is_within(max_offset) and other.is_within(max_offset)
+  proved require @is_within(max_seen) and other.is_within(max_seen)
 
   Vector { x: @x + other.x, y: @y + other.y, z: @z + other.z }
 }
@@ -150,7 +153,7 @@ pub fn Matrix.transposed(self) -> Matrix {
 pub inline fn Matrix.apply(self, vector: Vector) -> Vector {
   proved require vector.is_within(max_offset)
   claim never panics
-  claim result.is_within(1 << 37)
+  claim result.is_within(27 * max_offset)
   claim if vector.is_within(1 << 15) { result.is_within(1 << 20) }
 
   Vector { x: dot(@rows[0], vector), y: dot(@rows[1], vector), z: dot(@rows[2], vector) }

@@ -1,7 +1,7 @@
 // The space in which a point can be projected onto the screen, and the cutting of triangles that
 // reach outside it.
 
-import ./fixed { Vector }
+import ./fixed { Vector, max_seen }
 import ./packet { Point }
 import ./picture { Side }
 import ./scene { Camera }
@@ -61,7 +61,7 @@ pub fn Frustum.new(camera: Camera, width: Side, height: Side) -> Frustum {
 }
 
 pub inline fn Frustum.clip_point(self, seen: Vector) -> ClipPoint {
-  proved require seen.is_within(1 << 37)
+  proved require seen.is_within(max_seen)
 
   zoom = @focal_length * subunits
   ClipPoint { x: seen.x * zoom, y: seen.y * zoom, z: seen.z * subunits }

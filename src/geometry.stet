@@ -65,10 +65,10 @@ pub fn GeometryUnit.process(edit self, model: Model) {
 fn GeometryUnit.transform(edit self, model: Model) -> u8 {
   claim @vertices.size == model.mesh.vertices().size
 
-  // The model only decides a corner's place in the world, and the camera does all the rest. So two
-  // models that have a corner at one place can't disagree about it.
+  // Unless it's a sprite, the model only decides a corner's place in the world, and the camera does
+  // all the rest. So two models that have a corner at one place can't disagree about it.
   claim every at, vertex in model.mesh.vertices() {
-    @vertices[at] == seen_at(@view, place_of(model, vertex), model.depth_bias)
+    @vertices[at] == corner_of(@view, model, vertex)
   }
 
   claim every vertex in @vertices { result & vertex.outcode == result }
@@ -84,14 +84,19 @@ fn GeometryUnit.transform(edit self, model: Model) -> u8 {
 
     // Skipping the matrix and subtracting the camera early change nothing that's seen.
     invariant every done in 0..at {
-      @vertices[done]
-        == seen_at(@view, place_of(model, model.mesh.vertices()[done]), model.depth_bias)
+      @vertices[done] == corner_of(@view, model, model.mesh.vertices()[done])
     }
 
     // Joining the two matrices, or turning the origin by itself, would round differently for each
     // model, and open cracks between them.
     turned = if is_turned { rotation.apply(vertex.vector()) } else { vertex.vector() }
-    transformed = @view.transform(turned.plus(origin), model.depth_bias)
+    seen = if model.is_sprite {
+      @view.turn(origin).plus(turned)
+    } else {
+      @view.turn(turned.plus(origin))
+    }
+
+    transformed = @view.transform(seen, model.depth_bias)
     @vertices.push(transformed)
     shared_outcode &= transformed.outcode
   }

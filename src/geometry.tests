@@ -246,6 +246,6 @@ test "no camera or model overflows the arithmetic" (
 ) {
   model = triangle(vertices, each(position, camera.position), is_two_sided: true)
   var unit = GeometryUnit(Camera { ..camera, near: each(1, camera.near) }, side, side, bucket_count)
-  unit.process(Model { ..model, rotation })
+  unit.process(Model { ..model, rotation, is_sprite: each(false, true) })
   expect unit.packets.all(packet => packet.bucket < bucket_count)
 }

@@ -40,6 +40,7 @@ pub proof fn deeper_faces_get_farther_buckets(
 }
 
 // Corners at one place in the world are cut and projected alike, whatever their models' biases.
+// So are those of sprites that share a position.
 pub proof fn corners_at_one_place_meet(
   view: View,
   model: Model,
@@ -48,9 +49,11 @@ pub proof fn corners_at_one_place_meet(
   other_vertex: Vertex,
 ) {
   require place_of(model, vertex) == place_of(other_model, other_vertex)
+  require model.is_sprite == other_model.is_sprite
+  require if model.is_sprite { model.position == other_model.position }
 
-  spec seen = seen_at(view, place_of(model, vertex), model.depth_bias)
-  spec other = seen_at(view, place_of(other_model, other_vertex), other_model.depth_bias)
+  spec seen = corner_of(view, model, vertex)
+  spec other = corner_of(view, other_model, other_vertex)
   claim seen == Transformed { ..other, depth: seen.depth }
 }
 
@@ -66,7 +69,7 @@ spec fn face_depth(view: View, model: Model, face: Face) -> Int {
 }
 
 spec fn corner_depth(view: View, model: Model, vertex: Vertex) -> Int {
-  view.sorting_depth(place_of(model, vertex).minus(view.camera.position.vector()), model.depth_bias)
+  view.sorting_depth(way_to_corner(view, model, vertex), model.depth_bias)
 }
 
 spec fn face_packets(view: View, model: Model, face: Face) -> [Packet] {
@@ -89,9 +92,9 @@ spec fn face_packets(view: View, model: Model, face: Face) -> [Packet] {
     view,
     face,
     model.blend_of(face),
-    seen_at(view, place_of(model, vertices[a]), model.depth_bias),
-    seen_at(view, place_of(model, vertices[b]), model.depth_bias),
-    seen_at(view, place_of(model, vertices[c]), model.depth_bias),
+    corner_of(view, model, vertices[a]),
+    corner_of(view, model, vertices[b]),
+    corner_of(view, model, vertices[c]),
   )
 }
 
@@ -119,13 +122,30 @@ spec fn triangle_packets(
   }
 }
 
-// Where a model puts one of its vertices in the world.
-spec fn place_of(model: Model, vertex: Vertex) -> Vector {
-  Matrix.rotating(model.rotation).apply(vertex.vector()).plus(model.position.vector())
+spec fn corner_of(view: View, model: Model, vertex: Vertex) -> Transformed {
+  view.transform(way_to_corner(view, model, vertex), model.depth_bias)
 }
 
-spec fn seen_at(view: View, place: Vector, depth_bias: i32) -> Transformed {
+// The way from the camera to one of a model's vertices, along the camera's axes.
+spec fn way_to_corner(view: View, model: Model, vertex: Vertex) -> Vector {
+  if model.is_sprite {
+    way_to_place(view, model.position.vector()).plus(turned_vertex(model, vertex))
+  } else {
+    way_to_place(view, place_of(model, vertex))
+  }
+}
+
+spec fn way_to_place(view: View, place: Vector) -> Vector {
   require place.is_within((1 << 31) + (1 << 20))
 
-  view.transform(place.minus(view.camera.position.vector()), depth_bias)
+  view.turn(place.minus(view.camera.position.vector()))
+}
+
+// Where a model puts one of its vertices in the world, or would if it weren't a sprite.
+spec fn place_of(model: Model, vertex: Vertex) -> Vector {
+  turned_vertex(model, vertex).plus(model.position.vector())
+}
+
+spec fn turned_vertex(model: Model, vertex: Vertex) -> Vector {
+  Matrix.rotating(model.rotation).apply(vertex.vector())
 }

@@ -122,6 +122,10 @@ pub data Model {
 
   // Its solid faces take this blend, and the others keep their own.
   blend: Blend = :solid,
+
+  // A sprite's mesh, once it's turned, is laid out from its position along the camera's axes: x to
+  // the right of the screen, y up it, and z away.
+  is_sprite: Bool = false,
 }
 
 internal inline fn Model.blend_of(self, face: Face) -> Blend {
@@ -138,12 +142,18 @@ pub data Camera {
 
 // Returns the square of the distance to the middle of a model's bounding box, in half units, since
 // the middle can lie between whole ones. That's used in place of its position, since the pieces of
-// a level often share one origin.
+// a level often share one origin. But a sprite's box turns with the camera, so its distance is to
+// its position.
 pub fn Camera.farness(self, model: Model) -> i128 {
   claim never panics
 
   Bounds { low, high } = model.mesh.shape.bounds
-  middle = Matrix.rotating(model.rotation).apply(low.vector().plus(high.vector()))
+  middle = if model.is_sprite {
+    Vector { x: 0, y: 0, z: 0 }
+  } else {
+    Matrix.rotating(model.rotation).apply(low.vector().plus(high.vector()))
+  }
+
   origin = model.position.vector().minus(@position.vector())
   (x, y, z) = (2 * origin.x + middle.x, 2 * origin.y + middle.y, 2 * origin.z + middle.z)
   i128(x) * x + i128(y) * y + i128(z) * z

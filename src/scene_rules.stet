@@ -5,11 +5,11 @@ part of scene
 // Models are ranked by their true distances, unless an angle puts their corners between whole
 // units.
 pub proof fn farness_is_exact(camera: Camera, model: Model) {
-  require is_by_quarters(model.rotation)
+  require model.is_sprite or is_by_quarters(model.rotation)
   claim camera.farness(model) == true_farness(camera, model)
 
   Bounds { low, high } = model.mesh.shape.bounds
-  ways_add_up(camera, model, low, high)
+  if not model.is_sprite { ways_add_up(camera, model, low, high) }
 }
 
 // Turning the sum of two corners is the same as turning each.
@@ -25,10 +25,17 @@ proof fn ways_add_up(camera: Camera, model: Model, low: Vertex, high: Vertex) {
 }
 
 // The ways from the camera to two opposite corners of a model's box add up to twice the way to its
-// middle. This is the square of their sum's length.
+// middle. This is the square of their sum's length. For a sprite, it's twice the way to its
+// position.
 spec fn true_farness(camera: Camera, model: Model) -> Int {
   Bounds { low, high } = model.mesh.shape.bounds
-  (x, y, z) = both_ways(camera, model, low, high)
+  (to, from) = (model.position, camera.position)
+  (x, y, z) = if model.is_sprite {
+    (2 * (to.x - from.x), 2 * (to.y - from.y), 2 * (to.z - from.z))
+  } else {
+    both_ways(camera, model, low, high)
+  }
+
   x * x + y * y + z * z
 }
 

@@ -2,7 +2,7 @@
 
 import ./blend { Blend }
 import ./coverage { covered_is_between_corners, covered_is_inside, covers }
-import ./fixed { Matrix, Vector, max_offset }
+import ./fixed { Matrix, Vector, max_offset, max_seen }
 import ./frustum { ClipPoint, Corner, Frustum, edge_at, is_nearest, max_corners, needs_cutting }
 import ./packet { Packet, Point, doubled_area }
 import ./picture { Side }
@@ -31,13 +31,19 @@ pub fn View.new(camera: Camera, width: Side, height: Side, bucket_count: BucketC
   View { camera, to_view, frustum: Frustum(camera, width, height), width, height, bucket_count }
 }
 
-// `offset` is the way from the camera to a corner, along the world's axes.
-pub inline fn View.transform(self, offset: Vector, depth_bias: i32) -> Transformed {
+// Takes the way from the camera to a place along the world's axes, and returns it along its own.
+pub inline fn View.turn(self, offset: Vector) -> Vector {
   proved require offset.is_within(max_offset)
-  claim never panics
-  claim result.depth == @sorting_depth(offset, depth_bias)
 
-  seen = @to_view.apply(offset)
+  @to_view.apply(offset)
+}
+
+// `seen` is the way from the camera to a corner, along the camera's axes.
+pub inline fn View.transform(self, seen: Vector, depth_bias: i32) -> Transformed {
+  proved require seen.is_within(max_seen)
+  claim never panics
+  claim result.depth == @sorting_depth(seen, depth_bias)
+
   point = @frustum.clip_point(seen)
   outcode = @frustum.outcode(point)
   on_screen = if (outcode & needs_cutting) == 0 {
@@ -52,11 +58,10 @@ pub inline fn View.transform(self, offset: Vector, depth_bias: i32) -> Transform
 }
 
 // A corner's depth, with its model's bias, and held between the camera's near and far.
-pub spec fn View.sorting_depth(self, offset: Vector, depth_bias: Int) -> Int {
-  require offset.is_within(max_offset)
+pub spec fn View.sorting_depth(self, seen: Vector, depth_bias: Int) -> Int {
   claim @has_depth(result)
 
-  min(max(@to_view.apply(offset).z + depth_bias, @camera.near), @camera.far - 1)
+  min(max(seen.z + depth_bias, @camera.near), @camera.far - 1)
 }
 
 // The buckets divide the depths from 0 to the camera's far evenly. A total is three times a mean.

@@ -11,19 +11,22 @@ spec fn turned_to(camera: Camera, offset: Vector) -> Vector {
 }
 
 // A corner is cut off just when it's too near or over 128 pixels off the screen. Any other lands on
-// the nearest corner of a pixel, and is in view unless it's too far.
+// the nearest corner of a pixel, and is in view unless it's too far. For a sprite, `offset` leads
+// to its position, and `layout` from there to the corner. For other models, `layout` is zero.
 pub proof fn corners_are_seen_in_place(
   camera: Camera,
   width: Side,
   height: Side,
   buckets: BucketCount,
   offset: Vector,
+  layout: Vector,
   depth_bias: i32,
 ) {
-  require offset.is_within(max_offset)
+  require offset.is_within(max_offset), layout.is_within(1 << 20)
 
-  spec corner = View(camera, width, height, buckets).transform(offset, depth_bias)
-  spec seen = turned_to(camera, offset)
+  spec view = View(camera, width, height, buckets)
+  spec corner = view.transform(view.turn(offset).plus(layout), depth_bias)
+  spec seen = turned_to(camera, offset).plus(layout)
   spec is_kept = seen.z >= camera.near
     and seen.x.abs() * camera.focal_length <= (width / 2 + 128) * seen.z
     and seen.y.abs() * camera.focal_length <= (height / 2 + 128) * seen.z

@@ -5,7 +5,7 @@
 // which it gives a new geometry unit just that face.
 
 import polycon {
-  Camera, Color, Face, Frame, Mapping, Mesh, Model, OutOfSpace, Paint, Picture, Settings,
+  Camera, Color, Face, Frame, Mapping, Mesh, Model, OutOfSpace, Paint, Picture, Settings, Vertex,
 }
 import ../src/fixed { Matrix, Vector }
 import ../src/geometry { GeometryUnit }
@@ -65,7 +65,12 @@ fn Scene.offset(self, model: Model, x: Int, y: Int, z: Int) -> Vector {
 
 fn Scene.seen_vertices(self, model: Model) -> List<Vector> {
   to_view = Matrix.rotating(@camera.rotation).transposed()
-  model.mesh.vertices().map(vertex => to_view.apply(@offset(model, vertex.x, vertex.y, vertex.z)))
+  model.mesh.vertices().map(vertex => {
+    offset = @offset(model, vertex.x, vertex.y, vertex.z)
+    if not model.is_sprite { return to_view.apply(offset) }
+    to_position = @offset(model, 0, 0, 0)
+    to_view.apply(to_position).plus(offset.minus(to_position))
+  })
 }
 
 fn doubled_middle(values: [i16]) -> Int {
@@ -75,7 +80,7 @@ fn doubled_middle(values: [i16]) -> Int {
 
 // This is the square of twice the distance.
 fn Scene.farness(self, model: Model) -> Int {
-  vertices = model.mesh.vertices()
+  vertices: List<Vertex> = if model.is_sprite { [Vertex(0, 0, 0)] } else { model.mesh.vertices() }
   to_doubled = @offset(
     model,
     doubled_middle(vertices.map(vertex => vertex.x)),

@@ -76,6 +76,7 @@ fn random_scene(edit rng: Rng, settings: Settings) -> Scene {
     is_optional: rng.below(3) > 0,
     depth_bias: within(edit rng, 200),
     blend: random_blend(edit rng),
+    is_sprite: rng.below(4) == 0,
   })
 
   // A model's twin ties with it for distance and for buckets.

@@ -27,8 +27,17 @@ pub const max_corners = 3 << plane_count
 pub const needs_cutting: u8 = (1 << plane_count) - 1
 const too_far: u8 = 1 << plane_count
 
-pub type Frustum { half_width: Int, half_height: Int, focal_length: Int, near: Int, far: Int }
-  claim 0 <= @half_width <= 2048 and 0 <= @half_height <= 2048 and 0 < @focal_length < 1 << 16
+// As types, these limits spare each vertex some tests for overflow.
+type HalfSide = Int where 0 <= it <= 2048
+type FocalLength = Int where 0 < it < 1 << 16
+
+pub type Frustum {
+  half_width: HalfSide,
+  half_height: HalfSide,
+  focal_length: FocalLength,
+  near: Int,
+  far: Int,
+}
   claim subunits <= @near < @far <= subunits << 31
 
 // A point as the camera sees it, scaled so that x / z and y / z are in pixels.

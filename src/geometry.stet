@@ -76,6 +76,7 @@ fn GeometryUnit.transform(edit self, model: Model) -> u8 {
   rotation = Matrix.rotating(model.rotation)
   is_turned = rotation != identity
   origin = model.position.vector().minus(@view.camera.position.vector())
+  anchor = @view.turn(origin)
 
   var shared_outcode = u8.max_value()
   @vertices.clear()
@@ -90,12 +91,7 @@ fn GeometryUnit.transform(edit self, model: Model) -> u8 {
     // Joining the two matrices, or turning the origin by itself, would round differently for each
     // model, and open cracks between them.
     turned = if is_turned { rotation.apply(vertex.vector()) } else { vertex.vector() }
-    seen = if model.is_sprite {
-      @view.turn(origin).plus(turned)
-    } else {
-      @view.turn(turned.plus(origin))
-    }
-
+    seen = if model.is_sprite { anchor.plus(turned) } else { @view.turn(turned.plus(origin)) }
     transformed = @view.transform(seen, model.depth_bias)
     @vertices.push(transformed)
     shared_outcode &= transformed.outcode

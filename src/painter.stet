@@ -99,7 +99,7 @@ simd fn Canvas.draw_flat(edit self, corners: [Point; 3], blend: Blend, color: Co
   }
 
   block = [color.pixel(); lanes]
-  @fill(corners, blend, (_, _) => block)
+  @fill(corners, blend, has_clear_texels: false, (_, _) => block)
 }
 
 simd fn Canvas.draw_smooth(
@@ -119,7 +119,7 @@ simd fn Canvas.draw_smooth(
   red = Gradient(corners, [a.red, b.red, c.red])
   green = Gradient(corners, [a.green, b.green, c.green])
   blue = Gradient(corners, [a.blue, b.blue, c.blue])
-  @fill(corners, blend, (x, y) => smooth_block(red, green, blue, x, y))
+  @fill(corners, blend, has_clear_texels: false, (x, y) => smooth_block(red, green, blue, x, y))
 }
 
 inline fn smooth_block(
@@ -179,7 +179,9 @@ simd fn Canvas.draw_textured(
     texel_is_exact(corners, mapping.v, at % @width - k, at / @width, u64(k))
   }
 
-  @fill(corners, blend, (x, y) => textured_block(u, v, texture, mapping.tint, x, y))
+  @fill(corners, blend, texture.has_clear_texels, (x, y) => {
+    textured_block(u, v, texture, mapping.tint, x, y)
+  })
 }
 
 inline fn textured_block(
@@ -229,11 +231,19 @@ inline fn Canvas.fill(
   edit self,
   corners: [Point; 3],
   blend: Blend,
+  has_clear_texels: Bool,
   shade: fn(Int, Int) -> [u16; lanes],
 ) -> Int {
-  // Solid faces get their own copy of the loops, so that blending doesn't slow them down.
-  if blend is :solid { return @fill_rows(corners, :solid, shade).covered }
-  filled = @fill_rows(corners, blend, shade)
+  // Each case gets its own copy of the loops, so that no face is slowed by what it doesn't use.
+  if blend is :solid {
+    if not has_clear_texels {
+      return @fill_rows(corners, (_, front) => front, shade).covered
+    }
+
+    return @fill_rows(corners, (back, front) => laid_over(:solid, back, front), shade).covered
+  }
+
+  filled = @fill_rows(corners, (back, front) => laid_over(blend, back, front), shade)
   count_up(edit @work.blended_pixels, filled.painted)
   filled.covered
 }
@@ -241,18 +251,17 @@ inline fn Canvas.fill(
 // Counts of a triangle's pixels. Those that land on clear texels are covered, but aren't painted.
 data Filled { covered: Int = 0, painted: Int = 0 }
 
+// `lay(back, front)` returns what a pixel becomes, under one from a block.
 inline fn Canvas.fill_rows(
   edit self,
   corners: [Point; 3],
-  blend: Blend,
+  lay: fn(u16, u16) -> u16,
   shade: fn(Int, Int) -> [u16; lanes],
 ) -> Filled {
   claim every at in 0..@width * @height {
     (x, y, back) = (at % @width, at / @width, (old @pixels)[at])
     if covers(corners, x, y) {
-      any k in 0..lanes {
-        k <= x and @pixels[at] == laid_over(blend, back, shade(x - k, y)[k])
-      }
+      any k in 0..lanes { k <= x and @pixels[at] == lay(back, shade(x - k, y)[k]) }
     } else {
       @pixels[at] == back
     }
@@ -271,7 +280,7 @@ inline fn Canvas.fill_rows(
       (x, row) = (at % width, at / width)
       if row < y and covers(corners, x, row) {
         any k in 0..lanes {
-          k <= x and pixels[at] == laid_over(blend, before[at], shade(x - k, row)[k])
+          k <= x and pixels[at] == lay(before[at], shade(x - k, row)[k])
         }
       } else {
         pixels[at] == before[at]
@@ -282,7 +291,7 @@ inline fn Canvas.fill_rows(
     (left, right) = (max(span.0, 0), min(span.1, width))
 
     if left < right {
-      painted += fill_span(edit pixels, y * width, y, left, right, blend, shade)
+      painted += fill_span(edit pixels, y * width, y, left, right, lay, shade)
       covered += right - left
     }
   }
@@ -297,16 +306,17 @@ inline fn fill_span(
   y: Int,
   left: Int,
   right: Int,
-  blend: Blend,
+  lay: fn(u16, u16) -> u16,
   shade: fn(Int, Int) -> [u16; lanes],
 ) -> Int {
-  proved require 0 <= start and 0 <= left < right and start + right + lanes <= pixels.size
+  // Testing this once for the span spares a test for each block.
+  require 0 <= start, 0 <= left < right, start + right + lanes <= pixels.size
   claim 0 <= result <= right - left
   claim every at in 0..pixels.size {
     x = at - start
     if left <= x < right {
       any k in 0..lanes {
-        k <= x and pixels[at] == laid_over(blend, (old pixels)[at], shade(x - k, y)[k])
+        k <= x and pixels[at] == lay((old pixels)[at], shade(x - k, y)[k])
       }
     } else {
       pixels[at] == (old pixels)[at]
@@ -320,14 +330,14 @@ inline fn fill_span(
       x = at - start
       if left <= x < min(next, right) {
         any k in 0..lanes {
-          k <= x and pixels[at] == laid_over(blend, (old pixels)[at], shade(x - k, y)[k])
+          k <= x and pixels[at] == lay((old pixels)[at], shade(x - k, y)[k])
         }
       } else {
         pixels[at] == (old pixels)[at]
       }
     }
 
-    painted += store(edit pixels, start + next, blend, shade(next, y), right - next)
+    painted += store(edit pixels, start + next, lay, shade(next, y), right - next)
     next += lanes
   }
 
@@ -336,20 +346,25 @@ inline fn fill_span(
 
 // Stores the first `count` pixels of a block, or all of them if it has fewer. Returns how many of
 // those weren't clear.
-inline fn store(edit pixels: [u16], at: Int, blend: Blend, block: [u16; lanes], count: Int) -> Int {
+inline fn store(
+  edit pixels: [u16],
+  at: Int,
+  lay: fn(u16, u16) -> u16,
+  block: [u16; lanes],
+  count: Int,
+) -> Int {
   require 0 <= at <= pixels.size - lanes, count > 0
   claim 0 <= result <= min(count, lanes)
   claim every i in 0..pixels.size {
     back = (old pixels)[i]
-    pixels[i]
-      == if at <= i < at + min(count, lanes) { laid_over(blend, back, block[i - at]) } else { back }
+    pixels[i] == if at <= i < at + min(count, lanes) { lay(back, block[i - at]) } else { back }
   }
 
   kept = i16(min(count, lanes))
   var merged = [u16(0); lanes]
   for k in 0..lanes { merged[k] = pixels[at + k] }
   for k in 0..lanes {
-    merged[k] = if i16(k) < kept { laid_over(blend, merged[k], block[k]) } else { merged[k] }
+    merged[k] = if i16(k) < kept { lay(merged[k], block[k]) } else { merged[k] }
   }
 
   for k in 0..lanes { pixels[at + k] = merged[k] }

@@ -15,8 +15,10 @@ pub type Texture {
   internal readonly width: u16,
   internal readonly height: u16,
   internal readonly pixels: List<u16>,
+  internal readonly has_clear_texels: Bool,
 }
   claim is_side(@width) and is_side(@height) and @pixels.size == @width * @height
+  claim @has_clear_texels == any pixel in @pixels { is_clear(pixel) }
 
 // A texture repeats.
 internal spec fn Texture.pixel_at(self, u: Int, v: Int) -> u16 {
@@ -52,7 +54,8 @@ pub fn Texture.new(width: Int, height: Int, colors: [Color], clear: Color? = non
   }
 
   pixels = colors.map(color => if color == clear { clear_bit } else { color.pixel() })
-  Texture { width: u16(width), height: u16(height), pixels }
+  has_clear_texels = pixels.any(is_clear)
+  Texture { width: u16(width), height: u16(height), pixels, has_clear_texels }
 }
 
 fn is_side(length: Int) -> Bool { 1 <= length <= max_side and length.is_power_of_two() }

@@ -22,7 +22,7 @@ fn main() {
 
   forest = scenery.filter(model => model.is_optional)
   crowd = scenery + List.filled_by(100_000, at => forest[at % forest.size])
-  measure("a full buffer", Settings {}, crowd[..1000], 2000)
+  measure("a full buffer", Settings {}, crowd[..3500], 2000)
 
   largest = Settings { width: 4096, height: 4096, packets_per_buffer: 1 << 20, buckets: 1 << 16 }
   measure("100,000 models on the largest screen", largest, crowd, 4)

@@ -6,14 +6,15 @@ import ./valley
 
 const frame_count = 16
 
-// The whole valley takes up to 1,000 packets, so with this many the farthest trees are dropped.
-const tight_buffer = 750
+// The whole valley takes up to 560 packets, so with this many the farthest trees are dropped.
+const tight_buffer = 500
 
 fn fly(folder: Path, settings: Settings) {
   var pipeline = Pipeline(settings, valley.textures())
   var models = valley.scenery()
   gem = models.size
   models.push(Model { mesh: valley.gem(), position: Position(0, 360, 0) })
+  models.push(valley.glow(models[gem].position))
   io.make_folders(folder)
 
   for yaw in 0..full_turn by full_turn / frame_count {

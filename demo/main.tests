@@ -11,3 +11,9 @@ test "the demo saves every frame, and reports on each" {
   expect io.read("frames/15.bmp").size == 54 + 32 * 24 * 2
   expect io.read("frames/15.bmp") != io.read("frames/00.bmp")
 }
+
+test "with its tight buffer, every frame fits and drops some trees" {
+  var stdout = FakeStdout.new()
+  with Console = edit stdout { fly("frames", Settings { packets_per_buffer: tight_buffer }) }
+  expect not stdout.out.utf8_lossy().contains(" 0 models dropped")
+}

@@ -1,4 +1,5 @@
-// The demo's scene: a stone circle and a spinning gem, which are required, in an optional forest.
+// The demo's scene: a stone circle, a pond and a spinning gem, which are required, in an optional
+// forest.
 
 import math { tau }
 import polycon {
@@ -12,6 +13,9 @@ pub const sky = Color(240, 168, 128)
 // These index the list of textures.
 const grass = 0
 const bricks = 1
+const fir = 2
+
+const clear = Color(255, 0, 255)
 
 pub fn textures() -> List<Texture> {
   var rng = random.new(1)
@@ -21,24 +25,45 @@ pub fn textures() -> List<Texture> {
     dimmed(Color(232, 216, 200), if is_mortar { 50 } else { 82 + rng.below(18) })
   })
 
-  [Texture(32, 32, grass_colors), Texture(16, 16, brick_colors)]
+  fir_colors = List.filled_by(32 * 64, at => fir_color(at % 32, at / 32, edit rng))
+  [Texture(32, 32, grass_colors), Texture(16, 16, brick_colors), Texture(32, 64, fir_colors, clear)]
 }
 
-// The models that never move. Without its bias, the ground would cover the feet of the pillars.
+// A fir has three tiers on a trunk. Its needles are gray, so that each tree can tint them.
+fn fir_color(column: Int, row: Int, edit rng: random.Rng) -> Color {
+  spread = (2 * column - 31).abs()
+  if row >= 54 {
+    return if spread < 5 { Color(144, 80, 80) } else { clear }
+  }
+
+  if spread > 1 + row / 18 * 6 + row % 18 { return clear }
+  gray(86 - column - row % 18 + rng.below(15))
+}
+
+// The models that never move. The biases keep the ground under the pond, the pond under the gem's
+// shadow, and all three under the feet of the pillars.
 pub fn scenery() -> List<Model> {
-  var models: List<Model> = [Model { mesh: ground(), depth_bias: 500 }, Model { mesh: mountains() }]
+  pond = disc(420, Color(0, 64, 255), Color(96, 176, 255))
+  shadow = disc(190, Color(120, 120, 120), Color(16, 16, 16))
+  var models: List<Model> = [
+    Model { mesh: ground(), depth_bias: 1200 },
+    Model { mesh: pond, blend: :half, depth_bias: 600 },
+    Model { mesh: shadow, blend: :subtract, depth_bias: 150 },
+    Model { mesh: mountains() },
+  ]
+
   stone = pillar()
   for yaw in 0..full_turn by full_turn / 8 {
     models.push(Model { mesh: stone, position: place(yaw, 520), rotation: Rotation { yaw } })
   }
 
   var rng = random.new(2)
-  trees = [Color(48, 152, 88), Color(96, 176, 64), Color(216, 152, 48)].map(color => tree(color))
+  trees = [Color(64, 168, 104), Color(136, 216, 72), Color(255, 176, 56)].map(color => tree(color))
   for _ in 0..260 {
     // The camera flies along the gap between two rings of trees.
     radius = if rng.below(16) == 0 { 800 + rng.below(150) } else { 1800 + rng.below(1500) }
     position = place(rng.below(full_turn), radius)
-    models.push(Model { mesh: trees[rng.below(3)], position, is_optional: true })
+    models.push(Model { mesh: trees[rng.below(3)], position, is_optional: true, is_sprite: true })
   }
 
   models
@@ -71,6 +96,29 @@ pub fn gem() -> Mesh {
   builder.mesh()
 }
 
+// The disc is tipped up to face the camera, and its bias keeps it behind the gem.
+pub fn glow(position: Position) -> Model {
+  Model {
+    mesh: disc(400, Color(216, 184, 144), Color(0, 0, 0)),
+    position,
+    rotation: Rotation { pitch: full_turn / 4 },
+    depth_bias: 170,
+    blend: :add,
+    is_sprite: true,
+  }
+}
+
+// It lies flat, and faces up.
+fn disc(radius: Int, middle: Color, rim: Color) -> Mesh {
+  var builder = Builder {}
+  for yaw in 0..full_turn by 256 {
+    corners = [Vertex(0, 0, 0), around(yaw, radius), around(yaw + 256, radius)]
+    builder.add(corners, :smooth([middle, rim, rim]))
+  }
+
+  builder.mesh()
+}
+
 fn ground() -> Mesh {
   var builder = Builder {}
   for z in -4000..4000 by 400 {
@@ -82,7 +130,8 @@ fn ground() -> Mesh {
         Vertex(right, 0, near),
         Vertex(left, 0, near),
       ]
-      builder.add_quad(corners, grass, Texel(32, 32), if (x + z) % 800 == 0 { 100 } else { 88 })
+      light = if (x + z) % 800 == 0 { 100 } else { 88 }
+      builder.add_quad(corners, grass, Texel(32, 32), gray(light))
     }
   }
 
@@ -105,23 +154,22 @@ fn pillar() -> Mesh {
   for side, light in [100, 80, 60, 80] {
     (right, left) = (side * 1024 + 512, side * 1024 + 1536)
     corners = [around(left, 70, 380), around(right, 70, 380), around(right, 70), around(left, 70)]
-    builder.add_quad(corners, bricks, Texel(16, 56), light)
+    builder.add_quad(corners, bricks, Texel(16, 56), gray(light))
   }
 
   builder.add_quad(
     [512, 1536, 2560, 3584].map(yaw => around(yaw, 70, 380)),
     bricks,
     Texel(8, 8),
-    100,
+    gray(100),
   )
   builder.mesh()
 }
 
 fn tree(leaves: Color) -> Mesh {
   var builder = Builder {}
-  builder.add_cone(30, 0, 150, Color(120, 72, 40))
-  builder.add_cone(130, 70, 270, dimmed(leaves, 85))
-  builder.add_cone(95, 190, 380, leaves)
+  corners = [Vertex(-130, 380, 0), Vertex(130, 380, 0), Vertex(130, 0, 0), Vertex(-130, 0, 0)]
+  builder.add_quad(corners, fir, Texel(32, 64), leaves)
   builder.mesh()
 }
 
@@ -142,21 +190,11 @@ fn Builder.index_of(edit self, vertex: Vertex) -> u16 {
 }
 
 // The corners run clockwise from the top left, and `extent` is the texel at the bottom right.
-fn Builder.add_quad(edit self, corners: [Vertex], texture: u16, extent: Texel, light: Int) {
+fn Builder.add_quad(edit self, corners: [Vertex], texture: u16, extent: Texel, tint: Color) {
   texels = [Texel(0, 0), Texel(extent.u, 0), extent, Texel(0, extent.v)]
-  tint = dimmed(Color(255, 255, 255), light)
   for i in 1..3 {
     mapping = Mapping { texture, corners: [texels[0], texels[i], texels[i + 1]], tint }
     @add([corners[0], corners[i], corners[i + 1]], :textured(mapping))
-  }
-}
-
-// The console has no lights, so each side's shade is part of its color.
-fn Builder.add_cone(edit self, radius: Int, base: i16, tip: i16, color: Color) {
-  for side, light in [100, 85, 60, 55, 80] {
-    right = around(side * full_turn / 5, radius, base)
-    left = around((side + 1) * full_turn / 5, radius, base)
-    @add([left, Vertex(0, tip, 0), right], :flat(dimmed(color, light)))
   }
 }
 
@@ -171,6 +209,8 @@ fn place(yaw: Int, radius: Int) -> Position {
   vertex = around(yaw, radius)
   Position(vertex.x, 0, vertex.z)
 }
+
+fn gray(percent: Int) -> Color { dimmed(Color(255, 255, 255), percent) }
 
 fn dimmed(color: Color, percent: Int) -> Color {
   Color(

@@ -3,13 +3,10 @@
 // The geometry unit opens a buffer, adds models to it and seals it. From then on it belongs to the
 // painter, and only painting it gives it back.
 
-import ./coverage { covers }
 import ./ordering { OrderingTable }
 import ./packet { Packet }
-import ./painter { Canvas, pixel_of }
+import ./painter { Canvas, pixel_after }
 import ./texture { Texture }
-
-part proofs/buffer
 
 // The addresses of one model's packets.
 pub data Span { start: Size = 0, end: Size = 0 }
@@ -135,29 +132,11 @@ pub fn PacketBuffer.paint(edit self, edit canvas: Canvas, textures: [Texture]) {
     canvas.draw(@packets[address], textures)
   }
 
-  prove every at in 0..canvas.width * canvas.height {
-    @shows(
-      textures,
-      at % canvas.width,
-      at / canvas.width,
-      (old canvas.pixels)[at],
-      canvas.pixels[at],
-    )
-  } by {
-    last_is_on_top(
-      self,
-      order,
-      textures,
-      at % canvas.width,
-      at / canvas.width,
-      (old canvas.pixels)[at],
-    )
-  }
-
+  prove @is_drawing_order(order)
   @is_sealed = false
 }
 
-// Whether a pixel is that of the top packet that covers it, or if none does, what was there before.
+// Whether a pixel is what comes of applying each packet once, in order, to what was there before.
 pub spec fn PacketBuffer.shows(
   self,
   textures: [Texture],
@@ -167,18 +146,32 @@ pub spec fn PacketBuffer.shows(
   pixel: u16,
 ) -> Bool {
   opaque
-  (pixel == before and every packet in @packets { not covers(packet.corners, x, y) })
-    or any top, packet in @packets {
-      @is_on_top(top, x, y) and pixel == pixel_of(packet, textures, x, y)
+  any order: List<Size> {
+    @is_drawing_order(order) and pixel == overlaid(@packets, order, textures, x, y, before)
+  }
+}
+
+pub spec fn PacketBuffer.is_drawing_order(self, order: [Size]) -> Bool {
+  (every address in order { address < @packets.size })
+    and (every address in 0..@packets.size { order.has(address) })
+    and every j in 0..order.size {
+      every i in 0..j { @is_drawn_before(order[i], order[j]) }
     }
 }
 
-pub spec fn PacketBuffer.is_on_top(self, top: Int, x: Int, y: Int) -> Bool {
-  0 <= top < @packets.size
-    and covers(@packets[top].corners, x, y)
-    and every other, packet in @packets {
-      if other != top and covers(packet.corners, x, y) { @is_drawn_before(other, top) }
-    }
+// A pixel after the packets at these addresses have been drawn over it.
+pub spec fn overlaid(
+  packets: [Packet],
+  order: [Size],
+  textures: [Texture],
+  x: Int,
+  y: Int,
+  before: u16,
+) -> u16 {
+  last = order.last() else return before
+  packet = packets.get(last) else return before
+  back = overlaid(packets, order[..order.size - 1], textures, x, y, before)
+  pixel_after(packet, textures, x, y, back)
 }
 
 pub spec fn PacketBuffer.bucket_count(self) -> Int { @table.heads.size }

@@ -1,11 +1,10 @@
 // The picture that a caller's models should make, with no buffers or links. Nothing here runs.
 
 import ./assembly { has_kept_models }
-import ./buffer { PacketBuffer }
-import ./coverage { covers }
+import ./buffer { PacketBuffer, overlaid }
 import ./geometry { packets_for }
 import ./packet { Packet }
-import ./painter { pixel_of }
+import ./painter { pixel_after }
 import ./picture { Color }
 import ./scene { Model }
 import ./texture { Texture }
@@ -19,7 +18,7 @@ pub data Submission { view: View, models: List<Model>, background: Color }
 // Names one of a model's packets.
 spec data Source { model: Int, packet: Int }
 
-// Whether a pixel is that of the top packet that covers it, or if none does, the background.
+// Whether a pixel is what comes of applying each packet once, in order, to the background.
 pub spec fn Submission.shows(
   self,
   dropped: [Size],
@@ -29,36 +28,50 @@ pub spec fn Submission.shows(
   pixel: u16,
 ) -> Bool {
   opaque
-  (pixel == @background.pixel()
-      and every source: Source { @covering(dropped, source, x, y) is none })
-    or any top: Source {
-      @covering(dropped, top, x, y) is some(packet)
-        and @is_on_top(dropped, top, packet, x, y)
-        and pixel == pixel_of(packet, textures, x, y)
-    }
-}
-
-// A nearer bucket is on top, then a later model, and then a later packet of that model.
-spec fn Submission.is_on_top(
-  self,
-  dropped: [Size],
-  top: Source,
-  packet: Packet,
-  x: Int,
-  y: Int,
-) -> Bool {
-  opaque
-  every other: Source {
-    if @covering(dropped, other, x, y) is some(under) {
-      (-Int(under.bucket), other.model, other.packet)
-        <= (-Int(packet.bucket), top.model, top.packet)
-    }
+  any order: List<Source> {
+    @is_drawing_order(dropped, order) and pixel == @painted(dropped, order, textures, x, y)
   }
 }
 
-// The packet, if there is one, its model is kept, and it covers this pixel.
-spec fn Submission.covering(self, dropped: [Size], source: Source, x: Int, y: Int) -> Packet? {
+// Whether it has all the packets of the models that are kept, and no others. Since each is drawn
+// strictly before the next, none is there twice.
+spec fn Submission.is_drawing_order(self, dropped: [Size], order: [Source]) -> Bool {
+  opaque
+  (every source in order { @packet(dropped, source) is not none })
+    and (every source: Source {
+      if @packet(dropped, source) is not none { order.has(source) }
+    })
+    and every j in 0..order.size {
+      every i in 0..j { @is_drawn_before(dropped, order[i], order[j]) }
+    }
+}
+
+// A farther bucket comes first, then an earlier model, and then an earlier packet of that model.
+spec fn Submission.is_drawn_before(self, dropped: [Size], a: Source, b: Source) -> Bool {
+  opaque
+  @packet(dropped, a) is some(first)
+    and @packet(dropped, b) is some(second)
+    and (-Int(first.bucket), a.model, a.packet) < (-Int(second.bucket), b.model, b.packet)
+}
+
+// A pixel of the background, after these packets have been drawn over it.
+spec fn Submission.painted(
+  self,
+  dropped: [Size],
+  order: [Source],
+  textures: [Texture],
+  x: Int,
+  y: Int,
+) -> u16 {
+  last = order.last() else return @background.pixel()
+  back = @painted(dropped, order[..order.size - 1], textures, x, y)
+  packet = @packet(dropped, last) else return back
+  pixel_after(packet, textures, x, y, back)
+}
+
+// The packet, if there is one and its model is kept.
+spec fn Submission.packet(self, dropped: [Size], source: Source) -> Packet? {
   opaque
   packet = try packets_for(@view, try @models.get(source.model)).get(source.packet)
-  if dropped.has(source.model) or not covers(packet.corners, x, y) { none } else { packet }
+  if dropped.has(source.model) { none } else { packet }
 }

@@ -131,10 +131,12 @@ inline fn smooth_block(
 ) -> [u16; lanes] {
   claim never panics
   claim every k in 0..lanes { result[k] == dithered_pixel(red, green, blue, x + k, y) }
+  claim every k in 0..lanes { not is_clear(result[k]) }
 
   var block = [u16(0); lanes]
   for k in 0..lanes {
     invariant every done in 0..k { block[done] == dithered_pixel(red, green, blue, x + done, y) }
+    invariant every done in 0..k { not is_clear(block[done]) }
 
     offset = dither_rows[y & 3][(x & 3) + k]
     prove offset == dither_tile[y & 3][(x + k).floor_mod(4)]
@@ -215,8 +217,9 @@ inline fn textured_block(
   block
 }
 
-// A clear texel stays clear.
 inline fn tinted(pixel: u16, tint: Color) -> u16 {
+  claim is_clear(result) == is_clear(pixel)
+
   (pixel & clear_bit)
     | (dimmed(pixel >> 10, tint.red) << 10)
     | (dimmed(pixel >> 5, tint.green) << 5)

@@ -6,6 +6,9 @@ part of painter
 // What the pixel `back` becomes when a packet is drawn.
 pub spec fn pixel_after(packet: Packet, textures: [Texture], x: Int, y: Int, back: u16) -> u16 {
   opaque
+
+  claim if back < 1 << 15 { result < 1 << 15 }
+
   if not covers(packet.corners, x, y) { return back }
   laid_over(packet.blend, back, pixel_of(packet, textures, x, y))
 }
@@ -21,6 +24,27 @@ pub spec fn pixel_of(packet: Packet, textures: [Texture], x: Int, y: Int) -> u16
       textured_pixel(packet.corners, mapping, texture, x, y)
     }
   }
+}
+
+// A clear texel leaves a pixel as it was, whatever the tint or blend. Any other pixel is blended.
+pub proof fn only_clear_texels_are_skipped(
+  packet: Packet,
+  textures: [Texture],
+  x: Int,
+  y: Int,
+  back: u16,
+) {
+  require packet.paint.is_loaded(textures.size), covers(packet.corners, x, y)
+
+  spec is_skipped = packet.paint is :textured(mapping)
+    and is_clear(
+      textures[mapping.texture].pixel_at(
+        texel_under(packet.corners, mapping.u, x, y),
+        texel_under(packet.corners, mapping.v, x, y),
+      )
+    )
+  claim pixel_after(packet, textures, x, y, back)
+    == if is_skipped { back } else { packet.blend.apply(back, pixel_of(packet, textures, x, y)) }
 }
 
 // A packet of a textured face, whole or cut, shows only texels that the face was given.
@@ -94,5 +118,8 @@ spec fn sampled_pixel(
   lane: u64,
 ) -> u16 {
   opaque
+
+  claim texture.has_clear_texels or not is_clear(result)
+
   tinted(texture.pixel_at(u.texel(x, y, lane), v.texel(x, y, lane)), tint)
 }

@@ -28,6 +28,9 @@ pub spec fn Submission.shows(
   pixel: u16,
 ) -> Bool {
   opaque
+
+  claim if result { pixel < 1 << 15 }
+
   any order: List<Source> {
     @is_drawing_order(dropped, order) and pixel == @painted(dropped, order, textures, x, y)
   }
@@ -63,6 +66,8 @@ spec fn Submission.painted(
   x: Int,
   y: Int,
 ) -> u16 {
+  claim result < 1 << 15
+
   last = order.last() else return @background.pixel()
   back = @painted(dropped, order[..order.size - 1], textures, x, y)
   packet = @packet(dropped, last) else return back

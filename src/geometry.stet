@@ -6,7 +6,7 @@ import ./fixed { Matrix, Vector, identity }
 import ./frustum { needs_cutting }
 import ./packet { Packet, PacketPaint }
 import ./picture { Side }
-import ./scene { Camera, Face, Model, Vertex }
+import ./scene { Camera, Face, Model, Vertex, differ_only_in_blends }
 import ./view { BucketCount, Transformed, View }
 
 part geometry_rules

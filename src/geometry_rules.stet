@@ -18,6 +18,21 @@ pub proof fn packets_are_loaded(view: View, model: Model, texture_count: Int) {
   claim every packet in packets_for(view, model) { packet.paint.is_loaded(texture_count) }
 }
 
+pub proof fn blends_keep_packet_count(view: View, model: Model, other: Model) {
+  require differ_only_in_blends(model, other)
+  claim packets_for(view, model).size == packets_for(view, other).size
+
+  (faces, others) = (model.mesh.faces(), other.mesh.faces())
+  prove every at, face in faces {
+    face_packets(view, model, face).size == face_packets(view, other, others[at]).size
+  }
+
+  prove every count in 0..=faces.size {
+    faces[..count].flat_map(face => face_packets(view, model, face)).size
+      == others[..count].flat_map(face => face_packets(view, other, face)).size
+  }
+}
+
 // A face that's at least as deep as another is never in a nearer bucket, whichever of them is cut.
 pub proof fn deeper_faces_get_farther_buckets(
   view: View,

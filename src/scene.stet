@@ -31,6 +31,8 @@ pub spec fn Face.has_corners_in(self, vertex_count: Int) -> Bool {
   @corners[0] < vertex_count and @corners[1] < vertex_count and @corners[2] < vertex_count
 }
 
+internal spec fn Face.as_solid(self) -> Face { Face { ..self, blend: :solid } }
+
 // A mesh can't change, and its copies share their memory, so any number of models can have one.
 pub type Mesh { shape: Frozen<Shape> }
 
@@ -130,6 +132,13 @@ pub data Model {
 
 internal inline fn Model.blend_of(self, face: Face) -> Blend {
   if face.blend is :solid { @blend } else { face.blend }
+}
+
+pub spec fn differ_only_in_blends(a: Model, b: Model) -> Bool {
+  identical(a, Model { ..b, mesh: a.mesh, blend: a.blend })
+    and a.mesh.vertices() == b.mesh.vertices()
+    and a.mesh.faces().size == b.mesh.faces().size
+    and every at, face in a.mesh.faces() { face.as_solid() == b.mesh.faces()[at].as_solid() }
 }
 
 pub data Camera {

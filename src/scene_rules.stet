@@ -12,6 +12,13 @@ pub proof fn farness_is_exact(camera: Camera, model: Model) {
   if not model.is_sprite { ways_add_up(camera, model, low, high) }
 }
 
+pub proof fn blends_keep_farness(camera: Camera, model: Model, other: Model) {
+  require differ_only_in_blends(model, other)
+  claim camera.farness(model) == camera.farness(other)
+
+  prove model.mesh.shape.bounds == other.mesh.shape.bounds
+}
+
 // Turning the sum of two corners is the same as turning each.
 proof fn ways_add_up(camera: Camera, model: Model, low: Vertex, high: Vertex) {
   require is_by_quarters(model.rotation)

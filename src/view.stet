@@ -81,6 +81,7 @@ pub fn View.cut_face(
 ) -> List<Packet> {
   claim never panics
   claim result.size <= max_corners
+  claim result.size == @piece_count(face.as_solid(), points)
   claim every packet in result {
     packet.bucket == bucket
       and packet.paint.is_part_of(face.paint)
@@ -104,6 +105,7 @@ pub fn View.cut_face(
   var packets = List<Packet>()
   for last in 2..polygon.size {
     invariant @has_inner_pieces(packets, face, polygon, last - 1)
+    invariant packets.size == @seen_pieces(face.as_solid(), polygon, last - 1)
 
     spec before = packets
     piece = [polygon[0], polygon[last - 1], polygon[last]]
@@ -134,6 +136,20 @@ fn View.best_hub(self, polygon: [Corner]) -> Size? {
 
   outline = polygon.map(corner => @frustum.project(corner.point))
   outline.find_min_by(point => fan_area(point, outline))
+}
+
+spec fn View.piece_count(self, face: Face, points: [ClipPoint; 3]) -> Int {
+  opaque
+  polygon = @frustum.cut(points[0], points[1], points[2])
+  hub = @best_hub(polygon) else return 0
+  @seen_pieces(face, polygon[hub..] + polygon[..hub], polygon.size - 1)
+}
+
+// How many pieces can be seen, of those that join the first corner to the edges from 1 up to `end`.
+spec fn View.seen_pieces(self, face: Face, polygon: [Corner], end: Int) -> Int {
+  if end <= 1 { return 0 }
+  is_seen = @fan_piece(polygon, 0, end - 1) is some(corners) and @can_see(corners, face)
+  @seen_pieces(face, polygon, end - 1) + Int(is_seen)
 }
 
 spec fn View.is_fan(self, packets: [Packet], face: Face, polygon: [Corner], hub: Int) -> Bool {

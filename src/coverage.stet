@@ -50,6 +50,29 @@ pub proof fn corner_order_is_ignored(a: Point, b: Point, c: Point, x: Int, y: In
   claim covers([a, b, c], x, y) == covers([b, a, c], x, y)
 }
 
+// Whether these corners run around a rectangle whose sides are along the screen's, either way.
+pub spec fn is_upright(a: Point, b: Point, c: Point, d: Point) -> Bool {
+  (a.y == b.y and b.x == c.x and c.y == d.y and d.x == a.x)
+    or (a.x == b.x and b.y == c.y and c.x == d.x and d.y == a.y)
+}
+
+// Whether a pixel is in the upright rectangle that has these opposite corners.
+pub spec fn is_in_rectangle(a: Point, c: Point, x: Int, y: Int) -> Bool {
+  min(a.x, c.x) <= x < max(a.x, c.x) and min(a.y, c.y) <= y < max(a.y, c.y)
+}
+
+pub proof fn halves_fill_rectangle(a: Point, b: Point, c: Point, d: Point, x: Int, y: Int) {
+  require is_upright(a, b, c, d)
+  claim Int(covers([a, b, c], x, y)) + Int(covers([a, c, d], x, y))
+    == Int(is_in_rectangle(a, c, x, y))
+
+  edge_passes_between_its_ends(a, b, x, y)
+  edge_passes_between_its_ends(b, c, x, y)
+  edge_passes_between_its_ends(c, d, x, y)
+  edge_passes_between_its_ends(d, a, x, y)
+  edge_passes_between_its_ends(a, c, x, y)
+}
+
 // A pixel that's covered is on the inner side of all three edges.
 pub proof fn covered_is_inside(corners: [Point; 3], x: Int, y: Int) {
   spec a = corners[0]

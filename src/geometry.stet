@@ -2,14 +2,15 @@
 
 import ./blend { Blend }
 import ./counts { count_up }
-import ./fixed { Matrix, Vector, identity }
+import ./coverage { covers, halves_fill_rectangle, is_in_rectangle, is_upright }
+import ./fixed { Matrix, Rotation, Vector, identity, quarter_turns_are_exact }
 import ./frustum { needs_cutting }
 import ./packet { Packet, PacketPaint }
 import ./picture { Side }
 import ./scene { Camera, Face, Model, Vertex, differ_only_in_blends }
 import ./view { BucketCount, Transformed, View }
 
-part geometry_rules
+part geometry_rules, sprite_rules
 
 // What the unit has done in a frame, which decides how long it took.
 pub data Work { models: Int = 0, vertices: Int = 0, faces: Int = 0 }

@@ -199,6 +199,8 @@ inline fn textured_block(
     result[k] == sampled_pixel(u, v, texture, tint, x, y, u64(k))
   }
 
+  claim every k in 0..lanes { texture.has_clear_texels or not is_clear(result[k]) }
+
   (last_column, last_row) = (u32(texture.width - 1), u32(texture.height - 1))
   var places = [u32(0); lanes], block = [u16(0); lanes]
   for k in 0..lanes {
@@ -237,6 +239,17 @@ inline fn Canvas.fill(
   has_clear_texels: Bool,
   shade: fn(Int, Int) -> [u16; lanes],
 ) -> Int {
+  claim every at in 0..@width * @height {
+    (x, y, back) = (at % @width, at / @width, (old @pixels)[at])
+    if covers(corners, x, y) {
+      any k in 0..lanes {
+        k <= x and is_laid(@pixels[at], blend, has_clear_texels, back, shade(x - k, y)[k])
+      }
+    } else {
+      @pixels[at] == back
+    }
+  }
+
   // Each case gets its own copy of the loops, so that no face is slowed by what it doesn't use.
   if blend is :solid {
     if not has_clear_texels {

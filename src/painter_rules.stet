@@ -118,8 +118,12 @@ spec fn sampled_pixel(
   lane: u64,
 ) -> u16 {
   opaque
-
-  claim texture.has_clear_texels or not is_clear(result)
-
   tinted(texture.pixel_at(u.texel(x, y, lane), v.texel(x, y, lane)), tint)
+}
+
+// Whether a pixel is `front` laid over `back`. That needn't be so if `front` is clear, and the
+// painter was told that nothing would be.
+spec fn is_laid(pixel: u16, blend: Blend, has_clear_texels: Bool, back: u16, front: u16) -> Bool {
+  opaque
+  pixel == laid_over(blend, back, front) or (is_clear(front) and not has_clear_texels)
 }

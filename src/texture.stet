@@ -23,6 +23,9 @@ pub type Texture {
 // A texture repeats.
 internal spec fn Texture.pixel_at(self, u: Int, v: Int) -> u16 {
   opaque
+
+  claim @has_clear_texels or not is_clear(result)
+
   @pixels.get(v % @height * @width + u % @width) else 0
 }
 

@@ -1,7 +1,7 @@
 # Notes
 
 ## Open questions
-None.
+- **Must a pattern that lists every field still build?** `Face`, `Model` and `Costs` gained fields for blends and sprites. Those have defaults, so code that makes or reads such a record builds unchanged. But Stet refuses a pattern that leaves a field out, so one that lists all the old fields needs a `..` at its end. Any new field does that, and the cost of blending has to be a setting, so here it's accepted.
 
 ## Rules that must always hold
 1. A packet is never overwritten before it is painted: every frame that I submit comes back once, a frame later, just as I submitted it.

@@ -1,5 +1,5 @@
 #!/bin/sh
-# Runs README.md's example as a program of its own, and proves it.
+# Runs each of README.md's examples as a program of its own, and proves it.
 #
 # A program proves some of this package's claims again, without the searches that proofs/found/ has
 # saved. So a proof that only just passes here can stop a user's release.
@@ -12,10 +12,17 @@ trap 'rm -rf "$work"' EXIT
 stet new "$work/game" tool empty
 cd "$work/game"
 rm -f src/main.tests
-sed -n '/^```stet$/,/^```$/p' "$package/README.md" | grep -v '^```' > src/main.stet
 echo '  may edit last.bmp' >> package.stet
 stet add "$package" toy/polycon
 
-stet run src/main.stet
-test "$(wc -c < last.bmp)" -eq $((54 + 320 * 240 * 2))
-stet prove
+for example in 1 2; do
+  awk -v wanted="$example" '
+    /^```/ { inside = $0 == "```stet" && ++seen == wanted; next }
+    inside
+  ' "$package/README.md" > src/main.stet
+
+  rm -f last.bmp
+  stet run src/main.stet
+  test "$(wc -c < last.bmp)" -eq $((54 + 320 * 240 * 2))
+  stet prove
+done

@@ -136,7 +136,6 @@ inline fn smooth_block(
   var block = [u16(0); lanes]
   for k in 0..lanes {
     invariant every done in 0..k { block[done] == dithered_pixel(red, green, blue, x + done, y) }
-    invariant every done in 0..k { not is_clear(block[done]) }
 
     offset = dither_rows[y & 3][(x & 3) + k]
     prove offset == dither_tile[y & 3][(x + k).floor_mod(4)]

@@ -104,6 +104,7 @@ pub fn View.cut_face(
 
   var packets = List<Packet>()
   for last in 2..polygon.size {
+    // The packets so far are the pieces for the edges before this one.
     invariant @has_inner_pieces(packets, face, polygon, last - 1)
     invariant packets.size == @seen_pieces(face.as_solid(), polygon, last - 1)
 

@@ -21,16 +21,8 @@ pub proof fn buffer_shows_submission(
     }
   } by {
     sources = order.map(address => source_of(buffer, address))
-    sources_match(buffer, submission, dropped)
     orders_match(buffer, submission, dropped, order, sources)
     pixels_match(buffer.packets, submission, dropped, order, sources, textures, x, y)
-  }
-}
-
-proof fn sources_match(buffer: PacketBuffer, submission: Submission, dropped: [Size]) {
-  require has_kept_models(buffer, submission.view, submission.models, dropped)
-  claim every address, packet in buffer.packets {
-    submission.packet(dropped, source_of(buffer, address)) == packet
   }
 }
 
@@ -46,7 +38,6 @@ proof fn orders_match(
     sources == order.map(address => source_of(buffer, address))
   claim submission.is_drawing_order(dropped, sources)
 
-  sources_match(buffer, submission, dropped)
   prove every source: Source {
     if submission.packet(dropped, source) is not none { sources.has(source) }
   } by {

@@ -1,10 +1,10 @@
 # Notes
 
 ## Open questions
-- **Must a pattern that lists every field still build?** `Face`, `Model` and `Costs` gained fields for blends and sprites. Those have defaults, so code that makes or reads such a record builds unchanged. But Stet refuses a pattern that leaves a field out, so one that lists all the old fields needs a `..` at its end. Any new field does that, and the cost of blending has to be a setting, so here it's accepted.
+- **Should a frame that's already waiting show a replaced texture?** The ticket says that faces show the new one "from then on", and none of its cases replaces a texture that a waiting frame uses. Rule 1 says that a frame comes back just as it was submitted, so here the waiting frame keeps the old texture, and the new one starts with the next frame that's submitted.
 
 ## Rules that must always hold
-1. A packet is never overwritten before it is painted: every frame that I submit comes back once, a frame later, just as I submitted it.
+1. A packet is never overwritten before it is painted: every frame that I submit comes back once, a frame later, just as I submitted it, with the textures that the pipeline had then.
 2. Farther buckets are always drawn first, and the order inside a bucket is fixed.
 3. A frame never uses more packets than its buffer holds.
 4. A model is drawn whole or dropped whole, and a required one is never dropped.
@@ -17,6 +17,8 @@
 11. Each pixel is what comes of applying every packet that covers it to the background, once each, from the farthest bucket to the nearest and in the fixed order inside each.
 12. Clear texels and blends never change a frame's number of packets, its drops or its geometry cycles.
 13. A sprite that's an unturned rectangle along x and y covers an upright rectangle on the screen, for any camera.
+14. Replacing a texture changes no other texture, and a replacement that's refused changes nothing.
+15. Replacing a texture never changes a frame's number of packets, its drops or its geometry cycles.
 
 ## Other rules
 - If the required models alone don't fit, the frame is refused, with the number of packets that it needs. The frame that's waiting for the painter is kept.
@@ -40,5 +42,9 @@
 - A model's blend goes to its solid faces, and the others keep their own. The pieces of a cut face keep its blend.
 - A pixel on a clear texel costs what a textured pixel does. Any other pixel of a blended face also pays for blending, even if its color doesn't change.
 - The camera sees a sprite's position as it does any corner there. The sprite's mesh, after its own rotation, is laid out from there along the camera's axes.
+- A texture can be replaced at any time, by one of any size, with its own clear texels or none. The last replacement wins, and faces keep their coordinates. It takes no simulated time.
+- Replacing an index that the pipeline lacks, even a negative one, is refused with that index and the number of textures, which never changes.
+- A replacement takes no longer when the other textures are large, and memory doesn't grow with the number of replacements.
 - Texture coordinates stop at 255.
 - The number formats set these limits: 16 bits for a mesh's coordinates and vertex indexes, 32 bits for a position, 4,096 pixels for a side of the screen, 65,536 buckets, and a power of two up to 256 for a side of a texture.
+- A record may gain a field that has a default, even though a pattern that lists every field then needs changing.

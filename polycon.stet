@@ -61,6 +61,15 @@ MissingTexture is Shown {
   }
 }
 
+// The texture to be replaced isn't one of the `count` that the pipeline has.
+pub data NoSuchTexture { index: Int, count: Size }
+
+NoSuchTexture is Shown {
+  fn text(self) -> Text {
+    "there's no texture {@index} to replace, among the {@count} that the pipeline has"
+  }
+}
+
 // The number of angle steps in a circle.
 pub const full_turn = fixed.full_turn
 
@@ -96,7 +105,7 @@ type Assembled {
 
 // The painter's end of the pipeline.
 type Painter {
-  textures: List<Texture>,
+  textures: List<Texture>,  // These are as they were when the last frame was accepted.
   buffer: PacketBuffer,
   waiting: Assembled? = none,
   frames_painted: Int = 0,
@@ -109,6 +118,9 @@ pub type Pipeline {
   pub readonly timeline: Timeline = Timeline(),
   free_buffer: PacketBuffer,
   painter: Painter,
+
+  // The painter gets these with the next frame, so nothing changes under one that's waiting.
+  replacements: Map<Int, Texture> = Map(),
 }
   claim not @free_buffer.is_sealed
   claim @free_buffer.capacity == @settings.packets_per_buffer
@@ -116,11 +128,17 @@ pub type Pipeline {
   claim @free_buffer.bucket_count() == @settings.buckets
   claim @painter.buffer.bucket_count() == @settings.buckets
   claim @painter.has_its_frame(@settings)
+  claim every index, _ in @replacements { 0 <= index < @painter.textures.size }
   claim every pub method {
-    @settings == old @settings and identical(@painter.textures, old @painter.textures)
+    @settings == old @settings and @painter.textures.size == old @painter.textures.size
+  }
+  claim every pub method except [submit] { identical(@painter.textures, old @painter.textures) }
+  claim every pub method except [replace_texture] {
+    every index: Int {
+      identical(@next_texture(index), (old self).next_texture(index))
+    }
   }
 
-// The textures can't be changed later, so they can't change under a frame that's waiting.
 pub fn Pipeline.new(
   settings: Settings = Settings {},
   take textures: List<Texture> = [],
@@ -128,6 +146,7 @@ pub fn Pipeline.new(
   claim never panics
   claim result.settings == settings and identical(result.painter.textures, textures)
   claim result.painter.waiting is none and result.painter.frames_painted == 0
+  claim every index: Int { identical(result.next_texture(index), textures.get(index)) }
 
   empty = PacketBuffer(settings.packets_per_buffer, settings.buckets)
   Pipeline { settings, free_buffer: empty, painter: Painter { textures, buffer: empty } }
@@ -183,6 +202,13 @@ pub fn Pipeline.submit(
       )
   }
 
+  // It will be painted with the textures that the pipeline has now.
+  claim if succeeds {
+    every index: Int {
+      identical(@painter.textures.get(index), (old self).next_texture(index))
+    }
+  }
+
   for index, model in models {
     if model.mesh.last_texture() is some(highest) and highest >= @painter.textures.size {
       fail MissingTexture { model: index, texture: highest }
@@ -196,6 +222,7 @@ pub fn Pipeline.submit(
   geometry_cycles = geometry_time(@settings.costs, unit.work, stored, @settings.buckets)
   (frame, painter_stall) = @painter.run(edit @timeline, @settings, geometry_cycles)
 
+  load_replacements(edit @painter.textures, edit @replacements)
   swap(edit @free_buffer, edit @painter.buffer)
   @painter.waiting = Assembled {
     submission: proof_only(Submission { view: unit.view, models, background }),
@@ -221,6 +248,43 @@ pub fn Pipeline.flush(edit self) -> Frame? {
   claim is_after_round(@timeline, old @timeline, 0, result?.painter_cycles else 0)
 
   @painter.run(edit @timeline, @settings, 0).0
+}
+
+// Replaces a texture in the frames that are submitted from now on. One that's already waiting keeps
+// the old texture. This takes no simulated time.
+pub fn Pipeline.replace_texture(edit self, index: Int, take texture: Texture) fails NoSuchTexture {
+  claim never panics
+  claim terminates
+  claim succeeds == (0 <= index < @painter.textures.size)
+  claim if fails NoSuchTexture(refusal) {
+    refusal.index == index and refusal.count == @painter.textures.size
+  }
+
+  claim if succeeds { identical(@next_texture(index), texture) } else { identical(self, old self) }
+
+  // It harms no other texture, nor the timeline or the frame that's waiting.
+  claim every other: Int {
+    other == index or identical(@next_texture(other), (old self).next_texture(other))
+  }
+
+  claim identical(self, Pipeline { ..old self, replacements: @replacements })
+
+  count = @painter.textures.size
+  if not (0 <= index < count) { fail NoSuchTexture { index, count } }
+  @replacements[index] = texture
+}
+
+// Moves each replacement into its place.
+fn load_replacements(edit textures: [Texture], edit replacements: Map<Int, Texture>) {
+  proved require every index, _ in replacements { 0 <= index < textures.size }
+  claim replacements.is_empty()
+  claim every index, texture in textures {
+    identical(texture, (old replacements).get(index) else (old textures)[index])
+  }
+
+  for index, edit texture in replacements { swap(edit textures[index], edit texture) }
+
+  replacements.clear()
 }
 
 // Runs a round in which the geometry unit is busy for this long. Returns the frame that was painted
@@ -277,6 +341,11 @@ fn Painter.run(
 
   count_up(edit @frames_painted, 1)
   (frame, stalls.painter)
+}
+
+// The texture that the next frame to be submitted will have at this index, if there is one.
+spec fn Pipeline.next_texture(self, index: Int) -> Texture? {
+  @replacements.get(index) else @painter.textures.get(index)
 }
 
 // Whether this is the frame that's waiting, painted while the geometry unit is busy for this long.

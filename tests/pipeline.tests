@@ -2,7 +2,7 @@
 
 import polycon {
   BadTexture, Camera, Color, Costs, Face, Frame, Mapping, Mesh, MissingTexture, MissingVertex,
-  Model, OutOfSpace, Pipeline, Position, Rotation, Settings, Texel, Texture, Vertex,
+  Model, NoSuchTexture, OutOfSpace, Pipeline, Position, Rotation, Settings, Texel, Texture, Vertex,
 }
 
 const red = Color(255, 0, 0)
@@ -135,6 +135,7 @@ test "each refusal's message has its numbers in the right places" {
   expect OutOfSpace { needed: 6, capacity: 4 }.text()
     == "the required models need 6 packets, but a buffer holds 4"
   expect MissingTexture { model: 1, texture: 2 }.text().starts_with("model 1 uses texture 2,")
+  expect NoSuchTexture { index: 5, count: 2 }.text().contains("texture 5 to replace, among the 2 ")
   expect MissingVertex { face: 3, vertex: 7 }.text().starts_with("face 3 uses vertex 7,")
   expect BadTexture { width: 2, height: 3, colors: 5 }.text().ends_with("is 2 by 3 with 5 colors")
 }

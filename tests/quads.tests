@@ -9,6 +9,7 @@ pub const black = Color(0, 0, 0)
 pub const red = Color(255, 0, 0)
 pub const green = Color(0, 255, 0)
 pub const blue = Color(0, 0, 255)
+pub const white = Color(255, 255, 255)
 pub const magenta = Color(255, 0, 255)
 
 // At (0, 0, 256), it covers columns 60 to 259 of rows 20 to 219.
@@ -34,15 +35,15 @@ pub fn quad(corners: [Vertex; 4], paints: [Paint; 2] = [Paint.flat(green); 2]) -
   ])
 }
 
-pub fn mapped(corners: [Vertex; 4], from: Texel, to: Texel) -> Mesh {
+pub fn mapped(corners: [Vertex; 4], from: Texel, to: Texel, texture: u16 = 0) -> Mesh {
   quad(corners, [
-    Paint.textured(Mapping { texture: 0, corners: [from, Texel(to.u, from.v), to] }),
-    Paint.textured(Mapping { texture: 0, corners: [from, to, Texel(from.u, to.v)] }),
+    Paint.textured(Mapping { texture, corners: [from, Texel(to.u, from.v), to] }),
+    Paint.textured(Mapping { texture, corners: [from, to, Texel(from.u, to.v)] }),
   ])
 }
 
 // The square, with two texels side by side.
-pub fn flag() -> Mesh { mapped(square, Texel(0, 0), Texel(2, 1)) }
+pub fn flag(texture: u16 = 0) -> Mesh { mapped(square, Texel(0, 0), Texel(2, 1), texture) }
 
 pub fn flag_texture(left: Color = magenta, right: Color = green) -> Texture {
   Texture(2, 1, [left, right], clear: magenta)

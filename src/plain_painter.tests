@@ -5,21 +5,28 @@ import ./packet { Coordinates, Packet, Point }
 import ./picture { Color }
 import ./texture { Texture }
 
-// Every textured packet in these tests is painted with this pattern, which repeats.
-fn pattern(u: Int, v: Int) -> Color { Color(u8(u % 32 * 8), u8(v % 8 * 32), 255) }
+// Texture 0 is the whole pattern, texture 1 has holes in it, and texture 2 is a corner of it.
+const pattern_sizes = [(32, 8), (32, 8), (2, 4)]
 
-// Texture 0 is the whole pattern, and texture 1 has holes in it.
+// Every textured packet in these tests is painted with this pattern, which repeats.
+fn pattern(texture: Int, u: Int, v: Int) -> Color {
+  (width, height) = pattern_sizes[texture]
+  Color(u8(u % width * 8), u8(v % height * 32), 255)
+}
+
 fn is_hole(texture: Int, u: Int, v: Int) -> Bool { texture == 1 and (u % 32 + v % 8) % 3 == 0 }
 
 pub fn pattern_textures() -> List<Texture> {
   // This has the same 15 bits as one of the pattern's colors.
   clear = Color(9, 0, 255)
-  [0, 1].map(texture => {
-    colors = List.filled_by(32 * 8, at => {
-      if is_hole(texture, at % 32, at / 32) { clear } else { pattern(at % 32, at / 32) }
+  [0, 1, 2].map(texture => {
+    (width, height) = pattern_sizes[texture]
+    colors = List.filled_by(width * height, at => {
+      (u, v) = (at % width, at / width)
+      if is_hole(texture, u, v) { clear } else { pattern(texture, u, v) }
     })
 
-    Texture(32, 8, colors, clear)
+    Texture(width, height, colors, clear)
   })
 }
 
@@ -84,7 +91,7 @@ fn pixel_of(packet: Packet, x: Int, y: Int) -> u16 {
     :textured(mapping) => {
       u = texel_at(packet.corners, mapping.u, x, y)
       v = texel_at(packet.corners, mapping.v, x, y)
-      (texel, tint) = (channels(pattern(u, v)), channels(mapping.tint))
+      (texel, tint) = (channels(pattern(mapping.texture, u, v)), channels(mapping.tint))
       packed([0, 1, 2].map(channel => texel[channel] / 8 * 8 * (tint[channel] + 1) / 256))
     }
   }

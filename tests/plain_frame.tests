@@ -12,7 +12,15 @@ import ../src/geometry { GeometryUnit }
 import ../src/packet { Coordinates, Packet, PacketMapping, PacketPaint, Point }
 import ../src/plain_painter
 
-pub data Scene { settings: Settings, camera: Camera, models: List<Model>, background: Color }
+pub data Scene {
+  settings: Settings,
+  camera: Camera,
+  models: List<Model>,
+  background: Color,
+
+  // This is which of the plain painter's textures each index holds as the frame is submitted.
+  patterns: [u16; 3] = [0, 1, 2],
+}
 
 // The frame's number and stalls depend on the frames around it, and are left at 0.
 pub fn plain_frame(scene: Scene) -> Frame fails OutOfSpace {
@@ -31,7 +39,8 @@ pub fn plain_frame(scene: Scene) -> Frame fails OutOfSpace {
     dropped.push(farthest)
   }
 
-  packets = kept.flat_map(index => made[index]).sorted_by(packet => -Int(packet.bucket))
+  listed = kept.flat_map(index => made[index]).map(packet => scene.with_pattern(packet))
+  packets = listed.sorted_by(packet => -Int(packet.bucket))
   Frame {
     number: 0,
     picture: Picture {
@@ -51,6 +60,12 @@ pub fn plain_frame(scene: Scene) -> Frame fails OutOfSpace {
     painter_stall: 0,
     geometry_stall: 0,
   }
+}
+
+fn Scene.with_pattern(self, packet: Packet) -> Packet {
+  :textured(mapping) = packet.paint else return packet
+  texture = @patterns[mapping.texture]
+  Packet { ..packet, paint: :textured(PacketMapping { ..mapping, texture }) }
 }
 
 // Returns the way from the camera to a point of a model's mesh, along the world's axes.

@@ -2,8 +2,8 @@
 
 import ../src/plain_painter { pattern_textures }
 import polycon {
-  Blend, Camera, Color, Costs, Face, Frame, Mapping, Mesh, Model, OutOfSpace, Paint, Pipeline,
-  Position, Rotation, Settings, Texel, Vertex,
+  Blend, Camera, Color, Costs, Face, Frame, Mapping, Mesh, Model, NoSuchTexture, OutOfSpace, Paint,
+  Pipeline, Position, Rotation, Settings, Texel, Vertex,
 }
 import random { Rng }
 import ./plain_frame { Scene, plain_frame }
@@ -84,7 +84,24 @@ fn random_scene(edit rng: Rng, settings: Settings) -> Scene {
   Scene { settings, camera, models, background: random_color(edit rng) }
 }
 
-test "every frame comes back as it was submitted, whatever its models and camera" (
+// Makes a few replacements, in the pipeline and in the record of which pattern each index holds.
+fn replace_some(edit rng: Rng, edit pipeline: Pipeline, edit patterns: [u16; 3]) {
+  before = pipeline.timeline
+  for _ in 0..rng.below(3) {
+    (index, pattern) = (rng.below(5) - 1, u16(rng.below(3)))
+    texture = pattern_textures()[pattern]
+    if 0 <= index < 3 {
+      pipeline.replace_texture(index, texture)
+      patterns[index] = pattern
+    } else {
+      expect pipeline.replace_texture(index, texture) fails NoSuchTexture { index, count: 3 }
+    }
+  }
+
+  expect pipeline.timeline == before
+}
+
+test "every frame comes back as it was submitted, whatever its models, camera and textures" (
   seed: u32,
   costs: Costs,
 ) {
@@ -98,8 +115,10 @@ test "every frame comes back as it was submitted, whatever its models and camera
   }
 
   var pipeline = Pipeline(settings, pattern_textures()), waiting: Frame? = none, number = 0
+  var patterns: [u16; 3] = [0, 1, 2]
   for _ in 0..8 {
-    scene = random_scene(edit rng, settings)
+    replace_some(edit rng, edit pipeline, edit patterns)
+    scene = Scene { ..random_scene(edit rng, settings), patterns }
     Scene { camera, models, background, .. } = scene
     next = plain_frame(scene) catch OutOfSpace { needed, capacity } {
       expect pipeline.submit(camera, models, background) fails OutOfSpace { needed, capacity }
@@ -113,6 +132,7 @@ test "every frame comes back as it was submitted, whatever its models and camera
     waiting = Frame { ..next, number, painter_stall: max(-lead, 0) }
     number += 1
 
+    replace_some(edit rng, edit pipeline, edit patterns)
     if rng.below(5) == 0 and waiting.take() is some(frame) {
       expect pipeline.flush() == Frame { ..frame, geometry_stall: frame.painter_cycles }
     }

@@ -15,7 +15,7 @@ rm -f src/main.tests
 echo '  may edit last.bmp' >> package.stet
 stet add "$package" toy/polycon
 
-for example in 1 2; do
+for example in 1 2 3; do
   awk -v wanted="$example" '
     /^```/ { inside = $0 == "```stet" && ++seen == wanted; next }
     inside

@@ -26,3 +26,26 @@ All of it went through a program that adds the package, and which isn't committe
 - For cuts and other angles, 80,000 views from inside a closed room had no gap, and 2 painted some pixels twice (34 at most). So did 1 of 100,000 single two-sided faces. Tiled floors and magnified textures gave what's above.
 - A million models at 4096 by 4096 took at most 1.1 s, whether or not they were all at one distance. A million replacements, each with a submit, took 0.9 s, whether the 2,000 textures were 1 by 1 or 256 by 256.
 - The demo ran with buffers from 0 to 2^56, and the importing program passed `stet release`.
+
+## 2027-01-08, second review, at 3832f9c
+No new bug. This one looked where the first didn't: at colors, picture files, other angles, a moving camera and other kinds of build. The code is the same, so all of the above still stands. Settings and cameras below are the defaults, except as given.
+
+### For the owner to decide
+Each was seen. The first may pass as part of the look, and the others are gaps that README.md or NOTES.md names.
+1. **The texture of a cut face can jump to quite another warp, and back, while the camera barely moves.** Nothing rules that out or warns of it, and a player would see the floor flicker. Should a face's warp change smoothly?
+   - The texture is 32 by 32, a checkerboard of squares that are 4 texels wide. A floor tile has the corners (-200, 0, 200), (200, 0, 200), (200, 0, -200) and (-200, 0, -200), the coordinates (0, 0), (32, 0), (32, 32) and (0, 32), and the faces 0, 1, 2 and 0, 2, 3. The camera is at (-60, 30, -150).
+   - As the yaw goes from 3391 to 3392, which is 0.09 degrees, 11,695 of the tile's 22,823 pixels change color, and the texture moves by up to 10 texels. It jumps back from 3397 to 3398. Each other step from 3388 to 3400 changes at most 397 pixels.
+   - On a floor of such tiles, a full turn had a large jump at 7 of 8 places with the camera 30 units up, at 3 of 8 with it 60 up, and at none with it 120 up.
+2. **A turned model can be dropped before one that's really farther.** NOTES.md says that its middle is rounded, but not by how much. That grows with the mesh's offset from its origin, which is where README.md says to put the offsets of pieces that turn together. The worst was 4 units with offsets up to 3,000, and 33 with offsets up to 30,000.
+   - A two-sided triangle has the corners (-30010, -30010, -20000), (-30000, -29990, -20000) and (-29990, -30010, -20000). Its model is at (-29825, -28508, -21311), with yaw 3100, pitch 2900 and roll 3200, so its middle is 1,000 away. With room for 1 packet it's dropped, and an unturned optional triangle 1,018 away is kept.
+3. **With a near of 1, a cut face that's no sliver can blend some of its own pixels twice,** though nothing is turned. Does rule 7 excuse a sliver that's only one piece of a face?
+   - A two-sided `:add` face has the corners (1, 2, -1), (1, 1, 2) and (0, -1, 1). It's over 30 pixels wide at the top of the screen, and 19 of its 5,759 pixels are blended twice. At the default near, no face of over 1,000 pixels did this, among 2 million random faces.
+
+### What was tried
+All but the demo went through programs that add the package, and which aren't committed.
+- 6,000 random scenes, with cuts, every paint and blend, and extreme angles, positions and lenses, gave the same bytes from a plain build, one without AVX-512, a development build, JavaScript and Wasm. For 1,500 of them, `bmp` and `rgba` were read back and matched the pixels.
+- 4,000 smooth faces, cut or not, were within half of one level in 256 of exact shading. Every tint, on every level of a texel, was within one five-bit level of exact.
+- 5,000 models and sprites, with any angles for them and the camera, were within 1.2 pixels of floating point. The edges of cut faces were within 0.7 of a pixel, or 1.6 at 1920 by 1080 with a near of 1.
+- Of 8 million single faces, with nears from 1 to 100, 128 that faced away still painted pixels, but none over 300. Of 435 textured faces, cutting made none warp more by over a third of a texel, on average.
+- A replacement and a submit took about as long with 1 texture, 500 large ones or 65,536 that had all been replaced, in JavaScript too. A mesh of 200,000 cut faces took 0.3 s.
+- The demo's 16 pictures look right. With buffers of 400, its pictures and counts are the same as before textures could be replaced, and the benchmark is no slower, within this machine's noise. `stet prove deps` passes in an importing program.

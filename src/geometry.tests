@@ -154,6 +154,17 @@ test "corners land within two pixels of where floating point puts them" (
   }
 }
 
+test "the corners of a small square near a turned camera land within a pixel" {
+  camera = Camera { position: Position(21, 11, -6), rotation: Rotation { yaw: -439, pitch: -517 } }
+  square = [Vertex(0, 0, 0), Vertex(0, 0, 2), Vertex(2, 0, 2), Vertex(2, 0, 0)]
+  var unit = GeometryUnit(camera, 320, 240, 1024)
+  unit.process(Model { mesh: Mesh(square, []) })
+  for at, (x, y) in [(0.3, 57.6), (23.4, 47.5), (37.1, 55.4), (13.7, 66.5)] {
+    point = unit.vertices[at].on_screen
+    expect (x - F64(point.x)).abs() <= 1.0 and (y - F64(point.y)).abs() <= 1.0
+  }
+}
+
 fn random_position(edit rng: random.Rng, reach: Size) -> Position {
   parts = [0, 1, 2].map(_ => i32(rng.below(2 * reach) - reach))
   Position(parts[0], parts[1], parts[2])

@@ -73,6 +73,12 @@ pub fn pixels_of(frame: Frame, color: Color) -> Size {
 // Returns the color that has these five-bit channels.
 pub fn levels(r: u8, g: u8, b: u8) -> Color { Color(r * 8, g * 8, b * 8) }
 
+// In a frame of white faces that are blended by half onto black, counts the pixels that got more
+// than one.
+pub fn blended_again(frame: Frame) -> Int {
+  frame.picture.pixels.size - pixels_of(frame, black) - pixels_of(frame, levels(15, 15, 15))
+}
+
 // Each pair is the first and the last that the rectangle has.
 pub data Rectangle { columns: (Int, Int), rows: (Int, Int) }
 

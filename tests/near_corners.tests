@@ -1,0 +1,47 @@
+// Corners that are close to a turned camera land where they should, so their faces don't fold.
+
+import arrays
+import math { tau }
+import polycon { Camera, Face, Mesh, Model, Paint, Position, Rotation, Vertex, full_turn }
+import ./quads { blended_again, quad, render, white }
+
+test "the edge of a near post slides evenly as the camera pans past it" {
+  (is_sprite, far_off) = (each(false, true), each(i32(0), 2_000_000_000))
+  corners = [Vertex(0, 8, 0), Vertex(8, 8, 0), Vertex(8, -8, 0), Vertex(0, -8, 0)]
+  mesh = quad(corners, [Paint.flat(white); 2])
+  post = Model { mesh, position: Position(far_off, 0, far_off + 32), is_sprite }
+  for yaw in 0..=64 {
+    camera = Camera { position: Position(far_off, 0, far_off), rotation: Rotation { yaw } }
+    row = render(camera, [post]).picture.pixels[120 * 320..121 * 320]
+    column = row.find(white.pixel()) else panic("the post is in view")
+    expect (160.0 - 256.0 * (F64(yaw) * tau / F64(full_turn)).tan() - F64(column)).abs() <= 1.0
+  }
+}
+
+test "a small see-through square near the camera doesn't fold over" {
+  whole = quad([Vertex(0, 0, 0), Vertex(0, 0, 2), Vertex(2, 0, 2), Vertex(2, 0, 0)])
+  faces = whole.faces().map(face => Face { ..face, paint: :flat(white), is_two_sided: true })
+  camera = Camera { position: Position(21, 11, -6), rotation: Rotation { yaw: -439, pitch: -517 } }
+  frame = render(camera, [Model { mesh: Mesh(whole.vertices(), faces), blend: :half }])
+  expect frame.packets == 2 and blended_again(frame) == 0
+}
+
+// It has 60 by 60 squares that are 16 units wide. `first` picks the diagonal that splits them.
+fn fine_floor(first: Size) -> Mesh {
+  vertices =
+    List.filled_by(61 * 61, at => { Vertex(i16(at % 61 * 16 - 480), 0, i16(480 - at / 61 * 16)) })
+
+  Mesh(vertices, List.filled_by(60 * 60, at => at + at / 60).flat_map(start => {
+    [a, b, c, d] = arrays.map([0, 1, 2, 3], at => u16(start + [0, 1, 62, 61][(first + at) % 4]))
+    [
+      Face { corners: [a, b, c], paint: :flat(white) },
+      Face { corners: [a, c, d], paint: :flat(white) },
+    ]
+  }))
+}
+
+test "a see-through floor of small squares has no streaks" {
+  camera = Camera { position: Position(-15, 6, -4), rotation: Rotation { yaw: 3607, pitch: -34 } }
+  frame = render(camera, [Model { mesh: fine_floor(each(0, 1)), blend: :half }])
+  expect frame.packets > 0 and blended_again(frame) <= 100
+}

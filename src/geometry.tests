@@ -178,6 +178,50 @@ fn vertex_at(place: Position, origin: Position, rotation: Rotation) -> Vertex {
   Vertex(whole[0], whole[1], whole[2])
 }
 
+// Returns a place that's anywhere in view, from 1 unit to a billion away.
+fn place_in_view(edit rng: random.Rng, camera: Camera) -> Position {
+  depth = F64(1 << rng.below(30)) * (1.0 + rng.float())
+  var offset = [288.0, 248.0].map(reach => (2.0 * rng.float() - 1.0) * reach * depth / 256.0)
+  offset.push(depth)
+  rotate(edit offset, camera.rotation)
+  whole = offset.map(part => i32(part.round().to_int() else panic("it's finite")))
+  Position { x, y, z } = camera.position
+  Position(x + whole[0], y + whole[1], z + whole[2])
+}
+
+test "however the camera is turned, a corner in view lands within a pixel of its exact place" (
+  seed: u32,
+) {
+  var rng = random.new(seed)
+  for _ in 0..300 {
+    look = Rotation { yaw: rng.below(4096), pitch: rng.below(4096), roll: rng.below(4096) }
+    eye = random_position(edit rng, 100_000_000)
+    camera = Camera { position: eye, rotation: look, near: 1, far: i32.max_value() }
+    place = place_in_view(edit rng, camera)
+
+    // The corner is a sprite's position, or is in a model that's turned by quarter turns.
+    is_sprite = rng.below(4) == 0
+    way = if is_sprite { Position(0, 0, 0) } else { random_position(edit rng, 30_000) }
+    position = Position(place.x + way.x, place.y + way.y, place.z + way.z)
+    [yaw, pitch, roll] = [0, 1, 2].map(_ => 1024 * rng.below(4)) else panic("there are three")
+    rotation = Rotation { yaw, pitch, roll }
+    mesh = Mesh([vertex_at(place, position, rotation)], [])
+
+    var unit = GeometryUnit(camera, 320, 240, 1024)
+    unit.process(Model { mesh, position, rotation, is_sprite })
+    Transformed { on_screen, outcode, .. } = unit.vertices[0]
+
+    var exact = [F64(place.x - eye.x), F64(place.y - eye.y), F64(place.z - eye.z)]
+    rotate_back(edit exact, look)
+    (x, y) = (256.0 * exact[0] / exact[2], 256.0 * exact[1] / exact[2])
+    if exact[2] > 1.001 and x.abs() < 287.0 and y.abs() < 247.0 { expect outcode == 0 }
+    if outcode == 0 {
+      expect (160.0 + x - F64(on_screen.x)).abs() <= 1.0
+      expect (120.0 - y - F64(on_screen.y)).abs() <= 1.0
+    }
+  }
+}
+
 test "a face at one place gets the same packets, whatever its model's origin and quarter turns" (
   look: Rotation,
   seed: u32,

@@ -10,7 +10,7 @@
 4. A model is drawn whole or dropped whole, and a required one is never dropped.
 5. Models are dropped farthest first, and only while space is short.
 6. A unit stalls only while the other is working, and every cycle is counted as work or as a stall.
-7. Triangles that share an edge leave no gap and paint no pixel twice, whether they're in one model or, within the limit of rule 8, in two. But where snapping turns a sliver over, its pixels may be painted twice, and so blended twice, so long as no gap opens.
+7. Triangles that share an edge leave no gap and paint no pixel twice, whether they're in one model or, within the limit of rule 8, in two. But where snapping turns a sliver over, its pixels may be painted twice, and so blended twice, so long as no gap opens. So may those of a small face whose model is turned by other than quarter turns, since that rounds its corners to whole units.
 8. Corners at the same place in the world land at the same place on the screen, for any camera, even on faces that are cut. Between models, that's limited to those that aren't turned or are turned by whole quarter turns, and to those with the same position and rotation. At other angles a corner falls between whole units. For sprites, it holds inside each one, and between those with the same position and rotation.
 9. A face never shows a texel from outside the part of the texture that it was given, even if it's cut. Along each axis, that's from its corners' lowest coordinate up to, but not including, their highest. If all three are the same, it's the texel that starts there.
 10. Valid settings, cameras and models never cause a panic, except that a count of cycles that overflows may. Such a count never wraps or stops.
@@ -19,6 +19,7 @@
 13. A sprite that's an unturned rectangle along x and y covers an upright rectangle on the screen, for any camera.
 14. Replacing a texture changes no other texture, and a replacement that's refused changes nothing.
 15. Replacing a texture never changes a frame's number of packets, its drops or its geometry cycles.
+16. With the default screen and lens, however the camera is turned, a corner that's in view lands within a pixel, along each axis, of where exact arithmetic puts it. That's for models that aren't turned or are turned by whole quarter turns, and for sprites' positions.
 
 ## Other rules
 - If the required models alone don't fit, the frame is refused, with the number of packets that it needs. The frame that's waiting for the painter is kept.
@@ -31,7 +32,7 @@
 - The model that didn't fit costs its transform and its faces, but no packet writes. A model whose vertices are all well outside one side of the view costs nothing for its faces.
 - A refused frame takes no simulated time. Nor does the caller's own work, and there's no wait for a display.
 - The painter's wait for the first frame counts as a stall, and so does the geometry unit's wait in a flush.
-- A face's bucket comes from the mean depth of its corners, each with the model's bias and held between the camera's near and far. The pieces of a cut face share that bucket.
+- A face's bucket comes from the mean depth of its corners, each rounded down to a whole unit, with the model's bias, and held between the camera's near and far. The pieces of a cut face share that bucket.
 - Inside a bucket, a model's later face is drawn over its earlier one.
 - A face gets no packet if all its corners are at or past the camera's far, or if it faces away, snaps to no area or lies beyond one side of the screen. That isn't a drop, and applies to required models too.
 - The camera looks at a corner between pixels. If a side of the screen is odd, that's half a pixel left of its middle, or above it.

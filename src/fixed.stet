@@ -12,7 +12,7 @@ pub const one = 1 << fraction_bits
 
 // The number of angle steps in a circle.
 pub const full_turn = 4096
-const quarter_turn = full_turn / 4
+pub const quarter_turn = full_turn / 4
 
 // x is to the right, y is up and z is ahead.
 pub data Vector { x: Int, y: Int, z: Int }
@@ -20,8 +20,12 @@ pub data Vector { x: Int, y: Int, z: Int }
 // Along any axis, no corner of a model is farther than this from any camera.
 pub const max_offset = (1 << 32) + (1 << 21)
 
-// This is the same limit along the camera's own axes. It's loose, but is easy to prove.
-pub const max_seen = 1 << 37
+// Along the camera's own axes, a unit has this many parts. With the default lens, one is a 16th of
+// a pixel at a depth of 1.
+pub const subunits = 1 << 12
+
+// Along those axes, no corner is more subunits away than this. It's loose, but is easy to prove.
+pub const max_seen = (7 << 32) * subunits
 
 pub spec fn Vector.is_within(self, limit: Int) -> Bool {
   -limit <= @x <= limit and -limit <= @y <= limit and -limit <= @z <= limit
@@ -37,6 +41,12 @@ pub fn Vector.minus(self, other: Vector) -> Vector {
   proved require @is_within(max_offset) and other.is_within(max_offset)
 
   Vector { x: @x - other.x, y: @y - other.y, z: @z - other.z }
+}
+
+pub inline fn Vector.in_subunits(self) -> Vector {
+  proved require @is_within(max_offset)
+
+  Vector { x: @x * subunits, y: @y * subunits, z: @z * subunits }
 }
 
 // Angles in 4096ths of a turn, which wrap around. For something that faces along z, a positive roll
@@ -71,11 +81,11 @@ spec fn quarters(angle: Int) -> Int { angle.floor_mod(full_turn) / quarter_turn 
 type Sine = i16 where -one <= it <= one
 
 // This table is worked out at build time, so no float is used at run time.
-const sines: List<Sine> = List.filled_by(full_turn, angle => rounded_sine(angle))
+const sines: List<Sine> = List.filled_by(full_turn, angle => i16(rounded_sine(angle, one)))
 
-fn rounded_sine(angle: Int) -> Sine {
-  exact = (F64(angle) * tau / F64(full_turn)).sin() * F64(one)
-  i16(exact.round().to_int(-one, one) else panic("a sine is from -1 to 1"))
+pub fn rounded_sine(angle: Int, scale: u32) -> Int {
+  exact = (F64(angle) * tau / F64(full_turn)).sin() * F64(scale)
+  exact.round().to_int(-Int(scale), scale) else panic("a sine is from -1 to 1")
 }
 
 fn sine(angle: Int) -> Sine { sines[angle.floor_mod(full_turn)] }

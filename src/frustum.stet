@@ -1,7 +1,7 @@
 // The space in which a point can be projected onto the screen, and the cutting of triangles that
 // reach outside it.
 
-import ./fixed { Vector, max_seen }
+import ./fixed { Vector, max_seen, subunits }
 import ./packet { Point }
 import ./picture { Side }
 import ./scene { Camera }
@@ -10,9 +10,6 @@ part cut_edges, proofs/frustum
 
 // A triangle may reach this many pixels past the screen before it's cut, so few need to be.
 const guard_band = 128
-
-// A cut can fall between whole units, and close to the camera one unit is many pixels.
-const subunits = 256
 
 // The weight of a corner that hasn't been mixed with any other.
 const full_weight = 1 << 16
@@ -42,7 +39,7 @@ pub type Frustum {
 
 // A point as the camera sees it, scaled so that x / z and y / z are in pixels.
 pub type ClipPoint { x: Int, y: Int, z: Int }
-  claim @x.abs() <= 1 << 61 and @y.abs() <= 1 << 61 and @z.abs() <= 1 << 45
+  claim @x.abs() <= max_seen << 16 and @y.abs() <= max_seen << 16 and @z.abs() <= max_seen
 
 // A corner of a cut triangle. Its weights say how much it has of each original corner.
 pub data Corner { point: ClipPoint, weights: [Int; 3] }
@@ -72,8 +69,7 @@ pub fn Frustum.new(camera: Camera, width: Side, height: Side) -> Frustum {
 pub inline fn Frustum.clip_point(self, seen: Vector) -> ClipPoint {
   proved require seen.is_within(max_seen)
 
-  zoom = @focal_length * subunits
-  ClipPoint { x: seen.x * zoom, y: seen.y * zoom, z: seen.z * subunits }
+  ClipPoint { x: seen.x * @focal_length, y: seen.y * @focal_length, z: seen.z }
 }
 
 // Returns how far inside each plane a point is, which is negative if it's outside.
@@ -228,9 +224,7 @@ fn mix(a: Int, b: Int, shares: (Int, Int)) -> Int {
   Int((i128(a) * shares.0 + i128(b) * shares.1) / (i128(shares.0) + shares.1))
 }
 
-spec fn are_shares(shares: (Int, Int)) -> Bool {
-  0 < shares.0 <= 1 << 62 and 0 < shares.1 <= 1 << 62
-}
+spec fn are_shares(shares: (Int, Int)) -> Bool { 0 < shares.0 < 1 << 63 and 0 < shares.1 < 1 << 63 }
 
 // Whether it's less than 1 from the exact mix.
 spec fn is_mix(mixed: Int, a: Int, b: Int, shares: (Int, Int)) -> Bool {

@@ -2,7 +2,9 @@ import ./scene { Vertex }
 
 const frustum = Frustum(Camera { focal_length: 100, near: 100, far: 1000 }, 320, 240)
 
-fn seen(x: Int, y: Int, z: Int) -> ClipPoint { frustum.clip_point(Vector { x, y, z }) }
+fn seen(x: Int, y: Int, z: Int) -> ClipPoint {
+  frustum.clip_point(Vector { x, y, z }.in_subunits())
+}
 
 test "a point moves toward the center with distance, and snaps to a whole pixel" {
   expect frustum.project(seen(50, 20, 100)) == Point { x: 210, y: 100 }
@@ -32,7 +34,7 @@ test "what's left of any triangle lands near the screen" (
   vertices: [Vertex; 3],
 ) {
   view = Frustum(Camera { ..camera, near: each(1, camera.near) }, width, height)
-  points = vertices.map(vertex => view.clip_point(vertex.vector()))
+  points = vertices.map(vertex => view.clip_point(vertex.vector().in_subunits()))
   for corner in view.cut(points[0], points[1], points[2]) {
     point = view.project(corner.point)
     expect -2 * guard_band < point.x < width + 2 * guard_band
@@ -43,7 +45,7 @@ test "what's left of any triangle lands near the screen" (
 
 // Its colors and texels are blended by those weights, so this keeps them in place on any face.
 test "a cut corner's weights lead to where it is on its face" (vertices: [Vertex; 3]) {
-  points = vertices.map(vertex => frustum.clip_point(vertex.vector()))
+  points = vertices.map(vertex => frustum.clip_point(vertex.vector().in_subunits()))
   for corner in frustum.cut(points[0], points[1], points[2]) {
     for axis, found in parts(corner.point) {
       offsets = points.map(point => parts(point)[axis] - found)

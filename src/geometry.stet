@@ -92,7 +92,12 @@ fn GeometryUnit.transform(edit self, model: Model) -> u8 {
     // Joining the two matrices, or turning the origin by itself, would round differently for each
     // model, and open cracks between them.
     turned = if is_turned { rotation.apply(vertex.vector()) } else { vertex.vector() }
-    seen = if model.is_sprite { anchor.plus(turned) } else { @view.turn(turned.plus(origin)) }
+    seen = if model.is_sprite {
+      anchor.plus(turned.in_subunits())
+    } else {
+      @view.turn(turned.plus(origin))
+    }
+
     transformed = @view.transform(seen, model.depth_bias)
     @vertices.push(transformed)
     shared_outcode &= transformed.outcode

@@ -141,10 +141,10 @@ spec fn corner_of(view: View, model: Model, vertex: Vertex) -> Transformed {
   view.transform(way_to_corner(view, model, vertex), model.depth_bias)
 }
 
-// The way from the camera to one of a model's vertices, along the camera's axes.
+// The way from the camera to one of a model's vertices, along the camera's axes and in subunits.
 spec fn way_to_corner(view: View, model: Model, vertex: Vertex) -> Vector {
   if model.is_sprite {
-    way_to_place(view, model.position.vector()).plus(turned_vertex(model, vertex))
+    way_to_place(view, model.position.vector()).plus(turned_vertex(model, vertex).in_subunits())
   } else {
     way_to_place(view, place_of(model, vertex))
   }

@@ -23,7 +23,7 @@ test "each corner of a piece gets the nearest color and subtexel to its mix of t
   mapping: Mapping,
 ) {
   frustum = Frustum(Camera { near: 1 }, 320, 240)
-  points = vertices.map(vertex => frustum.clip_point(vertex.vector()))
+  points = vertices.map(vertex => frustum.clip_point(vertex.vector().in_subunits()))
   polygon = frustum.cut(points[0], points[1], points[2])
   for last in 2..polygon.size {
     piece = [polygon[0], polygon[last - 1], polygon[last]]

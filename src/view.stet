@@ -1,8 +1,9 @@
 // How one frame's camera sees corners and faces. It keeps nothing from one model to the next.
 
+import ./axes { Axes }
 import ./blend { Blend }
 import ./coverage { covered_is_between_corners, covered_is_inside, covers }
-import ./fixed { Matrix, Vector, max_offset, max_seen }
+import ./fixed { Vector, max_offset, max_seen, subunits }
 import ./frustum { ClipPoint, Corner, Frustum, edge_at, is_nearest, max_corners, needs_cutting }
 import ./packet { Packet, Point, doubled_area }
 import ./picture { Side }
@@ -16,7 +17,7 @@ pub type BucketCount = Int where 1 <= it <= 1 << 16
 
 pub type View {
   pub readonly camera: Camera,
-  to_view: Matrix,
+  axes: Axes,
   frustum: Frustum,
   width: Side,
   height: Side,
@@ -27,18 +28,19 @@ pub type View {
 pub data Transformed { point: ClipPoint, on_screen: Point, outcode: u8, depth: Int }
 
 pub fn View.new(camera: Camera, width: Side, height: Side, bucket_count: BucketCount) -> View {
-  to_view = Matrix.rotating(camera.rotation).transposed()
-  View { camera, to_view, frustum: Frustum(camera, width, height), width, height, bucket_count }
+  axes = Axes(camera.rotation)
+  View { camera, axes, frustum: Frustum(camera, width, height), width, height, bucket_count }
 }
 
-// Takes the way from the camera to a place along the world's axes, and returns it along its own.
+// Takes the way from the camera to a place along the world's axes, and returns it along its own,
+// in subunits.
 pub inline fn View.turn(self, offset: Vector) -> Vector {
   proved require offset.is_within(max_offset)
 
-  @to_view.apply(offset)
+  @axes.measure(offset)
 }
 
-// `seen` is the way from the camera to a corner, along the camera's axes.
+// `seen` is the way from the camera to a corner, along the camera's axes and in subunits.
 pub inline fn View.transform(self, seen: Vector, depth_bias: i32) -> Transformed {
   proved require seen.is_within(max_seen)
   claim never panics
@@ -53,15 +55,16 @@ pub inline fn View.transform(self, seen: Vector, depth_bias: i32) -> Transformed
   }
 
   // A corner that's too near or too far is sorted as if it were at that limit.
-  depth = (seen.z + depth_bias).clamp(@camera.near, @camera.far - 1)
+  depth = (seen.z.floor_div(subunits) + depth_bias).clamp(@camera.near, @camera.far - 1)
   Transformed { point, on_screen, outcode, depth }
 }
 
-// A corner's depth, with its model's bias, and held between the camera's near and far.
+// A corner's depth in whole units, with its model's bias, and held between the camera's near and
+// far.
 pub spec fn View.sorting_depth(self, seen: Vector, depth_bias: Int) -> Int {
   claim @has_depth(result)
 
-  min(max(seen.z + depth_bias, @camera.near), @camera.far - 1)
+  min(max(seen.z.floor_div(subunits) + depth_bias, @camera.near), @camera.far - 1)
 }
 
 // The buckets divide the depths from 0 to the camera's far evenly. A total is three times a mean.

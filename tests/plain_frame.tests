@@ -1,13 +1,14 @@
 // Works out one frame from SPEC.md and NOTES.md, with no buffers or links, for tests to compare
 // with.
 //
-// It borrows two things from the package: its matrices, and the pieces of a face that's cut, for
+// It borrows two things from the package: its turning, and the pieces of a face that's cut, for
 // which it gives a new geometry unit just that face.
 
 import polycon {
   Camera, Color, Face, Frame, Mapping, Mesh, Model, OutOfSpace, Paint, Picture, Settings, Vertex,
 }
-import ../src/fixed { Matrix, Vector }
+import ../src/axes { Axes }
+import ../src/fixed { Matrix, Vector, subunits }
 import ../src/geometry { GeometryUnit }
 import ../src/packet { Coordinates, Packet, PacketMapping, PacketPaint, Point }
 import ../src/plain_painter
@@ -78,13 +79,14 @@ fn Scene.offset(self, model: Model, x: Int, y: Int, z: Int) -> Vector {
   }
 }
 
+// These are along the camera's axes, and in subunits.
 fn Scene.seen_vertices(self, model: Model) -> List<Vector> {
-  to_view = Matrix.rotating(@camera.rotation).transposed()
+  axes = Axes(@camera.rotation)
   model.mesh.vertices().map(vertex => {
     offset = @offset(model, vertex.x, vertex.y, vertex.z)
-    if not model.is_sprite { return to_view.apply(offset) }
+    if not model.is_sprite { return axes.measure(offset) }
     to_position = @offset(model, 0, 0, 0)
-    to_view.apply(to_position).plus(offset.minus(to_position))
+    axes.measure(to_position).plus(offset.minus(to_position).in_subunits())
   })
 }
 
@@ -114,8 +116,8 @@ fn Scene.is_past(self, seen: Vector, limit: Limit) -> Bool {
   (x, y) = (seen.x * @camera.focal_length, seen.y * @camera.focal_length)
   (max_x, max_y) = ((@settings.width / 2 + 128) * seen.z, (@settings.height / 2 + 128) * seen.z)
   match limit {
-    :near => seen.z < @camera.near
-    :far => seen.z >= @camera.far
+    :near => seen.z < Int(@camera.near) * subunits
+    :far => seen.z >= Int(@camera.far) * subunits
     :left => x < -max_x
     :right => x > max_x
     :bottom => y < -max_y
@@ -132,7 +134,10 @@ fn Scene.packets_of(self, model: Model, face: Face) -> List<Packet> {
   seen = face.corners.map(corner => vertices[corner])
   if @is_out_of_view(seen) { return [] }
 
-  depths = seen.map(point => min(max(point.z + model.depth_bias, @camera.near), @camera.far - 1))
+  depths = seen.map(point => {
+    min(max(point.z.floor_div(subunits) + model.depth_bias, @camera.near), @camera.far - 1)
+  })
+
   bucket = u16(depths.sum() * @settings.buckets / @camera.far / 3)
   blend = [face.blend, model.blend].first_where(each => each != :solid) else :solid
   if Limit.all.any(limit => limit != :far and seen.any(point => @is_past(point, limit))) {

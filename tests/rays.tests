@@ -62,10 +62,10 @@ fn expect_hits(camera: Camera, settings: Settings, vertices: [Vertex], is_two_si
   mesh = Mesh(vertices, [Face { corners: order, paint: :flat(green), is_two_sided }])
   pixels = render(camera, [Model { mesh }], settings: settings).picture.pixels
 
-  // A corner snaps by half a pixel each way. Before that, each of five cuts can move it by a 256th
+  // A corner snaps by half a pixel each way. Before that, each of five cuts can move it by a 4096th
   // of a unit, which matters most if it's near, and out at the guard band.
   Settings { width, height, .. } = settings
-  slack = 0.71 + 5.0 * F64(max(width, height) / 2 + 128) / (256.0 * F64(camera.near))
+  slack = 0.71 + 5.0 * F64(max(width, height) / 2 + 128) / (4096.0 * F64(camera.near))
   lines = outline(corners, F64(camera.near))
   for at, pixel in pixels {
     (x, y) = (F64(at % width - width / 2) + 0.5, F64(height / 2 - at / width) - 0.5)

@@ -5,7 +5,7 @@ import polycon {
   Texture, Vertex,
 }
 import random
-import ./quads { black, green, mapped, pixels_of, quad, red, render, square, tile }
+import ./quads { black, green, mapped, pixels_of, quad, red, render, square, tile, white }
 
 // Maps a red and a green texel onto a square of 200 pixels, and expects stripes of equal width.
 fn expect_stripes(from: Texel, to: Texel, stripes: [Color]) {
@@ -191,5 +191,32 @@ fn expect_texels_in_place(picture: Picture, vertices: [Vertex], coordinates: [u8
     y = F64(at / picture.width - picture.height / 2) + 0.5
     exact = at_middle + per_column * x + per_row * y
     expect F64(pixel & 255) - slack <= exact <= F64(pixel & 255) + 1.0 + slack
+  }
+}
+
+// Each texel is 16 units wide, and they're black and white by turns.
+test "magnified texels start where they should, on a long wall that's cut" {
+  focal_length = each(u16(256), 480)
+  corners = [
+    Vertex(-2040, 2040, 0),
+    Vertex(2040, 2040, 0),
+    Vertex(2040, -2040, 0),
+    Vertex(-2040, -2040, 0),
+  ]
+
+  wall = Model { mesh: mapped(corners, Texel(0, 0), Texel(255, 1)) }
+  stripes = Texture(256, 1, List.filled_by(256, at => [black, white][at % 2]))
+  zoom = Int(focal_length) / 16
+  for x in 1400..=1800 {
+    camera = Camera { position: Position(i32(x), -1725, -16), focal_length }
+    pixels = render(camera, [wall], [stripes]).picture.pixels
+    for column in 0..320 {
+      // The column on each side of a texel's start may show either texel.
+      along = column - 160 + zoom * (2040 + x)
+      texel = (along - 1) / (16 * zoom)
+      if texel != (along + 1) / (16 * zoom) { continue }
+      wanted = [black, white][texel % 2].pixel()
+      for row in 0..240 { expect pixels[row * 320 + column] == wanted }
+    }
   }
 }

@@ -49,8 +49,10 @@ test "a cut corner's weights lead to where it is on its face" (vertices: [Vertex
   for corner in frustum.cut(points[0], points[1], points[2]) {
     for axis, found in parts(corner.point) {
       offsets = points.map(point => parts(point)[axis] - found)
-      error = [0, 1, 2].sum(at => corner.weights[at] * offsets[at]) / corner.weights.sum()
-      expect error.abs() <= plane_count + (offsets.sorted()[2] - offsets.sorted()[0]) / 4096
+      error = [0, 1, 2].sum(at => i128(corner.weights[at]) * offsets[at]) / corner.weights.sum()
+
+      // On the longest mapping, this part of the face is a 256th of a subtexel.
+      expect error.abs() <= plane_count + ((offsets.sorted()[2] - offsets.sorted()[0]) >> 24)
     }
   }
 }

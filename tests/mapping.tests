@@ -1,5 +1,6 @@
 // A face shows only the texels that were mapped onto it, and each in its place.
 
+import arrays
 import polycon {
   Camera, Color, Face, Mapping, Mesh, Model, Paint, Picture, Position, Rotation, Settings, Texel,
   Texture, Vertex,
@@ -161,7 +162,7 @@ test "a face that squarely faces the camera has each texel in its place, however
     (us, vs) = (random_coordinates(edit rng), random_coordinates(edit rng))
     corners = [Texel(us[0], vs[0]), Texel(us[1], vs[1]), Texel(us[2], vs[2])]
     paint = Paint.textured(Mapping { texture: 0, corners })
-    (reach, z) = ([20, 200, 2000][rng.below(3)], i16(16 + rng.below(100)))
+    (reach, z) = ([20, 200, 2000, 8000][rng.below(4)], i16(16 + rng.below(100)))
     vertices = [0, 1, 2].map(_ => Vertex { ..random_vertex(edit rng, reach), z })
     mesh = Mesh(vertices, [Face { corners: [0, 1, 2], paint, is_two_sided: true }])
 
@@ -182,9 +183,9 @@ fn expect_texels_in_place(picture: Picture, vertices: [Vertex], coordinates: [u8
   per_column = coordinate_at(vertices, coordinates, pixel_size, 0.0) - at_middle
   per_row = coordinate_at(vertices, coordinates, 0.0, -pixel_size) - at_middle
 
-  // A corner may be off by half a pixel each way, a 256th of a texel and a 4096th of its face.
-  spread = F64(coordinates.sorted()[2] - coordinates.sorted()[0])
-  slack = (per_column.abs() + per_row.abs()) / 2.0 + 1.0 / 256.0 + spread / 4096.0
+  // A corner may be off by half a pixel each way, and by a pixel's worth of a texel that's 500
+  // wide.
+  slack = (per_column.abs() + per_row.abs()) / 2.0 + 1.0 / 500.0
   for at, pixel in picture.pixels {
     if pixel == black.pixel() { continue }
     x = F64(at % picture.width - picture.width / 2) + 0.5
@@ -218,5 +219,23 @@ test "magnified texels start where they should, on a long wall that's cut" {
       wanted = [black, white][texel % 2].pixel()
       for row in 0..240 { expect pixels[row * 320 + column] == wanted }
     }
+  }
+}
+
+test "texels up to 500 pixels wide are in their places, on a mapping of any length" (seed: u32) {
+  var rng = random.new(seed)
+  strips = [numbered_strip(256, 1)]
+  for _ in 0..20 {
+    // At this depth, a unit is 16 pixels.
+    (length, texel_width) = (1 + rng.below(255), 1 + rng.below(31))
+    width = length * texel_width
+    left = -rng.below(width)
+    (right, top) = (i16(left + width), i16(1 + rng.below(4000)))
+    vertices = [Vertex(i16(left), top, 16), Vertex(right, 0, 16), Vertex(i16(left), -top, 16)]
+    us: [u8; 3] = [0, u8(length), 0]
+    paint = Paint.textured(Mapping { texture: 0, corners: arrays.map(us, u => Texel(u, 0)) })
+    mesh = Mesh(vertices, [Face { corners: [0, 1, 2], paint }])
+    frame = render(Camera {}, [Model { mesh }], strips, Settings { width: 1000, height: 2 })
+    expect_texels_in_place(frame.picture, vertices, us)
   }
 }

@@ -37,7 +37,7 @@
 - A face gets no packet if all its corners are at or past the camera's far, or if it faces away, snaps to no area or lies beyond one side of the screen. That isn't a drop, and applies to required models too.
 - The camera looks at a corner between pixels. If a side of the screen is odd, that's half a pixel left of its middle, or above it.
 - Only smooth faces are dithered. A texture repeats, and isn't filtered.
-- A pixel shows the texel under its center. The corners that a cut makes get the coordinates that the face truly has there, so a face warps less once it's cut. Those snap to 256ths of a texel, which shows only where a texel is over 500 pixels wide.
+- A pixel shows the texel under its center. The corners that a cut makes get the coordinates that the face truly has there, so a face warps less once it's cut. Those snap to 256ths of a texel, which shows only where a texel is over 500 pixels wide, however long the mapping is.
 - A texel is clear if it was given exactly the color that its texture names as clear, in all 24 bits. Where a face would show one, the pixel stays as it was, whatever the tint or blend.
 - A blend works on each five-bit channel, after dithering or tint, and rounds down. Pictures have 15 bits, and are opaque.
 - A model's blend goes to its solid faces, and the others keep their own. The pieces of a cut face keep its blend.

@@ -11,8 +11,9 @@ part cut_edges, proofs/frustum
 // A triangle may reach this many pixels past the screen before it's cut, so few need to be.
 const guard_band = 128
 
-// The weight of a corner that hasn't been mixed with any other.
-const full_weight = 1 << 16
+// The weight of a corner that hasn't been mixed with any other. A mapping can be nearly 2^16
+// subtexels long, and the weights' rounding has to be far less than one of those.
+const full_weight = 1 << 32
 
 // The planes are near, left, right, bottom and top.
 const plane_count = 5

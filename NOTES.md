@@ -20,6 +20,7 @@
 14. Replacing a texture changes no other texture, and a replacement that's refused changes nothing.
 15. Replacing a texture never changes a frame's number of packets, its drops or its geometry cycles.
 16. With the default screen and lens, however the camera is turned, a corner that's in view lands within a pixel, along each axis, of where exact arithmetic puts it. That's for models that aren't turned or are turned by whole quarter turns, and for sprites' positions.
+17. A slight move of the camera or a model never makes a face's texture or smooth shading leap, while it's cut or as it starts or stops being cut, but for the limits that README.md gives.
 
 ## Other rules
 - If the required models alone don't fit, the frame is refused, with the number of packets that it needs. The frame that's waiting for the painter is kept.
@@ -38,6 +39,7 @@
 - The camera looks at a corner between pixels. If a side of the screen is odd, that's half a pixel left of its middle, or above it.
 - Only smooth faces are dithered. A texture repeats, and isn't filtered.
 - A pixel shows the texel under its center. The corners that a cut makes get the coordinates that the face truly has there, so a face warps less once it's cut. Those snap to 256ths of a texel, which shows only where a texel is over 500 pixels wide, however long the mapping is.
+- What's left of a cut face takes the fewest triangles that fill it, or two more if it's textured or smooth, isn't all at one depth and has over three corners. Each that can be seen is a packet.
 - A texel is clear if it was given exactly the color that its texture names as clear, in all 24 bits. Where a face would show one, the pixel stays as it was, whatever the tint or blend.
 - A blend works on each five-bit channel, after dithering or tint, and rounds down. Pictures have 15 bits, and are opaque.
 - A model's blend goes to its solid faces, and the others keep their own. The pieces of a cut face keep its blend.

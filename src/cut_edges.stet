@@ -46,7 +46,7 @@ pub spec fn has_edge(polygon: [Corner], edge: Edge?) -> Bool {
   edge is none or any at in 0..polygon.size { edge_at(polygon, at) == edge }
 }
 
-pub spec fn edge_at(polygon: [Corner], at: Int) -> Edge {
+spec fn edge_at(polygon: [Corner], at: Int) -> Edge {
   require 0 <= at < polygon.size
 
   (polygon[at].point, polygon[if at + 1 < polygon.size { at + 1 } else { 0 }].point)

@@ -155,7 +155,7 @@ fn row_times(row: [i32; 3], matrix: Matrix) -> [i32; 3] {
 }
 
 // The transpose of a rotation undoes it.
-pub fn Matrix.transposed(self) -> Matrix {
+fn Matrix.transposed(self) -> Matrix {
   [a, b, c] = @rows
   Matrix { rows: [[a[0], b[0], c[0]], [a[1], b[1], c[1]], [a[2], b[2], c[2]]] }
 }

@@ -13,7 +13,7 @@ const guard_band = 128
 
 // The weight of a corner that hasn't been mixed with any other. A mapping can be nearly 2^16
 // subtexels long, and the weights' rounding has to be far less than one of those.
-const full_weight = 1 << 32
+pub const full_weight = 1 << 32
 
 // The planes are near, left, right, bottom and top.
 const plane_count = 5
@@ -39,23 +39,11 @@ pub type Frustum {
   claim subunits <= @near < @far <= subunits << 31
 
 // A point as the camera sees it, scaled so that x / z and y / z are in pixels.
-pub type ClipPoint { x: Int, y: Int, z: Int }
+pub type ClipPoint { x: Int, y: Int, pub readonly z: Int }
   claim @x.abs() <= max_seen << 16 and @y.abs() <= max_seen << 16 and @z.abs() <= max_seen
 
 // A corner of a cut triangle. Its weights say how much it has of each original corner.
 pub data Corner { point: ClipPoint, weights: [Int; 3] }
-
-// Returns the value here of something that has these values at the original corners.
-pub fn Corner.blend(self, values: [u16; 3]) -> u16 {
-  proved require @can_blend()
-  claim result >= min(values[0], min(values[1], values[2]))
-  claim result <= max(values[0], max(values[1], values[2]))
-
-  // Each cut rounds the weights down, so they may add up to a little less than a full weight.
-  whole = @weights[0] + @weights[1] + @weights[2]
-  total = @weights[0] * values[0] + @weights[1] * values[1] + @weights[2] * values[2]
-  u16((total + whole / 2) / whole)
-}
 
 pub fn Frustum.new(camera: Camera, width: Side, height: Side) -> Frustum {
   Frustum {
@@ -116,7 +104,7 @@ pub inline fn Frustum.project(self, point: ClipPoint) -> Point {
 pub fn Frustum.cut(self, a: ClipPoint, b: ClipPoint, c: ClipPoint) -> List<Corner> {
   claim never panics
   claim result.size <= max_corners
-  claim every corner in result { @can_project(corner.point) and corner.can_blend() }
+  claim every corner in result { @can_project(corner.point) and are_weights(corner.weights) }
 
   // What's left of each edge is an edge of the polygon, whatever the third corner is.
   claim has_edge(result, @cut_edge(a, b))
@@ -248,7 +236,10 @@ pub spec fn Frustum.can_project(self, point: ClipPoint) -> Bool {
   @is_cut(point, plane_count)
 }
 
-pub spec fn Corner.can_blend(self) -> Bool { @is_mixed(plane_count) }
+pub spec fn are_weights(weights: [Int; 3]) -> Bool {
+  [a, b, c] = weights
+  0 <= min(a, min(b, c)) and 0 < max(a, max(b, c)) <= full_weight
+}
 
 // The rounding in one cut takes less than this from a point's margin at a side.
 const margin_error = 4096

@@ -80,25 +80,30 @@ test "each corner counts once toward a face's bucket, whether or not it's cut" {
   expect not packets.is_empty() and packets.all(packet => packet.bucket == bucket)
 }
 
-// Returns the paint of a piece of a face whose first corner is cut off, three quarters of the way
-// to the other two.
-fn paint_after_cut(paint: Paint) -> PacketPaint {
+// Returns the paints of the pieces of a face whose first corner is cut off, three quarters of the
+// way to the other two. Each piece runs from the middle along one edge of what's left.
+fn paints_after_cut(paint: Paint) -> List<PacketPaint> {
   floor = [Vertex(0, 0, -284), Vertex(-8, 0, 116), Vertex(8, 0, 116)]
-  packets_of(triangle(floor, Position(0, -4, 0), paint: paint))[0].paint
+  packets_of(triangle(floor, Position(0, -4, 0), paint: paint)).map(packet => packet.paint)
 }
 
 test "a cut corner gets the color that the face has there" {
   (a, b, c) = (Color(200, 0, 255), Color(0, 200, 255), Color(9, 9, 9))
-  expect paint_after_cut(:smooth([a, b, c])) == :smooth([Color(50, 150, 255), b, c])
+  (middle, rim) = (Color(43, 84, 156), [Color(50, 150, 255), b, c, Color(57, 7, 71)])
+  expect paints_after_cut(:smooth([a, b, c]))
+    == [0, 1, 2, 3].map(at => PacketPaint.smooth([middle, rim[at], rim[(at + 1) % 4]]))
 }
 
 test "a cut corner gets the texel that the face has there" {
   (a, b, c) = (Texel(0, 80), Texel(40, 0), Texel(9, 9))
   mapping = Mapping { texture: 3, corners: [a, b, c], tint: Color(1, 2, 3) }
-  u = Coordinates { corners: [30 * 256, 40 * 256, 9 * 256], last: 39 }
-  v = Coordinates { corners: [20 * 256, 0, 9 * 256], last: 79 }
-  expect paint_after_cut(:textured(mapping))
-    == :textured(PacketMapping { texture: 3, u, v, tint: mapping.tint })
+  us: [u16; 4] = [30 * 256, 40 * 256, 9 * 256, 27 * 64]
+  vs: [u16; 4] = [20 * 256, 0, 9 * 256, 107 * 64]
+  expect paints_after_cut(:textured(mapping)) == [0, 1, 2, 3].map(at => {
+    u = Coordinates { corners: [5029, us[at], us[(at + 1) % 4]], last: 39 }
+    v = Coordinates { corners: [4982, vs[at], vs[(at + 1) % 4]], last: 79 }
+    PacketPaint.textured(PacketMapping { texture: 3, u, v, tint: mapping.tint })
+  })
 }
 
 test "the faces of a model that's wholly out of view aren't looked at" {
@@ -271,6 +276,7 @@ test "faces that meet at a corner never overlap, however close to it they're cut
   seed: u32,
   is_two_sided: Bool,
 ) {
+  paint = each(gray, Paint.smooth([Color(99, 99, 99); 3]))
   var rng = random.new(seed)
   for _ in 0..20 {
     // Rounding does the most to a corner that's sharp or blunt.
@@ -286,7 +292,7 @@ test "faces that meet at a corner never overlap, however close to it they're cut
     expect_no_overlap([0, 1, 2, 3].flat_map(i => {
       var vertices = [Vertex(0, 0, 0), rim[i], rim[(i + 1) % 4]]
       vertices.rotate_left(rng.below(3))
-      packets_of(Model { ..triangle(vertices, position, is_two_sided), rotation })
+      packets_of(Model { ..triangle(vertices, position, is_two_sided, paint), rotation })
     }))
   }
 }

@@ -1,23 +1,125 @@
 // The triangles that are left of a face that's cut.
 
-import ./frustum { Corner, max_corners }
+import ./coverage { covers, passes_left }
+import ./frustum { max_corners }
+import ./middle { middle_of }
 import ./packet { Coordinates, PacketMapping, PacketPaint, Paint, Point, doubled_area }
 import ./picture { Color }
+import ./spot { Spot }
 
-// Returns twice the area of the triangles that join a hub to each edge of an outline.
-pub fn fan_area(hub: Point, outline: [Point]) -> Int {
+part proofs/pieces
+
+pub type Piece = [Spot; 3]
+
+pub fn points_of(piece: Piece) -> [Point; 3] { map_corners(piece, corner => corner.point) }
+
+// Splits an outline into triangles. If its paint warps, each way to do that gives another warp.
+// Then they're joined to its middle, which moves gradually, since a choice among its corners has
+// to leap from one to the next.
+pub fn split(outline: [Spot], does_warp: Bool) -> List<Piece> {
+  proved require outline.size <= max_corners
+  claim never panics
+  claim result.size == outline.size
+  claim fills(result, outline)
+
+  // Snapping can dent the outline, and then a fan from the wrong hub folds over, onto itself or
+  // the next face. A fold only adds area, so the smallest fan is the one to use.
+  corner = outline.min_by(spot => fan_area(spot.point, outline)) else return []
+  if does_warp and outline.size > 3 {
+    var pieces = fan(middle_of(outline), outline)
+    unfold_pairs(edit pieces)
+
+    // Only a sliver can be too thin to hold its own middle.
+    if pieces.sum(piece => area(piece)) <= fan_area(corner.point, outline) { return pieces }
+  }
+
+  fan(corner, outline)
+}
+
+// Joins a hub to each edge of an outline.
+fn fan(hub: Spot, outline: [Spot]) -> List<Piece> {
+  claim result.size == outline.size
+  claim fills(result, outline)
+
+  var pieces = List<Piece>()
+  for at, spot in outline {
+    invariant pieces.size == at
+    invariant every x: Int, y: Int { is_fan_so_far(pieces, hub.point, outline, x, y) }
+
+    spec before = pieces
+    pieces.push([hub, spot, outline[(at + 1) % outline.size]])
+    prove every x: Int, y: Int { is_fan_so_far(pieces, hub.point, outline, x, y) } by {
+      fan_grows(before, hub, outline, x, y)
+    }
+  }
+
+  pieces
+}
+
+// A very short edge can snap so that its piece of a fan folds over the next. Such a pair is split
+// along its other diagonal. That only trims a sliver off the rim, so the warp stays as it was.
+fn unfold_pairs(edit pieces: [Piece]) {
+  claim every x: Int, y: Int {
+    is_oddly_covered(pieces, x, y) == is_oddly_covered(old pieces, x, y)
+  }
+
+  for at in 0..pieces.size {
+    invariant every x: Int, y: Int {
+      is_oddly_covered(pieces, x, y) == is_oddly_covered(old pieces, x, y)
+    }
+
+    next = (at + 1) % pieces.size
+    ([hub, a, b], [other_hub, other_b, c]) = (pieces[at], pieces[next])
+    if at == next or hub.point != other_hub.point or b.point != other_b.point { continue }
+    if area([a, b, c]) + area([hub, a, c]) < area(pieces[at]) + area(pieces[next]) {
+      spec before = pieces
+      spec four = [hub.point, a.point, b.point, c.point]
+      pieces[at] = [a, b, c]
+      pieces[next] = [hub, a, c]
+      prove every x: Int, y: Int {
+        is_oddly_covered(pieces, x, y) == is_oddly_covered(before, x, y)
+      } by {
+        diagonals_are_alike(four[0], four[1], four[2], four[3], x, y)
+      }
+    }
+  }
+}
+
+// This is doubled, and is never negative.
+fn area(piece: Piece) -> Int { doubled_area(points_of(piece)).abs() }
+
+// Returns the area that a fan from this hub would have.
+fn fan_area(hub: Point, outline: [Spot]) -> Int {
   proved require outline.size <= max_corners
 
   var total = 0
-  for at, point in outline {
-    total += doubled_area([hub, point, outline[(at + 1) % outline.size]]).abs()
+  for at, spot in outline {
+    total += doubled_area([hub, spot.point, outline[(at + 1) % outline.size].point]).abs()
   }
 
   total
 }
 
-pub fn paint_for_piece(whole: Paint, piece: [Corner; 3]) -> PacketPaint {
-  proved require every corner in piece { corner.can_blend() }
+// Whether the pieces leave no gap in an outline. Each pixel inside it is in an odd number of them,
+// and any other is in an even number.
+spec fn fills(pieces: [Piece], outline: [Spot]) -> Bool {
+  every x: Int, y: Int {
+    is_oddly_covered(pieces, x, y) == is_inside(outline, outline.size, x, y)
+  }
+}
+
+spec fn is_oddly_covered(pieces: [Piece], x: Int, y: Int) -> Bool {
+  pieces.count(piece => covers(points_of(piece), x, y)) % 2 == 1
+}
+
+// Whether an odd number of an outline's first few edges pass to the left of a pixel's center.
+spec fn is_inside(outline: [Spot], edges: Int, x: Int, y: Int) -> Bool {
+  if not (0 < edges <= outline.size) { return false }
+  passes_left(outline[edges - 1].point, outline[edges % outline.size].point, x, y)
+    != is_inside(outline, edges - 1, x, y)
+}
+
+pub fn paint_for_piece(whole: Paint, piece: Piece) -> PacketPaint {
   claim result.is_part_of(whole)
 
   match PacketPaint(whole) {
@@ -35,14 +137,11 @@ pub fn paint_for_piece(whole: Paint, piece: [Corner; 3]) -> PacketPaint {
   }
 }
 
-fn level_at(corner: Corner, levels: [u8; 3]) -> u8 {
-  proved require corner.can_blend()
-
+fn level_at(corner: Spot, levels: [u8; 3]) -> u8 {
   u8(corner.blend([levels[0], levels[1], levels[2]]))
 }
 
-fn coordinates_for_piece(whole: Coordinates, piece: [Corner; 3]) -> Coordinates {
-  proved require every corner in piece { corner.can_blend() }
+fn coordinates_for_piece(whole: Coordinates, piece: Piece) -> Coordinates {
   claim every texel: Int {
     if result.has_texel(texel) { whole.has_texel(texel) }
   }
@@ -50,6 +149,6 @@ fn coordinates_for_piece(whole: Coordinates, piece: [Corner; 3]) -> Coordinates 
   Coordinates { ..whole, corners: map_corners(piece, corner => corner.blend(whole.corners)) }
 }
 
-pub inline fn map_corners<T: Plain>(piece: [Corner; 3], convert: fn(Corner) -> T) -> [T; 3] {
+inline fn map_corners<T: Plain>(piece: Piece, convert: fn(Spot) -> T) -> [T; 3] {
   [convert(piece[0]), convert(piece[1]), convert(piece[2])]
 }

@@ -3,13 +3,13 @@ import ./packet { Mapping }
 import ./scene { Camera, Vertex }
 
 // A half rounds up.
-fn weighted_mean(corner: Corner, values: [u8], scale: Int = 1) -> Int {
+fn weighted_mean(corner: Spot, values: [u8], scale: Int = 1) -> Int {
   total = [0, 1, 2].sum(i => corner.weights[i] * values[i] * scale)
   (F64(total) / F64(corner.weights.sum())).round().to_int() else panic("it's finite")
 }
 
 // A piece ends on the same texel as its face.
-fn snapped(piece: [Corner; 3], whole: [u8]) -> Coordinates {
+fn snapped(piece: Piece, whole: [u8]) -> Coordinates {
   highest = whole.sorted()[2]
   Coordinates {
     corners: map_corners(piece, corner => u16(weighted_mean(corner, whole, scale: 256))),
@@ -25,8 +25,8 @@ test "each corner of a piece gets the nearest color and subtexel to its mix of t
   frustum = Frustum(Camera { near: 1 }, 320, 240)
   points = vertices.map(vertex => frustum.clip_point(vertex.vector().in_subunits()))
   polygon = frustum.cut(points[0], points[1], points[2])
-  for last in 2..polygon.size {
-    piece = [polygon[0], polygon[last - 1], polygon[last]]
+  outline = polygon.map(corner => Spot(frustum.project(corner.point), corner.weights))
+  for piece in split(outline, does_warp: each(false, true)) {
     expect paint_for_piece(:smooth(colors), piece) == :smooth(
       map_corners(
         piece,
@@ -43,4 +43,27 @@ test "each corner of a piece gets the nearest color and subtexel to its mix of t
     expect paint_for_piece(:textured(mapping), piece)
       == :textured(PacketMapping { texture: mapping.texture, u, v, tint: mapping.tint })
   }
+}
+
+fn outline_of(points: [(i16, i16)]) -> List<Spot> {
+  points.map(((x, y)) => Spot(Point { x, y }, [1, 1, 1]))
+}
+
+fn is_folded(pieces: [Piece]) -> Bool { pieces.any(piece => doubled_area(points_of(piece)) < 0) }
+
+test "a dent of one pixel neither folds a piece nor takes the others off the middle" {
+  var outline = outline_of([(0, 0), (399, 300), (400, 300), (0, 400), (-50, 100)])
+  outline.rotate_left(each(0..5))
+  middle = middle_of(outline)
+  expect is_folded(fan(middle, outline))
+
+  pieces = split(outline, does_warp: true)
+  expect not is_folded(pieces)
+  expect pieces.all(piece => piece[0] == middle or area(piece) <= 400)
+}
+
+test "a sliver whose middle snaps to outside it doesn't fold" {
+  outline = outline_of([(-128, 88), (123, 83), (343, 93), (-128, 89)])
+  expect is_folded(fan(middle_of(outline), outline))
+  expect not is_folded(split(outline, does_warp: true))
 }

@@ -4,11 +4,12 @@ import ./axes { Axes }
 import ./blend { Blend }
 import ./coverage { covered_is_between_corners, covered_is_inside, covers }
 import ./fixed { Vector, max_offset, max_seen, subunits }
-import ./frustum { ClipPoint, Corner, Frustum, edge_at, is_nearest, max_corners, needs_cutting }
+import ./frustum { ClipPoint, Frustum, is_nearest, max_corners, needs_cutting }
 import ./packet { Packet, Point, doubled_area }
 import ./picture { Side }
-import ./pieces { fan_area, map_corners, paint_for_piece }
+import ./pieces { paint_for_piece, points_of, split }
 import ./scene { Camera, Face }
+import ./spot { Spot }
 
 part view_rules, proofs/view
 
@@ -92,94 +93,43 @@ pub fn View.cut_face(
       and @can_see(packet.corners, face)
   }
 
-  // The pieces join one corner of what's left to each of its edges.
-  spec left = @frustum.cut(points[0], points[1], points[2])
-  claim if left.is_empty() {
-    result.is_empty()
-  } else {
-    any first in 0..left.size { @is_fan(result, face, left, first) }
-  }
-
-  var polygon = @frustum.cut(points[0], points[1], points[2])
-  hub = @best_hub(polygon) else return []
-  polygon.rotate_left(hub)
-  proof corners_rotate(self, left, polygon, hub)
+  // What's left of the face is split into pieces, and each that can be seen gets a packet.
+  spec all = split(@outline(points), does_warp(face, points))
+  claim result.map(packet => packet.corners)
+    == all.map(piece => points_of(piece)).filter(corners => @can_see(corners, face))
 
   var packets = List<Packet>()
-  for last in 2..polygon.size {
-    // The packets so far are the pieces for the edges before this one.
-    invariant @has_inner_pieces(packets, face, polygon, last - 1)
-    invariant packets.size == @seen_pieces(face.as_solid(), polygon, last - 1)
-
-    spec before = packets
-    piece = [polygon[0], polygon[last - 1], polygon[last]]
-    corners = map_corners(piece, corner => @frustum.project(corner.point))
-
-    // This is the piece for the edge that ends at `last`.
-    prove corners == @fan_piece(polygon, 0, last - 1)
+  for piece in split(@outline(points), does_warp(face, points)) {
+    corners = points_of(piece)
     if @can_see(corners, face) {
-      paint = paint_for_piece(face.paint, piece)
-      packets.push(Packet { bucket, corners, paint, blend })
+      packets.push(Packet { bucket, corners, paint: paint_for_piece(face.paint, piece), blend })
     }
-
-    proof fan_grows(self, before, packets, face, polygon, last - 1, corners)
   }
 
-  proof inner_pieces_make_a_fan(self, packets, face, polygon)
-  proof fan_rotates(self, packets, face, left, polygon, hub)
   packets
 }
 
-// Snapping can dent the outline, and then a fan from the wrong corner folds over, onto itself or
-// the next face. A fold only adds area, so the smallest fan is the one to use.
-fn View.best_hub(self, polygon: [Corner]) -> Size? {
-  proved require polygon.size <= max_corners
-  proved require every corner in polygon { @frustum.can_project(corner.point) }
+// Returns the corners of what's left of a face, on the screen.
+fn View.outline(self, points: [ClipPoint; 3]) -> List<Spot> {
   claim never panics
-  claim if result is some(hub) { hub < polygon.size } else { polygon.is_empty() }
+  claim result.size <= max_corners
 
-  outline = polygon.map(corner => @frustum.project(corner.point))
-  outline.find_min_by(point => fan_area(point, outline))
+  spec left = @frustum.cut(points[0], points[1], points[2])
+  claim result.size == left.size
+  claim every at, corner in left { result[at].point == @frustum.project(corner.point) }
+
+  polygon = @frustum.cut(points[0], points[1], points[2])
+  polygon.map(corner => Spot(@frustum.project(corner.point), corner.weights))
+}
+
+// A face that's flat, or all at one depth, looks the same however it's split.
+fn does_warp(face: Face, points: [ClipPoint; 3]) -> Bool {
+  face.paint is not :flat(_) and not (points[0].z == points[1].z and points[1].z == points[2].z)
 }
 
 spec fn View.piece_count(self, face: Face, points: [ClipPoint; 3]) -> Int {
   opaque
-  polygon = @frustum.cut(points[0], points[1], points[2])
-  hub = @best_hub(polygon) else return 0
-  @seen_pieces(face, polygon[hub..] + polygon[..hub], polygon.size - 1)
-}
-
-// How many pieces can be seen, of those that join the first corner to the edges from 1 up to `end`.
-spec fn View.seen_pieces(self, face: Face, polygon: [Corner], end: Int) -> Int {
-  if end <= 1 { return 0 }
-  is_seen = @fan_piece(polygon, 0, end - 1) is some(corners) and @can_see(corners, face)
-  @seen_pieces(face, polygon, end - 1) + Int(is_seen)
-}
-
-spec fn View.is_fan(self, packets: [Packet], face: Face, polygon: [Corner], hub: Int) -> Bool {
-  opaque
-  (every at in 0..polygon.size { @has_piece(packets, face, @fan_piece(polygon, hub, at)) })
-    and every packet in packets {
-      any at in 0..polygon.size { packet.corners == @fan_piece(polygon, hub, at) }
-    }
-}
-
-// The triangle on the screen that joins a polygon's hub to one of its edges.
-spec fn View.fan_piece(self, polygon: [Corner], hub: Int, at: Int) -> [Point; 3]? {
-  opaque
-  if not (0 <= hub < polygon.size and 0 <= at < polygon.size) { return none }
-  (a, (b, c)) = (polygon[hub].point, edge_at(polygon, at))
-  if not (@frustum.can_project(a) and @frustum.can_project(b) and @frustum.can_project(c)) {
-    return none
-  }
-
-  [@frustum.project(a), @frustum.project(b), @frustum.project(c)]
-}
-
-// A piece that can't be seen needs no packet.
-spec fn View.has_piece(self, packets: [Packet], face: Face, piece: [Point; 3]?) -> Bool {
-  piece is some(corners)
-    and (not @can_see(corners, face) or any packet in packets { packet.corners == corners })
+  split(@outline(points), does_warp(face, points)).count(piece => @can_see(points_of(piece), face))
 }
 
 // A face's bucket comes from the mean depth of its three corners.

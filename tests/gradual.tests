@@ -34,7 +34,8 @@ fn Sight.new(camera: Camera, model: Model) -> Sight {
   })
 
   corners = frustum.cut(points[0], points[1], points[2]).map(corner => {
-    (frustum.project(corner.point), Int(corner.blend(arrays.map(levels, level => u16(level)))))
+    level = [0, 1, 2].sum(at => corner.weights[at] * levels[at]) / corner.weights.sum()
+    (frustum.project(corner.point), level)
   })
 
   Sight { packets: unit.packets, corners }

@@ -1,0 +1,76 @@
+// The middle of what's left of a cut face, to which its pieces are joined.
+//
+// It's the mean of the corners, in both its place on the screen and its paint, and each counts by
+// how sharp it is. So it doesn't jump when a cut splits a corner in two, or puts a new one on a
+// straight edge. And a face that's barely cut has the warp that it had when it was whole.
+
+import ./frustum { full_weight, max_corners }
+import ./packet { Point }
+import ./spot { Spot }
+
+const quarter_turn = 1024
+const half_turn = 2 * quarter_turn
+
+pub fn middle_of(outline: [Spot]) -> Spot {
+  proved require 0 < outline.size <= max_corners
+
+  var whole = 0, x = 0, y = 0, a = 0, b = 0, c = 0
+  for at, spot in outline {
+    invariant at <= whole <= at * (half_turn + 1)
+    invariant -32_768 * whole <= x <= 32_767 * whole and -32_768 * whole <= y <= 32_767 * whole
+    invariant 0 <= min(a, min(b, c)) and max(a, max(b, c)) <= full_weight * whole
+    invariant a + b + c >= whole
+
+    // Every corner counts a little, so that the whole is never 0.
+    share = sharpness(spot.point, outline) + 1
+    whole += share
+    x += share * spot.point.x
+    y += share * spot.point.y
+    a += share * spot.weights[0]
+    b += share * spot.weights[1]
+    c += share * spot.weights[2]
+  }
+
+  Spot(
+    Point { x: i16((x + whole / 2).floor_div(whole)), y: i16((y + whole / 2).floor_div(whole)) },
+    [mean_weight(a, whole), mean_weight(b, whole), mean_weight(c, whole)],
+  )
+}
+
+// This rounds up, so that a spot is never left with no weight at all.
+fn mean_weight(total: Int, whole: Int) -> Int {
+  proved require 0 < whole <= 1 << 20 and 0 <= total <= full_weight * whole
+  claim 0 <= result <= full_weight and (result > 0) == (total > 0)
+
+  (total + whole - 1) / whole
+}
+
+// Returns how far the outline turns at a corner. That's a half turn, less the angle that the other
+// corners take up as seen from it, so a corner in a dent gets 0. Those at one point share it.
+fn sharpness(corner: Point, outline: [Spot]) -> Int {
+  claim 0 <= result <= half_turn
+
+  other = outline.first_where(spot => spot.point != corner) else return 0
+  start = heading(corner, other.point)
+  var least = 0, most = 0, twins = 0
+  for spot in outline {
+    if spot.point == corner {
+      twins += 1
+    } else {
+      turn = (heading(corner, spot.point) - start + half_turn).floor_mod(2 * half_turn) - half_turn
+      (least, most) = (min(least, turn), max(most, turn))
+    }
+  }
+
+  max(half_turn - (most - least), 0) / max(twins, 1)
+}
+
+// This is within about 4 degrees of the true angle, and opposite ways are just a half turn apart.
+fn heading(from: Point, to: Point) -> Int {
+  proved require from != to
+  claim 0 <= result <= 2 * half_turn
+
+  (right, down) = (Int(to.x) - from.x, Int(to.y) - from.y)
+  across = quarter_turn * right / (right.abs() + down.abs())
+  if down >= 0 { quarter_turn - across } else { 3 * quarter_turn + across }
+}

@@ -6,7 +6,10 @@ import polycon {
   Texture, Vertex,
 }
 import random
-import ./quads { black, green, mapped, pixels_of, quad, red, render, square, tile, white }
+import ./quads {
+  Rectangle, black, flag, green, mapped, pixels_of, quad, rectangle_of, red, render, square, tile,
+  white,
+}
 
 // Maps a red and a green texel onto a square of 200 pixels, and expects stripes of equal width.
 fn expect_stripes(from: Texel, to: Texel, stripes: [Color]) {
@@ -22,6 +25,14 @@ fn expect_stripes(from: Texel, to: Texel, stripes: [Color]) {
 test "stretched texels are equally wide, mirrored or not" {
   expect_stripes(Texel(0, 0), Texel(2, 1), [red, green])
   expect_stripes(Texel(2, 0), Texel(0, 1), [green, red])
+}
+
+test "a flag that isn't cut has its two halves in place, at the usual costs" {
+  model = Model { mesh: flag(), position: Position(0, 0, 256) }
+  frame = render(Camera {}, [model], [Texture(2, 1, [red, green])])
+  expect rectangle_of(frame, red) == Rectangle { columns: (60, 159), rows: (20, 219) }
+  expect rectangle_of(frame, green) == Rectangle { columns: (160, 259), rows: (20, 219) }
+  expect frame.packets == 2 and frame.geometry_cycles == 1432 and frame.painter_cycles == 85_872
 }
 
 test "a texture repeats evenly" {

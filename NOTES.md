@@ -1,7 +1,7 @@
 # Notes
 
 ## Open questions
-- **Should a frame that's already waiting show a replaced texture?** The ticket says that faces show the new one "from then on", and none of its cases replaces a texture that a waiting frame uses. Rule 1 says that a frame comes back just as it was submitted, so here the waiting frame keeps the old texture, and the new one starts with the next frame that's submitted.
+None.
 
 ## Rules that must always hold
 1. A packet is never overwritten before it is painted: every frame that I submit comes back once, a frame later, just as I submitted it, with the textures that the pipeline had then.
@@ -10,7 +10,7 @@
 4. A model is drawn whole or dropped whole, and a required one is never dropped.
 5. Models are dropped farthest first, and only while space is short.
 6. A unit stalls only while the other is working, and every cycle is counted as work or as a stall.
-7. Triangles that share an edge leave no gap and paint no pixel twice, whether they're in one model or, within the limit of rule 8, in two. But where snapping turns a sliver over, its pixels may be painted twice, and so blended twice, so long as no gap opens. So may those of a small face whose model is turned by other than quarter turns, since that rounds its corners to whole units.
+7. Triangles that share an edge leave no gap and paint no pixel twice, whether they're in one model or, within the limit of rule 8, in two. But where snapping turns a sliver over, even one that's just a piece of a cut face, its pixels may be painted twice, and so blended twice, so long as no gap opens. So may those of a small face whose model is turned by other than quarter turns, since that rounds its corners to whole units.
 8. Corners at the same place in the world land at the same place on the screen, for any camera, even on faces that are cut. Between models, that's limited to those that aren't turned or are turned by whole quarter turns, and to those with the same position and rotation. At other angles a corner falls between whole units. For sprites, it holds inside each one, and between those with the same position and rotation.
 9. A face never shows a texel from outside the part of the texture that it was given, even if it's cut. Along each axis, that's from its corners' lowest coordinate up to, but not including, their highest. If all three are the same, it's the texel that starts there.
 10. Valid settings, cameras and models never cause a panic, except that a count of cycles that overflows may. Such a count never wraps or stops.
@@ -25,8 +25,9 @@
 ## Other rules
 - If the required models alone don't fit, the frame is refused, with the number of packets that it needs. The frame that's waiting for the painter is kept.
 - A frame is refused if any of its models names a texture that the pipeline lacks, even one that's optional, out of view or would be dropped. That's checked before space is.
-- A model's distance is the straight line from the camera to the middle of its bounding box, so turning the camera never reorders the models. The box is its mesh's, and turns with it. At angles other than quarter turns, its middle is rounded by the fixed-point arithmetic. A sprite's distance is to its position.
-- A small far model may not use room that a dropped nearer one left.
+- A model's distance is the straight line from the camera to the middle of its bounding box, so turning the camera never reorders the models. The box is its mesh's, and turns with it. At angles other than quarter turns, its middle is rounded as its corners are. A sprite's distance is to its position.
+- A long model is dropped by its middle, however near its end is.
+- A small far model may not use room that a dropped nearer one left, even if that one could never fit.
 - Stalls are returned both as a number of waits and as their length in simulated cycles. Speeds and sizes are settings.
 - Of two optional models at the same distance, the later in the list is dropped first.
 - Every optional model beyond the nearest dropped one is listed as dropped, even if it was out of view. Those aren't transformed, and cost no cycles.

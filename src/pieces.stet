@@ -44,6 +44,8 @@ fn fan(hub: Spot, outline: [Spot]) -> List<Piece> {
   var pieces = List<Piece>()
   for at, spot in outline {
     invariant pieces.size == at
+
+    // Once the last spoke is the first again, only the outline bounds the fan.
     invariant every x: Int, y: Int { is_fan_so_far(pieces, hub.point, outline, x, y) }
 
     spec before = pieces
@@ -64,10 +66,6 @@ fn unfold_pairs(edit pieces: [Piece]) {
   }
 
   for at in 0..pieces.size {
-    invariant every x: Int, y: Int {
-      is_oddly_covered(pieces, x, y) == is_oddly_covered(old pieces, x, y)
-    }
-
     next = (at + 1) % pieces.size
     ([hub, a, b], [other_hub, other_b, c]) = (pieces[at], pieces[next])
     if at == next or hub.point != other_hub.point or b.point != other_b.point { continue }

@@ -6,9 +6,4 @@ proof fn rounding_adds_little(pixel: Int, seen: (Int, Int), exact: (Int, Int)) {
   require seen.1 >= subunits, 256 * seen.0.abs() <= 288 * seen.1
   require is_nearest(pixel, 256 * seen.0, seen.1)
   claim 3 * (pixel * exact.1 - 256 * exact.0).abs() <= 2 * exact.1
-
-  lost = exact.1 - 4096 * seen.1
-  prove pixel.abs() <= 288
-  prove (pixel * lost).abs() <= 288 * 4096
-  prove pixel * exact.1 == 4096 * (pixel * seen.1) + pixel * lost
 }

@@ -1,7 +1,6 @@
 // Moves the camera or a face by small steps, and compares the face's paint before and after each.
 // The paint may move about as fast as the corners of what's left of the face, and no faster.
 
-import arrays
 import polycon {
   Camera, Color, Face, Mapping, Mesh, Model, Paint, Position, Rotation, Texel, Vertex,
 }
@@ -16,8 +15,11 @@ import ../src/packet { Packet, Point }
 const levels: [u8; 3] = [0, 255, 100]
 
 const paints = [
-  Paint.smooth(arrays.map(levels, level => Color(level, 0, 0))),
-  Paint.textured(Mapping { texture: 0, corners: arrays.map(levels, level => Texel(level, 0)) }),
+  Paint.smooth([Color(levels[0], 0, 0), Color(levels[1], 0, 0), Color(levels[2], 0, 0)]),
+  Paint.textured(Mapping {
+    texture: 0,
+    corners: [Texel(levels[0], 0), Texel(levels[1], 0), Texel(levels[2], 0)],
+  }),
 ]
 
 // One frame of a face. Each corner of what's left of it has its true level.
@@ -53,8 +55,8 @@ fn Sight.level_at(self, x: Int, y: Int) -> Int? {
     [a, b, c] = packet.corners
     weights = [area(b, c, x, y), area(c, a, x, y), area(a, b, x, y)]
     if weights.any(weight => weight < 0) and weights.any(weight => weight > 0) { continue }
-    fine = match packet.paint {
-      :smooth(colors) => arrays.map(colors, color => u16(color.red) * 256)
+    fine: List<u16> = match packet.paint {
+      :smooth(colors) => colors.map(color => u16(color.red) * 256)
       :textured(mapping) => mapping.u.corners
       :flat(_) => panic("no face here is flat")
     }

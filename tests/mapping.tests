@@ -1,6 +1,5 @@
 // A face shows only the texels that were mapped onto it, and each in its place.
 
-import arrays
 import polycon {
   Camera, Color, Face, Mapping, Mesh, Model, Paint, Picture, Position, Rotation, Settings, Texel,
   Texture, Vertex,
@@ -244,7 +243,8 @@ test "texels up to 500 pixels wide are in their places, on a mapping of any leng
     (right, top) = (i16(left + width), i16(1 + rng.below(4000)))
     vertices = [Vertex(i16(left), top, 16), Vertex(right, 0, 16), Vertex(i16(left), -top, 16)]
     us: [u8; 3] = [0, u8(length), 0]
-    paint = Paint.textured(Mapping { texture: 0, corners: arrays.map(us, u => Texel(u, 0)) })
+    paint =
+      Paint.textured(Mapping { texture: 0, corners: [Texel(0, 0), Texel(us[1], 0), Texel(0, 0)] })
     mesh = Mesh(vertices, [Face { corners: [0, 1, 2], paint }])
     frame = render(Camera {}, [Model { mesh }], strips, Settings { width: 1000, height: 2 })
     expect_texels_in_place(frame.picture, vertices, us)

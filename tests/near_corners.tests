@@ -1,6 +1,5 @@
 // Corners that are close to a turned camera land where they should, so their faces don't fold.
 
-import arrays
 import math { tau }
 import polycon { Camera, Face, Mesh, Model, Paint, Position, Rotation, Vertex, full_turn }
 import ./quads { blended_again, quad, render, white }
@@ -32,7 +31,9 @@ fn fine_floor(first: Size) -> Mesh {
     List.filled_by(61 * 61, at => { Vertex(i16(at % 61 * 16 - 480), 0, i16(480 - at / 61 * 16)) })
 
   Mesh(vertices, List.filled_by(60 * 60, at => at + at / 60).flat_map(start => {
-    [a, b, c, d] = arrays.map([0, 1, 2, 3], at => u16(start + [0, 1, 62, 61][(first + at) % 4]))
+    var around = [u16(start), u16(start + 1), u16(start + 62), u16(start + 61)]
+    around.rotate_left(first)
+    [a, b, c, d] = around
     [
       Face { corners: [a, b, c], paint: :flat(white) },
       Face { corners: [a, c, d], paint: :flat(white) },

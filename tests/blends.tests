@@ -1,17 +1,19 @@
 // See-through faces.
 
-import polycon { Blend, Camera, Color, Costs, Face, Mesh, Model, Paint, Position, Settings }
-import ./quads { black, blue, green, levels, pixels_of, quad, red, render, square, with_blend }
+import polycon { Blend, Camera, Color, Costs, Face, Mesh, Model, Position, Settings }
+import ./helpers/colors { black, blue, green, levels, red }
+import ./helpers/frames { center, pixels_of, render }
+import ./helpers/meshes { quad, square, with_blend }
 
 const rust = Color(168, 56, 24)
 const sky = Color(80, 160, 240)
 
 fn pane(color: Color, blend: Blend, z: i32 = 256) -> Model {
-  mesh = with_blend(quad(square, [Paint.flat(color); 2]), blend)
+  mesh = with_blend(quad(square(), color), blend)
   Model { mesh, position: Position(0, 0, z) }
 }
 
-fn center(models: [Model]) -> u16 { render(Camera {}, models).picture.color_at(160, 120).pixel() }
+fn middle_pixel(models: [Model]) -> u16? { center(render(Camera {}, models))?.pixel() }
 
 test "each blend mixes a face with the background, for a cycle more on each pixel" {
   (blend, color, cycles) = each(
@@ -36,7 +38,7 @@ test "the cost of blending is a setting, and is paid even if no color changes" {
 test "a model's blend goes to its solid faces, and the others keep their own" {
   solid = pane(rust, :solid)
   faces = solid.mesh.faces()
-  mesh = Mesh(square, [Face { ..faces[0], blend: :add }, faces[1]])
+  mesh = Mesh(square(), [Face { ..faces[0], blend: :add }, faces[1]])
   frame = render(Camera {}, [Model { ..solid, mesh, blend: :half }], background: sky)
   expect pixels_of(frame, levels(31, 27, 31)) == 20_100
   expect pixels_of(frame, levels(15, 13, 16)) == 19_900
@@ -44,8 +46,8 @@ test "a model's blend goes to its solid faces, and the others keep their own" {
 
 test "blended faces share the buckets and their order with solid ones" {
   (near, far) = (pane(red, :half), pane(green, :half, 300))
-  expect center([near, far]) == levels(15, 7, 0).pixel()
-  expect center([far, near]) == levels(15, 7, 0).pixel()
-  expect center([near, far, pane(blue, :solid, 280)]) == levels(15, 0, 15).pixel()
-  expect center([near, pane(green, :half)]) == levels(7, 15, 0).pixel()
+  expect middle_pixel([near, far]) == levels(15, 7, 0).pixel()
+  expect middle_pixel([far, near]) == levels(15, 7, 0).pixel()
+  expect middle_pixel([near, far, pane(blue, :solid, 280)]) == levels(15, 0, 15).pixel()
+  expect middle_pixel([near, pane(green, :half)]) == levels(7, 15, 0).pixel()
 }

@@ -1,13 +1,9 @@
 // A face leaves a pixel alone where it would show a clear texel.
 
 import polycon { Blend, Camera, Color, Frame, Model, Position, Texture }
-import ./quads {
-  Rectangle, black, blue, flag, flag_texture, green, levels, magenta, pixels_of, rectangle_of,
-  render,
-}
-
-const left_half = Rectangle { columns: (60, 159), rows: (20, 219) }
-const right_half = Rectangle { columns: (160, 259), rows: (20, 219) }
+import ./helpers/colors { black, blue, green, levels, magenta }
+import ./helpers/frames { left_half, pixels_of, rectangle_of, render, right_half }
+import ./helpers/meshes { flag, flag_texture }
 
 fn flag_on_blue(texture: Texture, blend: Blend = :solid) -> Frame {
   model = Model { mesh: flag(), position: Position(0, 0, 256), blend }

@@ -1,9 +1,7 @@
 // Moves the camera or a face by small steps, and compares the face's paint before and after each.
 // The paint may move about as fast as the corners of what's left of the face, and no faster.
 
-import polycon {
-  Camera, Color, Face, Mapping, Mesh, Model, Paint, Position, Rotation, Texel, Vertex,
-}
+import polycon { Camera, Color, Face, Mapping, Mesh, Model, Paint, Position, Texel, Vertex }
 import random { Rng }
 import ../src/axes { Axes }
 import ../src/fixed { Vector }

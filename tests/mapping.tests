@@ -5,14 +5,13 @@ import polycon {
   Texture, Vertex,
 }
 import random
-import ./quads {
-  Rectangle, black, flag, green, mapped, pixels_of, quad, rectangle_of, red, render, square, tile,
-  white,
-}
+import ./helpers/colors { black, green, red, white }
+import ./helpers/frames { left_half, pixels_of, rectangle_of, render, right_half }
+import ./helpers/meshes { flag, mapped, quad, square, tile, upright }
 
 // Maps a red and a green texel onto a square of 200 pixels, and expects stripes of equal width.
 fn expect_stripes(from: Texel, to: Texel, stripes: [Color]) {
-  model = Model { mesh: mapped(square, from, to), position: Position(0, 0, 256) }
+  model = Model { mesh: mapped(square(), from, to), position: Position(0, 0, 256) }
   picture = render(Camera {}, [model], [Texture(2, 1, [red, green])]).picture
   for y in 20..220 {
     for x in 0..200 {
@@ -29,8 +28,8 @@ test "stretched texels are equally wide, mirrored or not" {
 test "a flag that isn't cut has its two halves in place, at the usual costs" {
   model = Model { mesh: flag(), position: Position(0, 0, 256) }
   frame = render(Camera {}, [model], [Texture(2, 1, [red, green])])
-  expect rectangle_of(frame, red) == Rectangle { columns: (60, 159), rows: (20, 219) }
-  expect rectangle_of(frame, green) == Rectangle { columns: (160, 259), rows: (20, 219) }
+  expect rectangle_of(frame, red) == left_half
+  expect rectangle_of(frame, green) == right_half
   expect frame.packets == 2 and frame.geometry_cycles == 1432 and frame.painter_cycles == 85_872
 }
 
@@ -53,20 +52,20 @@ fn sheet() -> Texture {
 
 test "a patch of a sheet has no fringe, at any roll" {
   model = Model {
-    mesh: mapped(square, Texel(16, 16), Texel(24, 24)),
+    mesh: mapped(square(), Texel(16, 16), Texel(24, 24)),
     position: Position(0, 0, 300),
     rotation: Rotation { roll: 64 * each(0..64) },
   }
 
   frame = render(Camera {}, [model], [sheet()])
-  flat = render(Camera {}, [Model { ..model, mesh: quad(square) }])
+  flat = render(Camera {}, [Model { ..model, mesh: quad(square()) }])
   expect pixels_of(frame, red) == 0
   expect pixels_of(frame, green) > 0 and frame.picture == flat.picture
 }
 
 test "the edge of a tile that's cut close to the camera shows its own patch" {
   camera = Camera { position: Position(110, 17, 0), rotation: Rotation { pitch: -1024 } }
-  frame = render(camera, [Model { mesh: mapped(tile, Texel(16, 16), Texel(24, 24)) }], [sheet()])
+  frame = render(camera, [Model { mesh: mapped(tile(), Texel(16, 16), Texel(24, 24)) }], [sheet()])
   for y in 0..240 {
     for x in 0..320 {
       expect frame.picture.color_at(x, y) == if x <= 8 { green } else { black }
@@ -122,7 +121,7 @@ test "any face, cut or whole, shows only the texels between its corners" (seed: 
 }
 
 test "two texels meet in the middle of the widest screen" {
-  strip = [Vertex(-100, 1, 0), Vertex(100, 1, 0), Vertex(100, -1, 0), Vertex(-100, -1, 0)]
+  strip = upright(-100, 100, -1, 1)
   model = Model { mesh: mapped(strip, Texel(0, 0), Texel(2, 1)), position: Position(0, 0, 256) }
   frame = render(Camera { focal_length: 5120 }, [model], [Texture(2, 1, [red, green])], Settings {
     width: 4096,
@@ -133,14 +132,14 @@ test "two texels meet in the middle of the widest screen" {
 }
 
 test "a texture stays in place as the camera comes up to it, and its face is cut" {
-  mesh = mapped(square, Texel(0, 0), Texel(2, 1))
+  mesh = mapped(square(), Texel(0, 0), Texel(2, 1))
   model = Model { mesh, position: Position(0, 0, each(104, 100, 60, 40, 16)) }
   frame = render(Camera {}, [model], [Texture(2, 1, [red, green])])
   expect (pixels_of(frame, red), pixels_of(frame, green)) == (160 * 240, 160 * 240)
 }
 
 test "texels meet where they should on a cut face that's off center" {
-  model = Model { mesh: mapped(square, Texel(0, 0), Texel(2, 1)), position: Position(20, 0, 64) }
+  model = Model { mesh: mapped(square(), Texel(0, 0), Texel(2, 1)), position: Position(20, 0, 64) }
   picture = render(Camera {}, [model], [Texture(2, 1, [red, green])]).picture
 
   // They meet 80 pixels right of the middle, give or take the pixel that a corner snaps to.
@@ -208,14 +207,7 @@ fn expect_texels_in_place(picture: Picture, vertices: [Vertex], coordinates: [u8
 // Each texel is 16 units wide, and they're black and white by turns.
 test "magnified texels start where they should, on a long wall that's cut" {
   focal_length = each(u16(256), 480)
-  corners = [
-    Vertex(-2040, 2040, 0),
-    Vertex(2040, 2040, 0),
-    Vertex(2040, -2040, 0),
-    Vertex(-2040, -2040, 0),
-  ]
-
-  wall = Model { mesh: mapped(corners, Texel(0, 0), Texel(255, 1)) }
+  wall = Model { mesh: mapped(square(2040), Texel(0, 0), Texel(255, 1)) }
   stripes = Texture(256, 1, List.filled_by(256, at => [black, white][at % 2]))
   zoom = Int(focal_length) / 16
   for x in 1400..=1800 {

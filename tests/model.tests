@@ -3,11 +3,10 @@
 // The model has no packets, links or rounds. It sorts and fills rectangles, and gives each unit a
 // clock of its own, which waits for a buffer to be filled or freed.
 
-import polycon {
-  Camera, Color, Costs, Face, Frame, Mesh, Model, OutOfSpace, Picture, Pipeline, Position, Settings,
-  Vertex,
-}
+import polycon { Camera, Costs, Frame, Model, OutOfSpace, Picture, Pipeline, Position, Settings }
 import random
+import ./helpers/colors { levels }
+import ./helpers/meshes { quad, upright }
 
 const side = 8
 const capacity = 9
@@ -48,15 +47,7 @@ fn random_card(edit rng: random.Rng) -> Card {
 
 fn Card.model(self) -> Model {
   reach = i16(@size * @layer)
-  paint = Color(0, 0, @blue * 8)
-  mesh = Mesh(
-    [Vertex(0, 0, 0), Vertex(reach, 0, 0), Vertex(reach, -reach, 0), Vertex(0, -reach, 0)],
-    [
-      Face { corners: [0, 1, 2], paint: :flat(paint) },
-      Face { corners: [0, 2, 3], paint: :flat(paint) },
-    ],
-  )
-
+  mesh = quad(upright(0, reach, -reach, 0), levels(0, 0, @blue))
   position = Position(i32(@left * @layer), i32(-@top * @layer), i32(100 * @layer))
   Model { mesh, position, is_optional: @is_optional }
 }

@@ -1,13 +1,14 @@
 // Corners that are close to a turned camera land where they should, so their faces don't fold.
 
 import math { tau }
-import polycon { Camera, Face, Mesh, Model, Paint, Position, Rotation, Vertex, full_turn }
-import ./quads { blended_again, quad, render, white }
+import polycon { Camera, Face, Mesh, Model, Position, Rotation, Vertex, full_turn }
+import ./helpers/colors { white }
+import ./helpers/frames { blended_again, render }
+import ./helpers/meshes { lying, quad, two_sided, upright }
 
 test "the edge of a near post slides evenly as the camera pans past it" {
   (is_sprite, far_off) = (each(false, true), each(i32(0), 2_000_000_000))
-  corners = [Vertex(0, 8, 0), Vertex(8, 8, 0), Vertex(8, -8, 0), Vertex(0, -8, 0)]
-  mesh = quad(corners, [Paint.flat(white); 2])
+  mesh = quad(upright(0, 8, -8, 8), white)
   post = Model { mesh, position: Position(far_off, 0, far_off + 32), is_sprite }
   for yaw in 0..=64 {
     camera = Camera { position: Position(far_off, 0, far_off), rotation: Rotation { yaw } }
@@ -18,10 +19,12 @@ test "the edge of a near post slides evenly as the camera pans past it" {
 }
 
 test "a small see-through square near the camera doesn't fold over" {
-  whole = quad([Vertex(0, 0, 0), Vertex(0, 0, 2), Vertex(2, 0, 2), Vertex(2, 0, 0)])
-  faces = whole.faces().map(face => Face { ..face, paint: :flat(white), is_two_sided: true })
+  // Its faces share the diagonal from its near left corner.
+  var corners = lying(0, 2, 0, 2)
+  corners.rotate_left(3)
+  mesh = two_sided(quad(corners, white))
   camera = Camera { position: Position(21, 11, -6), rotation: Rotation { yaw: -439, pitch: -517 } }
-  frame = render(camera, [Model { mesh: Mesh(whole.vertices(), faces), blend: :half }])
+  frame = render(camera, [Model { mesh, blend: :half }])
   expect frame.packets == 2 and blended_again(frame) == 0
 }
 

@@ -3,7 +3,8 @@
 
 import polycon { Camera, Face, Mesh, Model, Settings, Vertex }
 import random { Rng }
-import ./quads { green, render }
+import ./helpers/colors { green }
+import ./helpers/frames { render }
 
 type Triple = [F64; 3]
 

@@ -4,13 +4,9 @@ import polycon {
   Camera, Color, Frame, MissingTexture, Model, NoSuchTexture, OutOfSpace, Pipeline, Position,
   Settings, Texture,
 }
-import ./quads {
-  Rectangle, black, blue, flag, flag_texture, green, magenta, pixels_of, rectangle_of, red, white,
-}
-
-const whole = Rectangle { columns: (60, 259), rows: (20, 219) }
-const left_half = Rectangle { columns: (60, 159), rows: (20, 219) }
-const right_half = Rectangle { columns: (160, 259), rows: (20, 219) }
+import ./helpers/colors { black, blue, green, magenta, red, white }
+import ./helpers/frames { Rectangle, left_half, pixels_of, rectangle_of, right_half, whole_square }
+import ./helpers/meshes { flag, flag_texture }
 
 fn plain(color: Color) -> Texture { Texture(1, 1, [color]) }
 
@@ -29,8 +25,8 @@ test "the next frame shows the new texture, and the timeline carries on" {
   pipeline.replace_texture(0, plain(green))
   second = show_flag(edit pipeline, 0)
 
-  expect first.number == 0 and rectangle_of(first, red) == whole
-  expect second.number == 1 and rectangle_of(second, green) == whole
+  expect first.number == 0 and rectangle_of(first, red) == whole_square
+  expect second.number == 1 and rectangle_of(second, green) == whole_square
   for frame in [first, second] {
     expect frame.packets == 2 and frame.geometry_cycles == 1432 and frame.painter_cycles == 85_872
   }
@@ -77,7 +73,7 @@ test "an index that the pipeline lacks is refused, and no texture is added or ch
   index = each(1, -1, 65_536, Int.min_value(), Int.max_value())
   expect pipeline.replace_texture(index, plain(green)) fails NoSuchTexture { index, count: 1 }
   expect show_flag(edit pipeline, 1) fails MissingTexture { model: 0, texture: 1 }
-  expect rectangle_of(show_flag(edit pipeline, 0), red) == whole
+  expect rectangle_of(show_flag(edit pipeline, 0), red) == whole_square
 }
 
 test "a pipeline with no textures has none to replace" {
@@ -93,7 +89,7 @@ test "a replacement takes no time and counts no stall, even while a frame waits"
   expect pipeline.timeline.cycles == 1432
 
   frame = show_flag(edit pipeline, 1)
-  expect frame.number == 1 and rectangle_of(frame, green) == whole
+  expect frame.number == 1 and rectangle_of(frame, green) == whole_square
   time = pipeline.timeline
   expect time.cycles == 173_176 and time.geometry.stalls == 2 and time.painter.stalls == 1
 }
@@ -103,10 +99,10 @@ test "a waiting frame keeps the texture that it was submitted with" {
   _ = pipeline.submit(Camera {}, [placed_flag(0)])
   pipeline.replace_texture(0, plain(white))
   pipeline.replace_texture(0, plain(green))
-  expect rectangle_of(try pipeline.submit(Camera {}, [placed_flag(0)]), red) == whole
+  expect rectangle_of(try pipeline.submit(Camera {}, [placed_flag(0)]), red) == whole_square
 
   pipeline.replace_texture(0, flag_texture(right: blue))
-  expect rectangle_of(try pipeline.flush(), green) == whole
+  expect rectangle_of(try pipeline.flush(), green) == whole_square
   expect rectangle_of(show_flag(edit pipeline, 0), blue) == right_half
 }
 
@@ -117,6 +113,6 @@ test "a refused frame neither loses a replacement nor lets it reach the frame th
   expect pipeline.submit(Camera {}, [placed_flag(1)]) fails MissingTexture { .. }
   expect pipeline.submit(Camera {}, [placed_flag(0), placed_flag(0)]) fails OutOfSpace { .. }
 
-  expect rectangle_of(try pipeline.submit(Camera {}, [placed_flag(0)]), red) == whole
-  expect rectangle_of(try pipeline.flush(), green) == whole
+  expect rectangle_of(try pipeline.submit(Camera {}, [placed_flag(0)]), red) == whole_square
+  expect rectangle_of(try pipeline.flush(), green) == whole_square
 }

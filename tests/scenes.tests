@@ -1,13 +1,14 @@
 // Runs random consoles on random scenes, and compares each frame with one that's worked out alone.
 
-import ../src/plain_painter { pattern_textures }
 import polycon {
   Blend, Camera, Color, Costs, Face, Frame, Mapping, Mesh, Model, NoSuchTexture, OutOfSpace, Paint,
   Pipeline, Position, Rotation, Settings, Texel, Vertex,
 }
 import random { Rng }
+import ../src/plain_painter { pattern_textures }
+import ./helpers/frames { render }
+import ./helpers/meshes { with_blend }
 import ./plain_frame { Scene, plain_frame }
-import ./quads { render, with_blend }
 
 fn within(edit rng: Rng, reach: Size) -> i16 { i16(rng.below(2 * reach + 1) - reach) }
 

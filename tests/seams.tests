@@ -1,7 +1,9 @@
 // Models that meet edge to edge leave no gap, and paint no pixel twice.
 
 import polycon { Blend, Camera, Face, Frame, Mesh, Model, Position, Rotation, Settings, Vertex }
-import ./quads { black, green, levels, pixels_of, quad, render, tile, with_blend }
+import ./helpers/colors { black, green, levels }
+import ./helpers/frames { pixels_of, render }
+import ./helpers/meshes { quad, tile, with_blend }
 
 const above = Camera {
   position: Position(41, 170, 19),
@@ -10,7 +12,7 @@ const above = Camera {
 
 // The outermost tiles have their middles at `reach`.
 fn tiled_floor(reach: Int = 1900) -> List<Model> {
-  mesh = quad(tile)
+  mesh = quad(tile())
   var models = List<Model>()
   for z in -reach..=reach by 200 {
     for x in -reach..=reach by 200 {
@@ -56,7 +58,7 @@ test "a floor of tiles paints each pixel once, as one mesh does" {
 }
 
 test "a see-through floor blends each pixel once, even on the tiles that are cut" {
-  (mesh, blend) = each((with_blend(quad(tile), :half), Blend.solid), (quad(tile), Blend.half))
+  (mesh, blend) = each((with_blend(quad(tile()), :half), Blend.solid), (quad(tile()), Blend.half))
   frame = render(above, tiled_floor().map(model => Model { ..model, mesh, blend }))
   expect pixels_of(frame, levels(0, 15, 0)) == 76_800
   expect frame.packets == 35 and frame.painter_cycles == 160_264

@@ -1,20 +1,15 @@
 // A sprite is laid out along the camera's axes.
 
 import math { tau }
-import polycon { Camera, Model, Position, Rotation, Settings, Vertex, full_turn }
+import polycon { Camera, Model, Position, Rotation, Settings, full_turn }
 import random { Rng }
-import ./quads {
-  Rectangle, black, flag, flag_texture, green, levels, pixels_of, quad, rectangle_of, render,
-  square,
-}
-
-fn upright(left: i16, right: i16, bottom: i16, top: i16, z: i16 = 0) -> [Vertex; 4] {
-  [Vertex(left, top, z), Vertex(right, top, z), Vertex(right, bottom, z), Vertex(left, bottom, z)]
-}
+import ./helpers/colors { black, green, levels }
+import ./helpers/frames { Rectangle, pixels_of, rectangle_of, render, right_half }
+import ./helpers/meshes { flag, flag_texture, quad, square, upright }
 
 test "a sprite faces a camera that's turned, shrinks with depth, and has its own roll" {
   (x, roll, expected) = each(
-    (256, 0, Rectangle { columns: (160, 259), rows: (20, 219) }),
+    (256, 0, right_half),
     (512, 0, Rectangle { columns: (160, 209), rows: (70, 169) }),
     (256, 1024, Rectangle { columns: (60, 259), rows: (120, 219) }),
   )
@@ -40,7 +35,7 @@ test "a square sprite is upright from all around" {
     rotation: Rotation { yaw, pitch: -300, roll: 100 },
   }
 
-  frame = render(camera, [Model { mesh: quad(square), is_sprite: true }])
+  frame = render(camera, [Model { mesh: quad(square()), is_sprite: true }])
   expect rectangle_of(frame, green) is not none
 }
 
@@ -48,7 +43,7 @@ test "a sprite's distance is to its position, and not to its middle" (is_sprite:
   tall = quad(upright(-100, 100, 0, 400))
   models = [
     Model { mesh: tall, position: Position(0, 0, 500), is_optional: true, is_sprite },
-    Model { mesh: quad(square), position: Position(0, 0, 520), is_optional: true },
+    Model { mesh: quad(square()), position: Position(0, 0, 520), is_optional: true },
   ]
 
   frame = render(Camera {}, models, settings: Settings { packets_per_buffer: 2 })
@@ -85,9 +80,9 @@ test "a rectangle is upright however it's cut, and four sprites that tile it loo
     }
 
     frame = render(camera, [whole], settings: settings)
-    painted = frame.picture.pixels.size - pixels_of(frame, black)
-    expect pixels_of(frame, levels(0, 15, 0)) == painted
-    expect painted == 0 or rectangle_of(frame, levels(0, 15, 0)) is not none
+    covered = frame.picture.pixels.size - pixels_of(frame, black)
+    expect pixels_of(frame, levels(0, 15, 0)) == covered
+    expect covered == 0 or rectangle_of(frame, levels(0, 15, 0)) is not none
 
     tiles = [(0, 0), (0, 1), (1, 0), (1, 1)].map(((x, y)) => {
       Model { ..whole, mesh: quad(upright(xs[x], xs[x + 1], ys[y], ys[y + 1], z)) }

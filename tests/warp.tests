@@ -1,18 +1,13 @@
 // A face's warp changes gradually as the camera turns, whether or not the face is cut.
 
-import polycon { Camera, Mesh, Model, Paint, Position, Rotation, Texel, Texture, Vertex, full_turn }
-import ./quads { blended_again, mapped, quad, red, render, white }
-
-const wide_tile = [
-  Vertex(-200, 0, 200),
-  Vertex(200, 0, 200),
-  Vertex(200, 0, -200),
-  Vertex(-200, 0, -200),
-]
+import polycon { Camera, Mesh, Model, Position, Rotation, Texel, Texture, full_turn }
+import ./helpers/colors { red, white }
+import ./helpers/frames { blended_again, render }
+import ./helpers/meshes { mapped, quad, tile }
 
 const spots = [Position(-60, 30, -150), Position(5, 30, -4), Position(0, 30, 0)]
 
-fn checkered_tile() -> Mesh { mapped(wide_tile, Texel(0, 0), Texel(32, 32)) }
+fn checkered_tile() -> Mesh { mapped(tile(200), Texel(0, 0), Texel(32, 32)) }
 
 test "a checkered floor doesn't flicker as the camera makes a full turn" {
   set_time_limit(120s)
@@ -34,7 +29,7 @@ test "a checkered floor doesn't flicker as the camera makes a full turn" {
 test "a see-through floor blends no pixel twice as the camera makes a full turn" {
   set_time_limit(120s)
   position = spots[each(0..3)]
-  mesh = each(quad(wide_tile, [Paint.flat(white); 2]), checkered_tile())
+  mesh = each(quad(tile(200), white), checkered_tile())
   for yaw in 0..=full_turn {
     camera = Camera { position, rotation: Rotation { yaw } }
     frame = render(camera, [Model { mesh, blend: :half }], [Texture(1, 1, [white])])

@@ -1,5 +1,6 @@
 import math { tau }
 import random
+import ../tests/helpers/chance { random_position }
 import ./fixed { Rotation }
 import ./packet { Coordinates, Mapping, PacketMapping, Paint, Texel }
 import ./picture { Color }
@@ -168,11 +169,6 @@ test "the corners of a small square near a turned camera land within a pixel" {
     point = unit.vertices[at].on_screen
     expect (x - F64(point.x)).abs() <= 1.0 and (y - F64(point.y)).abs() <= 1.0
   }
-}
-
-fn random_position(edit rng: random.Rng, reach: Size) -> Position {
-  parts = [0, 1, 2].map(_ => i32(rng.below(2 * reach) - reach))
-  Position(parts[0], parts[1], parts[2])
 }
 
 // Returns the vertex that a model needs, to have a corner at this place in the world.

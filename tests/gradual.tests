@@ -2,12 +2,13 @@
 // The paint may move about as fast as the corners of what's left of the face, and no faster.
 
 import polycon { Camera, Color, Face, Mapping, Mesh, Model, Paint, Position, Texel, Vertex }
-import random { Rng }
+import random
 import ../src/axes { Axes }
 import ../src/fixed { Vector }
 import ../src/frustum { Frustum }
 import ../src/geometry { GeometryUnit }
 import ../src/packet { Packet, Point }
+import ./helpers/chance { random_vertex }
 
 // A level is a smooth face's red, or a textured one's u. These are at the face's corners.
 const levels: [u8; 3] = [0, 255, 100]
@@ -86,14 +87,13 @@ fn expect_gradual(before: Sight, after: Sight) {
   }
 }
 
-fn within(edit rng: Rng, reach: Int) -> i16 { i16(rng.below(2 * reach + 1) - reach) }
-
 test "a face's paint never leaps while its corners move slightly, cut or not" (seed: u32) {
   var rng = random.new(seed)
   for _ in 0..4 {
     // The face is large, so that a move of one unit is as slight as a turn of one step.
     vertices = [0, 1, 2].map(_ => {
-      Vertex(within(edit rng, 2000), within(edit rng, 2000), 1000 + within(edit rng, 2000))
+      vertex = random_vertex(edit rng, 2000)
+      Vertex { ..vertex, z: 1000 + vertex.z }
     })
 
     face = Face { corners: [0, 1, 2], paint: paints[rng.below(2)], is_two_sided: true }

@@ -5,6 +5,7 @@ import polycon {
   Texture, Vertex,
 }
 import random
+import ./helpers/chance { random_vertex }
 import ./helpers/colors { black, green, red, white }
 import ./helpers/frames { left_half, pixels_of, rectangle_of, render, right_half }
 import ./helpers/meshes { flag, mapped, quad, square, tile, upright }
@@ -83,11 +84,6 @@ fn random_coordinates(edit rng: random.Rng) -> List<u8> {
   spread = [2, 3, 9, 256][rng.below(4)]
   lowest = rng.below(257 - spread)
   [0, 1, 2].map(_ => u8(lowest + rng.below(spread)))
-}
-
-fn random_vertex(edit rng: random.Rng, reach: Size) -> Vertex {
-  parts = [0, 1, 2].map(_ => i16(rng.below(2 * reach) - reach))
-  Vertex(parts[0], parts[1], parts[2])
 }
 
 fn is_mapped(texel: Int, coordinates: [u8]) -> Bool {

@@ -2,7 +2,8 @@
 // floating point, and shares none of the package's cutting or projection.
 
 import polycon { Camera, Face, Mesh, Model, Settings, Vertex }
-import random { Rng }
+import random
+import ./helpers/chance { random_vertex, within }
 import ./helpers/colors { green }
 import ./helpers/frames { render }
 
@@ -31,8 +32,6 @@ fn outline(corners: [Triple], near: F64) -> List<Triple> {
 // This is negative if the camera sees the face's front, and 0 if it sees it edge-on.
 fn volume(corners: [Triple]) -> F64 { dot(corners[0], cross(corners[1], corners[2])) }
 
-fn within(edit rng: Rng, reach: Int) -> i16 { i16(rng.below(2 * reach + 1) - reach) }
-
 test "a face is painted just where rays hit it, for any lens and screen" (seed: u32) {
   var rng = random.new(seed)
   for _ in 0..10 {
@@ -47,7 +46,7 @@ test "a face is painted just where rays hit it, for any lens and screen" (seed: 
     // The corners reach well past the screen and behind the camera, if a mesh can hold them.
     reach = (depth * (max(width, height) + 300) / camera.focal_length).clamp(2, 32_767)
     vertices = [0, 1, 2].map(_ => {
-      Vertex(within(edit rng, reach), within(edit rng, reach), within(edit rng, depth))
+      Vertex { ..random_vertex(edit rng, reach), z: i16(within(edit rng, depth)) }
     })
 
     expect_hits(camera, Settings { width, height }, vertices, is_two_sided: rng.below(2) == 0)

@@ -2,15 +2,14 @@
 
 import polycon {
   Blend, Camera, Color, Costs, Face, Frame, Mapping, Mesh, Model, NoSuchTexture, OutOfSpace, Paint,
-  Pipeline, Position, Rotation, Settings, Texel, Vertex,
+  Pipeline, Position, Rotation, Settings, Texel,
 }
 import random { Rng }
 import ../src/plain_painter { pattern_textures }
+import ./helpers/chance { random_position, random_vertex, within }
 import ./helpers/frames { render }
 import ./helpers/meshes { with_blend }
 import ./plain_frame { Scene, plain_frame }
-
-fn within(edit rng: Rng, reach: Size) -> i16 { i16(rng.below(2 * reach + 1) - reach) }
 
 fn random_color(edit rng: Rng) -> Color {
   Color(u8(rng.below(256)), u8(rng.below(256)), u8(rng.below(256)))
@@ -36,9 +35,7 @@ fn random_blend(edit rng: Rng) -> Blend {
 
 fn random_mesh(edit rng: Rng) -> Mesh {
   reach = [60, 200, 900][rng.below(3)]
-  vertices = List.filled_by(3 + rng.below(6), _ => {
-    Vertex(within(edit rng, reach), within(edit rng, reach), within(edit rng, reach))
-  })
+  vertices = List.filled_by(3 + rng.below(6), _ => random_vertex(edit rng, reach))
 
   Mesh(vertices, List.filled_by(rng.below(7), _ => {
     corners = [0, 1, 2].map(_ => u16(rng.below(vertices.size)))
@@ -51,19 +48,15 @@ fn random_mesh(edit rng: Rng) -> Mesh {
   }))
 }
 
-fn random_position(edit rng: Rng, depth: i32) -> Position {
-  Position(within(edit rng, 150), within(edit rng, 150), depth + within(edit rng, 300))
-}
-
 // A zero angle takes a shorter path through the code, so a third of them are zero.
 fn random_rotation(edit rng: Rng, reach: Size) -> Rotation {
-  angles = [0, 1, 2].map(_ => if rng.below(3) == 0 { 0 } else { Int(within(edit rng, reach)) })
+  angles = [0, 1, 2].map(_ => if rng.below(3) == 0 { 0 } else { within(edit rng, reach) })
   Rotation { yaw: angles[0], pitch: angles[1], roll: angles[2] }
 }
 
 fn random_scene(edit rng: Rng, settings: Settings) -> Scene {
   camera = Camera {
-    position: random_position(edit rng, -300),
+    position: Position { ..random_position(edit rng, 150), z: i32(within(edit rng, 300) - 300) },
     rotation: random_rotation(edit rng, 400),
     focal_length: u16(2 << rng.below(6)),
     near: i32(1 + rng.below(100)),
@@ -72,10 +65,10 @@ fn random_scene(edit rng: Rng, settings: Settings) -> Scene {
 
   var models = List.filled_by(rng.below(9), _ => Model {
     mesh: random_mesh(edit rng),
-    position: random_position(edit rng, 0),
+    position: Position { ..random_position(edit rng, 150), z: i32(within(edit rng, 300)) },
     rotation: random_rotation(edit rng, 5000),
     is_optional: rng.below(3) > 0,
-    depth_bias: within(edit rng, 200),
+    depth_bias: i32(within(edit rng, 200)),
     blend: random_blend(edit rng),
     is_sprite: rng.below(4) == 0,
   })

@@ -3,6 +3,7 @@
 import math { tau }
 import polycon { Camera, Model, Position, Rotation, Settings, full_turn }
 import random { Rng }
+import ./helpers/chance { random_position, within }
 import ./helpers/colors { black, green, levels }
 import ./helpers/frames { Rectangle, pixels_of, rectangle_of, render, right_half }
 import ./helpers/meshes { flag, flag_texture, quad, square, upright }
@@ -50,11 +51,9 @@ test "a sprite's distance is to its position, and not to its middle" (is_sprite:
   expect frame.dropped == [if is_sprite { 1 } else { 0 }]
 }
 
-fn within(edit rng: Rng, reach: Int) -> i16 { i16(rng.below(2 * reach + 1) - reach) }
-
 // Returns three coordinates in order. They're of any size, so that many sprites are cut.
 fn random_stops(edit rng: Rng) -> List<i16> {
-  [0, 1, 2].map(_ => within(edit rng, (2 << rng.below(15)) - 1)).sorted()
+  [0, 1, 2].map(_ => i16(within(edit rng, (2 << rng.below(15)) - 1))).sorted()
 }
 
 test "a rectangle is upright however it's cut, and four sprites that tile it look the same" (
@@ -65,7 +64,7 @@ test "a rectangle is upright however it's cut, and four sprites that tile it loo
   settings = Settings { width: 41, height: 30 }
   for _ in 0..20 {
     camera = Camera {
-      position: Position(within(edit rng, 60), within(edit rng, 60), within(edit rng, 60)),
+      position: random_position(edit rng, 60),
       rotation: look,
       focal_length: u16(1 + rng.below((2 << rng.below(16)) - 1)),
       near: 1,

@@ -1,6 +1,6 @@
 import random
 import ./packet { PacketPaint, Paint }
-import ./plain_painter
+import ../tests/helpers/plain_painter
 
 const screen_width = 37
 const screen_height = 11

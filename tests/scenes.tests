@@ -5,11 +5,11 @@ import polycon {
   Pipeline, Position, Rotation, Settings, Texel,
 }
 import random { Rng }
-import ../src/plain_painter { pattern_textures }
 import ./helpers/chance { random_position, random_vertex, within }
 import ./helpers/frames { render }
 import ./helpers/meshes { with_blend }
-import ./plain_frame { Scene, plain_frame }
+import ./helpers/plain_frame { Scene, plain_frame }
+import ./helpers/plain_painter { pattern_textures }
 
 fn random_color(edit rng: Rng) -> Color {
   Color(u8(rng.below(256)), u8(rng.below(256)), u8(rng.below(256)))

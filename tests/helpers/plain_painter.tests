@@ -1,9 +1,9 @@
 // A slow painter that asks of each pixel whether it's inside a triangle, for tests to compare with.
 
-import ./blend { Blend }
-import ./packet { Coordinates, Packet, Point }
-import ./picture { Color }
-import ./texture { Texture }
+import ../../src/blend { Blend }
+import ../../src/packet { Coordinates, Packet, Point }
+import ../../src/picture { Color }
+import ../../src/texture { Texture }
 
 // Texture 0 is the whole pattern, texture 1 has holes in it, and texture 2 is a corner of it.
 const pattern_sizes = [(32, 8), (32, 8), (2, 4)]

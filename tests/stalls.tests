@@ -1,7 +1,8 @@
-// Runs the pipeline beside a plain model of SPEC.md, on rectangles that land on whole pixels.
+// Each unit stalls just until the other is done. This compares long runs with a plain console,
+// which follows SPEC.md, on rectangles that land on whole pixels.
 //
-// The model has no packets, links or rounds. It sorts and fills rectangles, and gives each unit a
-// clock of its own, which waits for a buffer to be filled or freed.
+// That console has no packets, links or rounds. It sorts and fills rectangles, and gives each unit
+// a clock of its own, which waits for a buffer to be filled or freed.
 
 import polycon { Camera, Costs, Frame, Model, OutOfSpace, Picture, Pipeline, Position, Settings }
 import random

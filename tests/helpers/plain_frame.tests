@@ -7,11 +7,11 @@
 import polycon {
   Camera, Color, Face, Frame, Mapping, Mesh, Model, OutOfSpace, Paint, Picture, Settings, Vertex,
 }
-import ../src/axes { Axes }
-import ../src/fixed { Matrix, Vector, subunits }
-import ../src/geometry { GeometryUnit }
-import ../src/packet { Coordinates, Packet, PacketMapping, PacketPaint, Point }
-import ../src/plain_painter
+import ../../src/axes { Axes }
+import ../../src/fixed { Matrix, Vector, subunits }
+import ../../src/geometry { GeometryUnit }
+import ../../src/packet { Coordinates, Packet, PacketMapping, PacketPaint, Point }
+import ./plain_painter
 
 pub data Scene {
   settings: Settings,

@@ -18,7 +18,7 @@ pub data Work { models: Int = 0, vertices: Int = 0, faces: Int = 0 }
 // It's set up for one frame's camera. Its lists hold one model at a time.
 pub type GeometryUnit {
   pub readonly view: View,
-  vertices: List<Transformed> = [],
+  pub readonly vertices: List<Transformed> = [],
   pub readonly packets: List<Packet> = [],
   pub readonly work: Work = Work {},
 }

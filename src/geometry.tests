@@ -1,44 +1,27 @@
-import math { tau }
 import random
 import ../tests/helpers/chance { random_position }
+import ../tests/helpers/colors { gray }
+import ../tests/helpers/float_turning { vertex_at }
+import ../tests/helpers/meshes { triangle }
+import ../tests/helpers/packets { corners_of, packets_of }
 import ./fixed { Rotation }
 import ./packet { Coordinates, Mapping, PacketMapping, Paint, Texel }
 import ./picture { Color }
-import ./scene { Mesh, Position }
+import ./scene { Position }
 import ./spans { Scanner }
 
-const gray = Paint.flat(Color(99, 99, 99))
-const upright = [Vertex(0, 0, 0), Vertex(0, 100, 0), Vertex(100, 0, 0)]
-
-fn triangle(
-  vertices: [Vertex],
-  position: Position,
-  is_two_sided: Bool = false,
-  paint: Paint = gray,
-) -> Model {
-  Model { mesh: Mesh(vertices, [Face { corners: [0, 1, 2], paint, is_two_sided }]), position }
-}
-
-fn packets_of(model: Model, camera: Camera = Camera {}) -> List<Packet> {
-  var unit = GeometryUnit(camera, 320, 240, 1024)
-  unit.process(model)
-  unit.packets
-}
-
-fn coordinates(packet: Packet) -> List<(Int, Int)> {
-  packet.corners.map(point => (Int(point.x), Int(point.y)))
-}
+const wedge = [Vertex(0, 0, 0), Vertex(0, 100, 0), Vertex(100, 0, 0)]
 
 test "a face becomes a packet, in the bucket for its mean depth" {
   leaning = [Vertex(0, 0, 0), Vertex(0, 100, 512), Vertex(100, 0, 0)]
   [packet] = packets_of(triangle(leaning, Position(0, 0, 512))) else panic("it has one face")
-  expect coordinates(packet) == [(160, 120), (160, 95), (210, 120)]
-  expect packet.bucket == 85 and packet.paint == :flat(Color(99, 99, 99))
+  expect corners_of(packet) == [(160, 120), (160, 95), (210, 120)]
+  expect packet.bucket == 85 and packet.paint == :flat(gray)
 }
 
 test "only a two-sided face can be seen from behind" (is_two_sided: Bool) {
   behind = Camera { position: Position(0, 0, 512), rotation: Rotation { yaw: 2048 } }
-  expect packets_of(triangle(upright, Position(0, 0, 0), is_two_sided), behind).size
+  expect packets_of(triangle(wedge, Position(0, 0, 0), is_two_sided), behind).size
     == Int(is_two_sided)
 }
 
@@ -53,18 +36,18 @@ test "a face that's out of view takes no packet" {
     Position(0, -220, 256),
   )
 
-  expect packets_of(triangle(upright, position, is_two_sided: true)).is_empty()
+  expect packets_of(triangle(wedge, position, is_two_sided: true)).is_empty()
 }
 
 test "the farthest face in view is in the last bucket" {
-  expect packets_of(triangle(upright, Position(0, 0, 8191))).map(packet => packet.bucket) == [1023]
+  expect packets_of(triangle(wedge, Position(0, 0, 8191))).map(packet => packet.bucket) == [1023]
 }
 
 test "a floor that passes under the camera is cut, and its pieces share a bucket" {
   floor = [Vertex(0, 0, -1000), Vertex(-30, 0, 1024), Vertex(30, 0, 1024)]
   packets = packets_of(triangle(floor, Position(0, -8, 0)))
   expect packets.map(packet => packet.bucket) == [86, 86]
-  expect coordinates(packets[0]) == [(-81, 248), (153, 122), (168, 122)]
+  expect corners_of(packets[0]) == [(-81, 248), (153, 122), (168, 122)]
 }
 
 test "only a two-sided floor can be seen from below, even if it's cut" (is_two_sided: Bool) {
@@ -109,118 +92,9 @@ test "a cut corner gets the texel that the face has there" {
 
 test "the faces of a model that's wholly out of view aren't looked at" {
   var unit = GeometryUnit(Camera {}, 320, 240, 1024)
-  unit.process(triangle(upright, Position(0, 0, 500)))
-  unit.process(triangle(upright, Position(0, 0, -500)))
+  unit.process(triangle(wedge, Position(0, 0, 500)))
+  unit.process(triangle(wedge, Position(0, 0, -500)))
   expect unit.work == Work { models: 2, vertices: 6, faces: 1 }
-}
-
-// Turns axis `from` toward axis `to`, in floating point.
-fn turn(edit point: [F64], from: Size, to: Size, angle: Int) {
-  radians = F64(angle) * tau / 4096.0
-  (a, b) = (point[from], point[to])
-  point[from] = a * radians.cos() - b * radians.sin()
-  point[to] = a * radians.sin() + b * radians.cos()
-}
-
-fn rotate(edit point: [F64], rotation: Rotation) {
-  turn(edit point, 1, 0, rotation.roll % 4096)
-  turn(edit point, 2, 1, rotation.pitch % 4096)
-  turn(edit point, 2, 0, rotation.yaw % 4096)
-}
-
-fn rotate_back(edit point: [F64], rotation: Rotation) {
-  turn(edit point, 0, 2, rotation.yaw % 4096)
-  turn(edit point, 1, 2, rotation.pitch % 4096)
-  turn(edit point, 0, 1, rotation.roll % 4096)
-}
-
-test "corners land within two pixels of where floating point puts them" (
-  look: Rotation,
-  spin: Rotation,
-  eye: Vertex,
-) {
-  var offset = [150.0, -90.0, 1000.0]
-  rotate(edit offset, look)
-  whole = offset.map(part => i32(part.to_int() else panic("it's finite")))
-  position = Position(whole[0] + eye.x, whole[1] + eye.y, whole[2] + eye.z)
-  camera = Camera { position: Position(eye.x, eye.y, eye.z), rotation: look }
-  vertices = [Vertex(200, 0, 0), Vertex(0, 200, 0), Vertex(0, 0, 200)]
-
-  var unit = GeometryUnit(camera, 320, 240, 1024)
-  unit.process(Model { ..triangle(vertices, position), rotation: spin })
-  for at, vertex in vertices {
-    var exact = [F64(vertex.x), F64(vertex.y), F64(vertex.z)]
-    rotate(edit exact, spin)
-    for axis in 0..3 { exact[axis] += F64(whole[axis]) }
-    rotate_back(edit exact, look)
-
-    point = unit.vertices[at].on_screen
-    expect (160.0 + 256.0 * exact[0] / exact[2] - F64(point.x)).abs() < 2.0
-    expect (120.0 - 256.0 * exact[1] / exact[2] - F64(point.y)).abs() < 2.0
-  }
-}
-
-test "the corners of a small square near a turned camera land within a pixel" {
-  camera = Camera { position: Position(21, 11, -6), rotation: Rotation { yaw: -439, pitch: -517 } }
-  square = [Vertex(0, 0, 0), Vertex(0, 0, 2), Vertex(2, 0, 2), Vertex(2, 0, 0)]
-  var unit = GeometryUnit(camera, 320, 240, 1024)
-  unit.process(Model { mesh: Mesh(square, []) })
-  for at, (x, y) in [(0.3, 57.6), (23.4, 47.5), (37.1, 55.4), (13.7, 66.5)] {
-    point = unit.vertices[at].on_screen
-    expect (x - F64(point.x)).abs() <= 1.0 and (y - F64(point.y)).abs() <= 1.0
-  }
-}
-
-// Returns the vertex that a model needs, to have a corner at this place in the world.
-fn vertex_at(place: Position, origin: Position, rotation: Rotation) -> Vertex {
-  var offset = [F64(place.x - origin.x), F64(place.y - origin.y), F64(place.z - origin.z)]
-  rotate_back(edit offset, rotation)
-  whole = offset.map(part => i16(part.round().to_int() else panic("it's finite")))
-  Vertex(whole[0], whole[1], whole[2])
-}
-
-// Returns a place that's anywhere in view, from 1 unit to a billion away.
-fn place_in_view(edit rng: random.Rng, camera: Camera) -> Position {
-  depth = F64(1 << rng.below(30)) * (1.0 + rng.float())
-  var offset = [288.0, 248.0].map(reach => (2.0 * rng.float() - 1.0) * reach * depth / 256.0)
-  offset.push(depth)
-  rotate(edit offset, camera.rotation)
-  whole = offset.map(part => i32(part.round().to_int() else panic("it's finite")))
-  Position { x, y, z } = camera.position
-  Position(x + whole[0], y + whole[1], z + whole[2])
-}
-
-test "however the camera is turned, a corner in view lands within a pixel of its exact place" (
-  seed: u32,
-) {
-  var rng = random.new(seed)
-  for _ in 0..300 {
-    look = Rotation { yaw: rng.below(4096), pitch: rng.below(4096), roll: rng.below(4096) }
-    eye = random_position(edit rng, 100_000_000)
-    camera = Camera { position: eye, rotation: look, near: 1, far: i32.max_value() }
-    place = place_in_view(edit rng, camera)
-
-    // The corner is a sprite's position, or is in a model that's turned by quarter turns.
-    is_sprite = rng.below(4) == 0
-    way = if is_sprite { Position(0, 0, 0) } else { random_position(edit rng, 30_000) }
-    position = Position(place.x + way.x, place.y + way.y, place.z + way.z)
-    [yaw, pitch, roll] = [0, 1, 2].map(_ => 1024 * rng.below(4)) else panic("there are three")
-    rotation = Rotation { yaw, pitch, roll }
-    mesh = Mesh([vertex_at(place, position, rotation)], [])
-
-    var unit = GeometryUnit(camera, 320, 240, 1024)
-    unit.process(Model { mesh, position, rotation, is_sprite })
-    Transformed { on_screen, outcode, .. } = unit.vertices[0]
-
-    var exact = [F64(place.x - eye.x), F64(place.y - eye.y), F64(place.z - eye.z)]
-    rotate_back(edit exact, look)
-    (x, y) = (256.0 * exact[0] / exact[2], 256.0 * exact[1] / exact[2])
-    if exact[2] > 1.001 and x.abs() < 287.0 and y.abs() < 247.0 { expect outcode == 0 }
-    if outcode == 0 {
-      expect (160.0 + x - F64(on_screen.x)).abs() <= 1.0
-      expect (120.0 - y - F64(on_screen.y)).abs() <= 1.0
-    }
-  }
 }
 
 test "a face at one place gets the same packets, whatever its model's origin and quarter turns" (
@@ -272,7 +146,7 @@ test "faces that meet at a corner never overlap, however close to it they're cut
   seed: u32,
   is_two_sided: Bool,
 ) {
-  paint = each(gray, Paint.smooth([Color(99, 99, 99); 3]))
+  paint = each(Paint.flat(gray), Paint.smooth([gray; 3]))
   var rng = random.new(seed)
   for _ in 0..20 {
     // Rounding does the most to a corner that's sharp or blunt.

@@ -5,6 +5,7 @@ import polycon { Camera, Model, Position, Rotation, Settings, full_turn }
 import random { Rng }
 import ./helpers/chance { random_position, within }
 import ./helpers/colors { black, green, levels }
+import ./helpers/float_turning { rounded }
 import ./helpers/frames { Rectangle, pixels_of, rectangle_of, render, right_half }
 import ./helpers/meshes { flag, flag_texture, quad, square, upright }
 
@@ -25,8 +26,6 @@ test "a sprite faces a camera that's turned, shrinks with depth, and has its own
 
   expect rectangle_of(render(camera, [sprite], [flag_texture()]), green) == expected
 }
-
-fn rounded(number: F64) -> i32 { i32(number.round().to_int() else panic("it's finite")) }
 
 test "a square sprite is upright from all around" {
   yaw = 64 * each(0..64)

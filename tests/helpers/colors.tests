@@ -7,6 +7,7 @@ pub const red = Color(255, 0, 0)
 pub const green = Color(0, 255, 0)
 pub const blue = Color(0, 0, 255)
 pub const white = Color(255, 255, 255)
+pub const gray = Color(99, 99, 99)
 pub const magenta = Color(255, 0, 255)
 
 // Returns the color that has these five-bit channels.

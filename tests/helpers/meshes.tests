@@ -1,7 +1,7 @@
 // Meshes for tests to build scenes from.
 
-import polycon { Blend, Color, Face, Mapping, Mesh, Paint, Texel, Texture, Vertex }
-import ./colors { green, magenta }
+import polycon { Blend, Color, Face, Mapping, Mesh, Model, Paint, Position, Texel, Texture, Vertex }
+import ./colors { gray, green, magenta }
 
 // Returns the corners of a rectangle that faces the default camera, clockwise from its top left.
 pub fn upright(left: i16, right: i16, bottom: i16, top: i16, z: i16 = 0) -> [Vertex; 4] {
@@ -48,4 +48,14 @@ pub fn with_blend(mesh: Mesh, blend: Blend) -> Mesh {
 
 pub fn two_sided(mesh: Mesh) -> Mesh {
   Mesh(mesh.vertices(), mesh.faces().map(face => Face { ..face, is_two_sided: true }))
+}
+
+// A model of one face.
+pub fn triangle(
+  vertices: [Vertex],
+  position: Position,
+  is_two_sided: Bool = false,
+  paint: Paint = :flat(gray),
+) -> Model {
+  Model { mesh: Mesh(vertices, [Face { corners: [0, 1, 2], paint, is_two_sided }]), position }
 }

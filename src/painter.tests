@@ -1,11 +1,10 @@
 import random
-import ./packet { PacketPaint, Paint }
+import ../tests/helpers/colors { black, white }
 import ../tests/helpers/plain_painter
+import ./packet { PacketPaint, Paint }
 
 const screen_width = 37
 const screen_height = 11
-const black = Color(0, 0, 0)
-const white = Color(255, 255, 255)
 
 fn point(x: Int, y: Int) -> Point { Point { x: i16(x), y: i16(y) } }
 

@@ -1,11 +1,9 @@
-import ./picture { Color }
-
-const gray = Paint.flat(Color(99, 99, 99))
+import ../tests/helpers/colors { gray }
 
 test "a mesh is refused if a face uses a vertex that it doesn't have" {
   faces: List<Face> = [
-    Face { corners: [0, 1, 2], paint: gray },
-    Face { corners: [0, 3, 1], paint: gray },
+    Face { corners: [0, 1, 2], paint: :flat(gray) },
+    Face { corners: [0, 3, 1], paint: :flat(gray) },
   ]
   expect Mesh(List.filled(3, Vertex(0, 0, 0)), faces) fails MissingVertex { face: 1, vertex: 3 }
   expect Mesh(List.filled(4, Vertex(0, 0, 0)), faces).faces() == faces

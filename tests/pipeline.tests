@@ -1,13 +1,13 @@
 // These tests see only what the package's users do.
 
 import polycon {
-  BadTexture, Camera, Costs, Face, Mesh, MissingTexture, MissingVertex, Model, NoSuchTexture,
-  OutOfSpace, Paint, Pipeline, Position, Rotation, Settings, Texel, Texture, Vertex,
+  BadTexture, Costs, Mesh, MissingTexture, MissingVertex, Model, NoSuchTexture, OutOfSpace, Paint,
+  Pipeline, Position, Settings, Texel, Texture,
 }
 import ./helpers/colors { blue, green, red }
-import ./helpers/frames { center, render }
+import ./helpers/frames { center }
 import ./helpers/meshes { mapped, painted, square }
-import ./helpers/small_console { card, small, small_camera, small_frame }
+import ./helpers/small_console { card, small, small_camera }
 
 test "each picture comes back a frame later, and only once" {
   var pipeline = Pipeline(small)
@@ -29,32 +29,6 @@ test "a refused frame harms neither the one before it nor the one after" {
 
   expect center(pipeline.submit(small_camera, [card(green, 200)])) == red
   expect center(pipeline.flush()) == green
-}
-
-test "a nearer bucket covers a farther one, whichever is listed first" {
-  expect center(small_frame([card(red, 199), card(green, 200)])) == red
-  expect center(small_frame([card(green, 200), card(red, 199)])) == red
-}
-
-test "inside a bucket the later model is on top, even if it's farther" (first: Bool, second: Bool) {
-  expect center(small_frame([card(red, 100, first), card(green, 199, second)])) == green
-  expect center(small_frame([card(green, 199, first), card(red, 100, second)])) == red
-}
-
-test "a depth bias changes a model's bucket, but not its size or when it's dropped" {
-  biased = Model { ..card(red, 100, is_optional: true), depth_bias: each(200, i32.max_value()) }
-  models = [card(green, 200, is_optional: true), biased]
-  expect center(small_frame(models)) == green and small_frame(models).picture.color_at(4, 2) == red
-  expect small_frame(models, Settings { ..small, packets_per_buffer: 2 }).dropped == [0]
-}
-
-test "a dropped model leaves no trace, even if half of it would fit" {
-  aside = Model { ..card(green, 200, is_optional: true), position: Position(12, 0, 200) }
-  near = card(red, 100, is_optional: true)
-  frame = small_frame([aside, near], Settings { ..small, packets_per_buffer: 3 })
-  expect frame.dropped == [0] and frame.packets == 2
-  expect frame.picture == small_frame([near]).picture
-  expect frame.picture != small_frame([aside, near]).picture
 }
 
 test "a frame's cycles add up from its costs, and the slower unit stalls the other" {
@@ -125,53 +99,4 @@ test "each paint has its own cost for a pixel" {
     Pipeline(Settings { ..small, packets_per_buffer: 6, costs }, [Texture(1, 1, [green])])
   _ = pipeline.submit(small_camera, [flat, smooth, textured])
   expect pipeline.flush()?.painter_cycles == 12 * 20 + 8 + 6 * 24 + 64 * 3 + 16 * 5 + 4 * 7
-}
-
-// An octahedron whose faces are seen from the inside.
-fn closed_room(radius: i16) -> Mesh {
-  vertices: List<Vertex> = [
-    Vertex(0, 0, radius),
-    Vertex(radius, 0, 0),
-    Vertex(0, 0, -radius),
-    Vertex(-radius, 0, 0),
-    Vertex(0, radius, 0),
-    Vertex(0, -radius, 0),
-  ]
-
-  var faces = List<Face>()
-  for side in 0..4 {
-    (left, right) = (u16(side), u16((side + 1) % 4))
-    faces.push(Face { corners: [left, 4, right], paint: :flat(red) })
-    faces.push(Face { corners: [right, 5, left], paint: :flat(red) })
-  }
-
-  Mesh(vertices, faces)
-}
-
-test "no background shows through a closed room, whether it's one model or eight" (
-  look: Rotation,
-  spin: Rotation,
-  x: i8,
-  y: i8,
-  z: i8,
-) {
-  room = Model { mesh: closed_room(each(500, 32_000)), rotation: spin }
-  camera = Camera {
-    position: Position(x, y, z),
-    rotation: look,
-    focal_length: each(12, 200),
-    near: 1,
-    far: 40_000,
-  }
-
-  frame = render(camera, [room], settings: Settings { width: 41, height: 30 })
-  expect frame.picture.pixels.all(pixel => pixel == red.pixel())
-
-  walls = room.mesh.faces().map(face => {
-    vertices = face.corners.map(corner => room.mesh.vertices()[corner])
-    Model { ..room, mesh: Mesh(vertices, [Face { ..face, corners: [0, 1, 2] }]) }
-  })
-
-  apart = render(camera, walls, settings: Settings { width: 41, height: 30 })
-  expect apart.picture == frame.picture and apart.painter_cycles == frame.painter_cycles
 }

@@ -1,9 +1,17 @@
-// Models that meet edge to edge leave no gap, and paint no pixel twice.
+// Faces and models that meet edge to edge leave no gap, and paint no pixel twice.
 
-import polycon { Blend, Camera, Face, Frame, Mesh, Model, Position, Rotation, Settings, Vertex }
-import ./helpers/colors { black, green, levels }
+import polycon {
+  Blend, Camera, Face, Frame, Mesh, Model, Paint, Position, Rotation, Settings, Vertex,
+}
+import random
+import ../src/packet { Packet }
+import ../src/spans { Scanner }
+import ./helpers/chance { random_position }
+import ./helpers/colors { black, gray, green, levels, red }
+import ./helpers/float_turning { vertex_at }
 import ./helpers/frames { pixels_of, render }
-import ./helpers/meshes { quad, tile, with_blend }
+import ./helpers/meshes { quad, tile, triangle, with_blend }
+import ./helpers/packets { packets_of }
 
 const above = Camera {
   position: Position(41, 170, 19),
@@ -98,4 +106,123 @@ test "a tile that's cut close to its corner doesn't paint over its neighbor" {
   )
 
   expect repainted_pixels(render(camera, tiled_floor(500))) == 0
+}
+
+// An octahedron whose faces are seen from the inside.
+fn closed_room(radius: i16) -> Mesh {
+  vertices: List<Vertex> = [
+    Vertex(0, 0, radius),
+    Vertex(radius, 0, 0),
+    Vertex(0, 0, -radius),
+    Vertex(-radius, 0, 0),
+    Vertex(0, radius, 0),
+    Vertex(0, -radius, 0),
+  ]
+
+  var faces = List<Face>()
+  for side in 0..4 {
+    (left, right) = (u16(side), u16((side + 1) % 4))
+    faces.push(Face { corners: [left, 4, right], paint: :flat(red) })
+    faces.push(Face { corners: [right, 5, left], paint: :flat(red) })
+  }
+
+  Mesh(vertices, faces)
+}
+
+test "no background shows through a closed room, whether it's one model or eight" (
+  look: Rotation,
+  spin: Rotation,
+  x: i8,
+  y: i8,
+  z: i8,
+) {
+  room = Model { mesh: closed_room(each(500, 32_000)), rotation: spin }
+  camera = Camera {
+    position: Position(x, y, z),
+    rotation: look,
+    focal_length: each(12, 200),
+    near: 1,
+    far: 40_000,
+  }
+
+  frame = render(camera, [room], settings: Settings { width: 41, height: 30 })
+  expect frame.picture.pixels.all(pixel => pixel == red.pixel())
+
+  walls = room.mesh.faces().map(face => {
+    vertices = face.corners.map(corner => room.mesh.vertices()[corner])
+    Model { ..room, mesh: Mesh(vertices, [Face { ..face, corners: [0, 1, 2] }]) }
+  })
+
+  apart = render(camera, walls, settings: Settings { width: 41, height: 30 })
+  expect apart.picture == frame.picture and apart.painter_cycles == frame.painter_cycles
+}
+
+test "a face at one place gets the same packets, whatever its model's origin and quarter turns" (
+  look: Rotation,
+  seed: u32,
+) {
+  var rng = random.new(seed)
+  camera = Camera { position: random_position(edit rng, 300), rotation: look }
+  for turns in 0..64 {
+    // The corners lie all around the camera, so most faces that are in view are cut.
+    places = [0, 1, 2].map(_ => random_position(edit rng, 1000))
+    in_place = places.map(place => Vertex(i16(place.x), i16(place.y), i16(place.z)))
+
+    origin = random_position(edit rng, 30_000)
+    rotation = Rotation { yaw: turns * 1024, pitch: turns / 4 * -1024, roll: turns / 16 * 1024 }
+    moved =
+      triangle(places.map(place => vertex_at(place, origin, rotation)), origin, is_two_sided: true)
+    expect packets_of(Model { ..moved, rotation }, camera)
+      == packets_of(triangle(in_place, Position(0, 0, 0), is_two_sided: true), camera)
+  }
+}
+
+fn expect_no_overlap(packets: [Packet]) {
+  var runs = List<(Int, Int)>()
+  for packet in packets {
+    var scanner = Scanner.of(packet.corners, 240) else continue
+    for y in scanner.row..scanner.end_row {
+      span = scanner.next_span()
+      (left, right) = (max(span.0, 0), min(span.1, 320))
+      if left < right { runs.push((y * 320 + left, y * 320 + right)) }
+    }
+  }
+
+  runs.sort_by_int(run => run.0)
+  for at in 1..runs.size { expect runs[at - 1].1 <= runs[at].0 }
+}
+
+// Returns a place that's within a few pixels of the guard band, or a few units of the near plane.
+fn place_near_cut(edit rng: random.Rng) -> Position {
+  (side, inset, along) = (i32(2 * rng.below(2) - 1), i32(rng.below(8)), i32(rng.below(801) - 400))
+  match rng.below(3) {
+    0 => Position(side * (576 - inset), along, 512)
+    1 => Position(along, side * (496 - inset), 512)
+    else => Position(along / 40, side * inset, 16 + inset)
+  }
+}
+
+test "faces that meet at a corner never overlap, however close to it they're cut" (
+  seed: u32,
+  is_two_sided: Bool,
+) {
+  paint = each(Paint.flat(gray), Paint.smooth([gray; 3]))
+  var rng = random.new(seed)
+  for _ in 0..20 {
+    // Rounding does the most to a corner that's sharp or blunt.
+    lean = i16(rng.below(2400))
+    rim = [Vertex(lean, 600, 0), Vertex(900, 0, 0), Vertex(-lean, -600, 0), Vertex(-900, 0, 0)]
+    position = place_near_cut(edit rng)
+    rotation = Rotation {
+      yaw: rng.below(512) - 256,
+      pitch: rng.below(512) - 256,
+      roll: rng.below(4096),
+    }
+
+    expect_no_overlap([0, 1, 2, 3].flat_map(i => {
+      var vertices = [Vertex(0, 0, 0), rim[i], rim[(i + 1) % 4]]
+      vertices.rotate_left(rng.below(3))
+      packets_of(Model { ..triangle(vertices, position, is_two_sided, paint), rotation })
+    }))
+  }
 }

@@ -50,6 +50,9 @@ pub fn two_sided(mesh: Mesh) -> Mesh {
   Mesh(mesh.vertices(), mesh.faces().map(face => Face { ..face, is_two_sided: true }))
 }
 
+// The corners of a triangle that faces the default camera.
+pub const wedge = [Vertex(0, 0, 0), Vertex(0, 100, 0), Vertex(100, 0, 0)]
+
 // A model of one face.
 pub fn triangle(
   vertices: [Vertex],

@@ -1,11 +1,56 @@
-// Compares faces, most of them cut, with what a ray through each pixel would hit. This is in
-// floating point, and shares none of the package's cutting or projection.
+// A face that passes the camera or reaches far off the screen is cut, and still looks right.
 
-import polycon { Camera, Face, Mesh, Model, Settings, Vertex }
+import polycon {
+  Camera, Color, Face, Mapping, Mesh, Model, Paint, Position, Settings, Texel, Vertex,
+}
 import random
+import ../src/packet { Coordinates, PacketMapping, PacketPaint }
 import ./helpers/chance { random_vertex, within }
 import ./helpers/colors { green }
 import ./helpers/frames { render }
+import ./helpers/meshes { triangle }
+import ./helpers/packets { corners_of, packets_of }
+
+test "a floor that passes under the camera is cut, and its pieces share a bucket" {
+  floor = [Vertex(0, 0, -1000), Vertex(-30, 0, 1024), Vertex(30, 0, 1024)]
+  packets = packets_of(triangle(floor, Position(0, -8, 0)))
+  expect packets.map(packet => packet.bucket) == [86, 86]
+  expect corners_of(packets[0]) == [(-81, 248), (153, 122), (168, 122)]
+}
+
+test "only a two-sided floor can be seen from below, even if it's cut" (is_two_sided: Bool) {
+  floor = [Vertex(0, 0, -1000), Vertex(-30, 0, 1024), Vertex(30, 0, 1024)]
+  expect packets_of(triangle(floor, Position(0, 4, 0), is_two_sided)).size == 2 * Int(is_two_sided)
+}
+
+// Returns the paints of the pieces of a face whose first corner is cut off, three quarters of the
+// way to the other two. Each piece runs from the middle along one edge of what's left.
+fn paints_after_cut(paint: Paint) -> List<PacketPaint> {
+  floor = [Vertex(0, 0, -284), Vertex(-8, 0, 116), Vertex(8, 0, 116)]
+  packets_of(triangle(floor, Position(0, -4, 0), paint: paint)).map(packet => packet.paint)
+}
+
+test "a cut corner gets the color that the face has there" {
+  (a, b, c) = (Color(200, 0, 255), Color(0, 200, 255), Color(9, 9, 9))
+  (middle, rim) = (Color(43, 84, 156), [Color(50, 150, 255), b, c, Color(57, 7, 71)])
+  expect paints_after_cut(:smooth([a, b, c]))
+    == [0, 1, 2, 3].map(at => PacketPaint.smooth([middle, rim[at], rim[(at + 1) % 4]]))
+}
+
+test "a cut corner gets the texel that the face has there" {
+  (a, b, c) = (Texel(0, 80), Texel(40, 0), Texel(9, 9))
+  mapping = Mapping { texture: 3, corners: [a, b, c], tint: Color(1, 2, 3) }
+  us: [u16; 4] = [30 * 256, 40 * 256, 9 * 256, 27 * 64]
+  vs: [u16; 4] = [20 * 256, 0, 9 * 256, 107 * 64]
+  expect paints_after_cut(:textured(mapping)) == [0, 1, 2, 3].map(at => {
+    u = Coordinates { corners: [5029, us[at], us[(at + 1) % 4]], last: 39 }
+    v = Coordinates { corners: [4982, vs[at], vs[(at + 1) % 4]], last: 79 }
+    PacketPaint.textured(PacketMapping { texture: 3, u, v, tint: mapping.tint })
+  })
+}
+
+// The rest compares faces, most of them cut, with what a ray through each pixel would hit. It's in
+// floating point, and shares none of the package's cutting or projection.
 
 type Triple = [F64; 3]
 

@@ -1,14 +1,14 @@
 // A face that passes the camera or reaches far off the screen is cut, and still looks right.
 
 import polycon {
-  Camera, Color, Face, Mapping, Mesh, Model, Paint, Position, Settings, Texel, Vertex,
+  Camera, Color, Face, Mapping, Mesh, Model, OutOfSpace, Paint, Position, Settings, Texel, Vertex,
 }
 import random
 import ../src/packet { Coordinates, PacketMapping, PacketPaint }
 import ./helpers/chance { random_vertex, within }
-import ./helpers/colors { green }
-import ./helpers/frames { render }
-import ./helpers/meshes { triangle }
+import ./helpers/colors { green, white }
+import ./helpers/frames { counts, pixels_of, render }
+import ./helpers/meshes { mapped, plain_texture, quad, square, triangle }
 import ./helpers/packets { corners_of, packets_of }
 
 test "a floor that passes under the camera is cut, and its pieces share a bucket" {
@@ -23,11 +23,43 @@ test "only a two-sided floor can be seen from below, even if it's cut" (is_two_s
   expect packets_of(triangle(floor, Position(0, 4, 0), is_two_sided)).size == 2 * Int(is_two_sided)
 }
 
-// Returns the paints of the pieces of a face whose first corner is cut off, three quarters of the
-// way to the other two. Each piece runs from the middle along one edge of what's left.
-fn paints_after_cut(paint: Paint) -> List<PacketPaint> {
+// Its first corner is cut off, three quarters of the way to the other two.
+fn long_floor(paint: Paint) -> Model {
   floor = [Vertex(0, 0, -284), Vertex(-8, 0, 116), Vertex(8, 0, 116)]
-  packets_of(triangle(floor, Position(0, -4, 0), paint: paint)).map(packet => packet.paint)
+  triangle(floor, Position(0, -4, 0), paint: paint)
+}
+
+const three_packets = Settings { packets_per_buffer: 3 }
+
+test "a flat face that's cut takes the fewest packets that fill it" {
+  settings = each(Settings {}, three_packets)
+  frame = render(Camera {}, [long_floor(:flat(white))], settings: settings)
+  expect pixels_of(frame, white) == 6270 and counts(frame) == (2, 1392, 12_142)
+}
+
+test "a cut face whose paint warps takes two more packets, and needs room for them" {
+  mapping = Mapping { texture: 0, corners: [Texel(0, 0), Texel(1, 0), Texel(0, 1)] }
+  models = [long_floor(each(Paint.smooth([white; 3]), Paint.textured(mapping)))]
+  textures = [plain_texture(white)]
+  frame = render(Camera {}, models, textures)
+  expect pixels_of(frame, white) == 6270 and counts(frame) == (4, 1472, 18_460)
+  expect render(Camera {}, models, textures, three_packets) fails OutOfSpace {
+    needed: 4,
+    capacity: 3,
+  }
+}
+
+test "a cut face that's all at one depth takes no more packets when it's textured" {
+  (mesh, painter_cycles) =
+    each((quad(square(), white), 82_672), (mapped(square(), Texel(0, 0), Texel(1, 1)), 159_472))
+
+  frame = render(Camera {}, [Model { mesh, position: Position(0, 0, 16) }], [plain_texture(white)])
+  expect pixels_of(frame, white) == 76_800 and counts(frame) == (2, 1432, painter_cycles)
+}
+
+// Each piece runs from the middle along one edge of what's left of the long floor.
+fn paints_after_cut(paint: Paint) -> List<PacketPaint> {
+  packets_of(long_floor(paint)).map(packet => packet.paint)
 }
 
 test "a cut corner gets the color that the face has there" {

@@ -7,7 +7,9 @@ import polycon {
 import random
 import ./helpers/chance { random_vertex }
 import ./helpers/colors { black, green, red, white }
-import ./helpers/frames { left_half, pixels_of, rectangle_of, render, right_half }
+import ./helpers/frames {
+  Rectangle, counts, left_half, pixels_of, rectangle_of, render, right_half,
+}
 import ./helpers/meshes { flag, mapped, quad, square, tile, upright }
 
 // Maps a red and a green texel onto a square of 200 pixels, and expects stripes of equal width.
@@ -31,7 +33,7 @@ test "a flag that isn't cut has its two halves in place, at the usual costs" {
   frame = render(Camera {}, [model], [Texture(2, 1, [red, green])])
   expect rectangle_of(frame, red) == left_half
   expect rectangle_of(frame, green) == right_half
-  expect frame.packets == 2 and frame.geometry_cycles == 1432 and frame.painter_cycles == 85_872
+  expect counts(frame) == (2, 1432, 85_872)
 }
 
 test "a texture repeats evenly" {
@@ -40,6 +42,15 @@ test "a texture repeats evenly" {
 
 test "a mapping with no width shows the texel that starts there" {
   expect_stripes(Texel(1, 0), Texel(1, 1), [green])
+}
+
+test "the longest mapping stops short of the last column of the widest texture" {
+  mesh = mapped(square(128), Texel(0, 0), Texel(255, 1))
+  texture = Texture(256, 1, List.filled(254, red) + [white, green])
+  frame = render(Camera {}, [Model { mesh, position: Position(0, 0, 256) }], [texture])
+  expect rectangle_of(frame, red) == Rectangle { columns: (32, 286), rows: (0, 239) }
+  expect rectangle_of(frame, white) == Rectangle { columns: (287, 287), rows: (0, 239) }
+  expect pixels_of(frame, green) == 0 and counts(frame) == (2, 1432, 128_752)
 }
 
 // It's red, but for a green patch from (16, 16) to (24, 24).

@@ -1,12 +1,12 @@
 // These tests see only what the package's users do.
 
 import polycon {
-  BadTexture, Costs, Mesh, MissingTexture, MissingVertex, Model, NoSuchTexture, OutOfSpace, Paint,
-  Pipeline, Position, Settings, Texel, Texture,
+  BadTexture, Camera, Costs, Mesh, MissingTexture, MissingVertex, Model, NoSuchTexture, OutOfSpace,
+  Paint, Pipeline, Position, Settings, Texel,
 }
-import ./helpers/colors { blue, green, red }
-import ./helpers/frames { center }
-import ./helpers/meshes { mapped, painted, square }
+import ./helpers/colors { blue, green, red, white }
+import ./helpers/frames { center, counts, rectangle_of, render, whole_square }
+import ./helpers/meshes { mapped, painted, plain_texture, quad, square }
 import ./helpers/small_console { card, small, small_camera }
 
 test "each picture comes back a frame later, and only once" {
@@ -52,7 +52,7 @@ fn textured_card(texture: u16) -> Model {
 }
 
 test "a face gets the texture that it names, and one that's missing is refused at once" {
-  var pipeline = Pipeline(small, [Texture(1, 1, [green]), Texture(1, 1, [blue])])
+  var pipeline = Pipeline(small, [plain_texture(green), plain_texture(blue)])
   _ = pipeline.submit(small_camera, [textured_card(1)])
   expect pipeline.submit(small_camera, [textured_card(0), textured_card(2)]) fails MissingTexture {
     model: 1,
@@ -64,7 +64,7 @@ test "a face gets the texture that it names, and one that's missing is refused a
 
 test "a missing texture is refused even on a model that's optional, unseen or would be dropped" {
   settings = Settings { ..small, packets_per_buffer: each(0, 4) }
-  var pipeline = Pipeline(settings, [Texture(1, 1, [green])])
+  var pipeline = Pipeline(settings, [plain_texture(green)])
   position = Position(0, 0, each(100, -100))
   model = Model { ..textured_card(1), position, is_optional: each(true, false) }
   expect pipeline.submit(small_camera, [model]) fails MissingTexture { model: 0, texture: 1 }
@@ -75,7 +75,7 @@ test "a missing texture is refused whichever face of a mesh names it" {
   var faces = [u16(0), 1, 0].map(texture => textured_card(texture).mesh.faces()[0])
   faces.rotate_left(each(0..3))
   model = Model { mesh: Mesh(textured_card(0).mesh.vertices(), faces) }
-  var pipeline = Pipeline(small, [Texture(1, 1, [green])])
+  var pipeline = Pipeline(small, [plain_texture(green)])
   expect pipeline.submit(small_camera, [model]) fails MissingTexture { model: 0, texture: 1 }
 }
 
@@ -96,7 +96,13 @@ test "each paint has its own cost for a pixel" {
 
   costs = Costs { flat_pixel: 3, smooth_pixel: 5, textured_pixel: 7 }
   var pipeline =
-    Pipeline(Settings { ..small, packets_per_buffer: 6, costs }, [Texture(1, 1, [green])])
+    Pipeline(Settings { ..small, packets_per_buffer: 6, costs }, [plain_texture(green)])
   _ = pipeline.submit(small_camera, [flat, smooth, textured])
   expect pipeline.flush()?.painter_cycles == 12 * 20 + 8 + 6 * 24 + 64 * 3 + 16 * 5 + 4 * 7
+}
+
+test "on a screen with odd sides, the camera looks just left of the middle and above it" {
+  model = Model { mesh: quad(square(), white), position: Position(0, 0, 256) }
+  frame = render(Camera {}, [model], settings: Settings { width: 321, height: 241 })
+  expect rectangle_of(frame, white) == whole_square and counts(frame) == (2, 1432, 45_892)
 }

@@ -4,10 +4,12 @@ import math { tau }
 import polycon { Camera, Model, Position, Rotation, Settings, full_turn }
 import random { Rng }
 import ./helpers/chance { random_position, within }
-import ./helpers/colors { black, green, levels }
+import ./helpers/colors { black, green, levels, white }
 import ./helpers/float_turning { rounded }
-import ./helpers/frames { Rectangle, pixels_of, rectangle_of, render, right_half }
-import ./helpers/meshes { flag, flag_texture, quad, square, upright }
+import ./helpers/frames {
+  Rectangle, counts, pixels_of, rectangle_of, render, right_half, whole_square,
+}
+import ./helpers/meshes { flag, flag_texture, quad, square, two_sided, upright }
 
 test "a sprite faces a camera that's turned, shrinks with depth, and has its own roll" {
   (x, roll, expected) = each(
@@ -25,6 +27,21 @@ test "a sprite faces a camera that's turned, shrinks with depth, and has its own
   }
 
   expect rectangle_of(render(camera, [sprite], [flag_texture()]), green) == expected
+}
+
+test "a sprite that's turned to face away is only seen if it's two-sided" {
+  sprite = Model {
+    mesh: quad(square(), white),
+    position: Position(0, 0, 256),
+    rotation: Rotation { yaw: 2048 },
+    is_sprite: true,
+  }
+
+  unseen = render(Camera {}, [sprite])
+  expect pixels_of(unseen, black) == 76_800 and counts(unseen) == (0, 1352, 5824)
+
+  seen = render(Camera {}, [Model { ..sprite, mesh: two_sided(sprite.mesh) }])
+  expect rectangle_of(seen, white) == whole_square and counts(seen) == (2, 1432, 45_872)
 }
 
 test "a square sprite is upright from all around" {

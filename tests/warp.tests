@@ -13,7 +13,7 @@ import ../src/packet { Packet, Point }
 import ./helpers/chance { random_vertex }
 import ./helpers/colors { red, white }
 import ./helpers/frames { blended_again, render }
-import ./helpers/meshes { mapped, quad, tile }
+import ./helpers/meshes { mapped, plain_texture, quad, tile }
 
 const spots = [Position(-60, 30, -150), Position(5, 30, -4), Position(0, 30, 0)]
 
@@ -42,7 +42,7 @@ test "a see-through floor blends no pixel twice as the camera makes a full turn"
   mesh = each(quad(tile(200), white), checkered_tile())
   for yaw in 0..=full_turn {
     camera = Camera { position, rotation: Rotation { yaw } }
-    frame = render(camera, [Model { mesh, blend: :half }], [Texture(1, 1, [white])])
+    frame = render(camera, [Model { mesh, blend: :half }], [plain_texture(white)])
     expect blended_again(frame) == 0
   }
 }

@@ -15,6 +15,11 @@ pub fn render(
   pipeline.flush() else panic("a frame was submitted")
 }
 
+// Returns its packets, geometry cycles and painter cycles.
+pub fn counts(frame: Frame) -> (Int, Int, Int) {
+  (frame.packets, frame.geometry_cycles, frame.painter_cycles)
+}
+
 // Returns the color of the pixel in the middle of the screen.
 pub fn center(frame: Frame?) -> Color? {
   picture = (try frame).picture

@@ -38,6 +38,8 @@ pub fn painted(corners: [Vertex; 4], paints: [Paint; 2]) -> Mesh {
 // The square, with two texels side by side.
 pub fn flag(texture: u16 = 0) -> Mesh { mapped(square(), Texel(0, 0), Texel(2, 1), texture) }
 
+pub fn plain_texture(color: Color) -> Texture { Texture(1, 1, [color]) }
+
 pub fn flag_texture(left: Color = magenta, right: Color = green) -> Texture {
   Texture(2, 1, [left, right], clear: magenta)
 }

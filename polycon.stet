@@ -8,6 +8,7 @@ pub module
 
 must only panic explicitly
 
+import ./src/angle
 import ./src/assembly {
   are_just_enough, are_the_farthest, has_kept_models, kept_models_are_loaded, kept_packets,
   required_packets,
@@ -15,7 +16,6 @@ import ./src/assembly {
 import ./src/blend
 import ./src/buffer { PacketBuffer }
 import ./src/counts { count_is_full, count_up }
-import ./src/fixed
 import ./src/geometry { GeometryUnit }
 import ./src/packet
 import ./src/painter { Canvas }
@@ -29,7 +29,7 @@ import ./src/view { View }
 pub type Camera = scene.Camera
 pub type Model = scene.Model
 pub type Position = scene.Position
-pub type Rotation = fixed.Rotation
+pub type Rotation = angle.Rotation
 
 pub type Mesh = scene.Mesh
 pub type Vertex = scene.Vertex
@@ -71,7 +71,7 @@ NoSuchTexture is Shown {
 }
 
 // The number of angle steps in a circle.
-pub const full_turn = fixed.full_turn
+pub const full_turn = angle.full_turn
 
 // The console's hardware.
 pub data Settings {

@@ -1,18 +1,8 @@
 // The camera's own axes. They're finer than a model's matrix, and keep a corner's fraction, since
 // close to the camera one unit is many pixels.
 
-import ./fixed { Rotation, Vector, full_turn, max_offset, quarter_turn, rounded_sine, subunits }
-
-const fine_one = 1 << 24
-
-type Sine = i32 where -fine_one <= it <= fine_one
-
-const sines: List<Sine> = List.filled_by(full_turn, angle => i32(rounded_sine(angle, fine_one)))
-
-fn sine_and_cosine(angle: Int) -> (Sine, Sine) {
-  wrapped = angle.floor_mod(full_turn)
-  (sines[wrapped], sines[(wrapped + quarter_turn) % full_turn])
-}
+import ./angle { Fine, Rotation, cosine, fine_one, sine }
+import ./fixed { Vector, max_offset, subunits }
 
 // No part of an axis is really much above one, but this limit is easy to prove.
 type Part = i32 where -2 * fine_one <= it <= 2 * fine_one
@@ -25,9 +15,9 @@ pub type Axes { right: Axis, up: Axis, ahead: Axis }
 pub fn Axes.new(rotation: Rotation) -> Axes {
   claim never panics
 
-  (sin_yaw, cos_yaw) = sine_and_cosine(rotation.yaw)
-  (sin_pitch, cos_pitch) = sine_and_cosine(rotation.pitch)
-  (sin_roll, cos_roll) = sine_and_cosine(rotation.roll)
+  (sin_yaw, cos_yaw) = (sine(rotation.yaw).fine, cosine(rotation.yaw).fine)
+  (sin_pitch, cos_pitch) = (sine(rotation.pitch).fine, cosine(rotation.pitch).fine)
+  (sin_roll, cos_roll) = (sine(rotation.roll).fine, cosine(rotation.roll).fine)
 
   // This is the way up before the roll.
   (up_x, up_z) = (times(sin_yaw, -sin_pitch), times(cos_yaw, -sin_pitch))
@@ -46,7 +36,7 @@ pub fn Axes.new(rotation: Rotation) -> Axes {
   }
 }
 
-fn times(a: Sine, b: Sine) -> Sine { i32(Int(a) * b / fine_one) }
+fn times(a: Fine, b: Fine) -> Fine { i32(Int(a) * b / fine_one) }
 
 // Takes a way along the world's axes in whole units, and returns it along these in subunits.
 pub inline fn Axes.measure(self, offset: Vector) -> Vector {

@@ -1,18 +1,11 @@
 // The geometry unit's arithmetic: whole-number vectors, and matrices with 12 fraction bits.
 // Products are rounded down at each step, which is what makes slowly moving models tremble.
 
-import math { tau }
+import ./angle {
+  Rotation, coarse_bits, coarse_one, cosine, quarter_sines, quarter_turn, sine, turned,
+}
 
 part proofs/fixed
-
-const fraction_bits = 12
-
-// The fixed-point number 1.0.
-pub const one = 1 << fraction_bits
-
-// The number of angle steps in a circle.
-pub const full_turn = 4096
-pub const quarter_turn = full_turn / 4
 
 // x is to the right, y is up and z is ahead.
 pub data Vector { x: Int, y: Int, z: Int }
@@ -49,10 +42,6 @@ pub inline fn Vector.in_subunits(self) -> Vector {
   Vector { x: @x * subunits, y: @y * subunits, z: @z * subunits }
 }
 
-// Angles in 4096ths of a turn, which wrap around. For something that faces along z, a positive roll
-// lowers its right side, then pitch raises its nose, and then yaw turns it to the right.
-pub data Rotation { yaw: Int = 0, pitch: Int = 0, roll: Int = 0 }
-
 pub spec fn is_by_quarters(rotation: Rotation) -> Bool {
   Rotation { yaw, pitch, roll } = rotation
   yaw % quarter_turn == 0 and pitch % quarter_turn == 0 and roll % quarter_turn == 0
@@ -66,31 +55,7 @@ pub spec fn turned_by_quarters(vector: Vector, rotation: Rotation) -> (Int, Int,
   (x, y, z)
 }
 
-// Turns the first axis toward the second.
-spec fn turned(a: Int, b: Int, angle: Int) -> (Int, Int) {
-  match quarters(angle) {
-    0 => (a, b)
-    1 => (-b, a)
-    2 => (-a, -b)
-    else => (b, -a)
-  }
-}
-
-spec fn quarters(angle: Int) -> Int { angle.floor_mod(full_turn) / quarter_turn }
-
-type Sine = i16 where -one <= it <= one
-
-// This table is worked out at build time, so no float is used at run time.
-const sines: List<Sine> = List.filled_by(full_turn, angle => i16(rounded_sine(angle, one)))
-
-pub fn rounded_sine(angle: Int, scale: u32) -> Int {
-  exact = (F64(angle) * tau / F64(full_turn)).sin() * F64(scale)
-  exact.round().to_int(-Int(scale), scale) else panic("a sine is from -1 to 1")
-}
-
-fn sine(angle: Int) -> Sine { sines[angle.floor_mod(full_turn)] }
-
-fn cosine(angle: Int) -> Sine { sine(angle.floor_mod(full_turn) + quarter_turn) }
+const one = coarse_one
 
 // No entry is really much above one, but this limit is easy to prove, and rules out overflow.
 pub type Matrix { rows: [[i32; 3]; 3] }
@@ -109,29 +74,26 @@ pub const identity = Matrix { rows: [[one, 0, 0], [0, one, 0], [0, 0, one]] }
 pub fn Matrix.rotating(rotation: Rotation) -> Matrix {
   claim never panics
 
-  var matrix = about_y(sine(rotation.yaw), cosine(rotation.yaw))
+  var matrix = about_y(rotation.yaw)
 
   // Most models stand upright, and skip both products.
-  if rotation.pitch != 0 {
-    matrix = matrix.times(about_x(sine(rotation.pitch), cosine(rotation.pitch)))
-  }
-
-  if rotation.roll != 0 {
-    matrix = matrix.times(about_z(sine(rotation.roll), cosine(rotation.roll)))
-  }
-
+  if rotation.pitch != 0 { matrix = matrix.times(about_x(rotation.pitch)) }
+  if rotation.roll != 0 { matrix = matrix.times(about_z(rotation.roll)) }
   matrix
 }
 
-fn about_x(sin: Sine, cos: Sine) -> Matrix {
+fn about_x(angle: Int) -> Matrix {
+  (sin, cos) = (sine(angle).coarse, cosine(angle).coarse)
   Matrix { rows: [[one, 0, 0], [0, cos, sin], [0, -sin, cos]] }
 }
 
-fn about_y(sin: Sine, cos: Sine) -> Matrix {
+fn about_y(angle: Int) -> Matrix {
+  (sin, cos) = (sine(angle).coarse, cosine(angle).coarse)
   Matrix { rows: [[cos, 0, sin], [0, one, 0], [-sin, 0, cos]] }
 }
 
-fn about_z(sin: Sine, cos: Sine) -> Matrix {
+fn about_z(angle: Int) -> Matrix {
+  (sin, cos) = (sine(angle).coarse, cosine(angle).coarse)
   Matrix { rows: [[cos, sin, 0], [-sin, cos, 0], [0, 0, one]] }
 }
 
@@ -174,7 +136,7 @@ inline fn dot(row: [i32; 3], vector: Vector) -> Int {
   claim if is_within(row, one) and vector.is_within(one) { result.abs() <= 3 * one }
   claim if is_within(row, one) and vector.is_within(3 * one) { result.abs() <= 9 * one }
 
-  (row[0] * vector.x + row[1] * vector.y + row[2] * vector.z) >> fraction_bits
+  (row[0] * vector.x + row[1] * vector.y + row[2] * vector.z) >> coarse_bits
 }
 
 // Whole quarter turns lose nothing to rounding.
@@ -185,9 +147,9 @@ pub proof fn quarter_turns_are_exact(rotation: Rotation, vector: Vector) {
   claim (moved.x, moved.y, moved.z) == turned_by_quarters(vector, rotation)
 
   // Each of the three turns is exact, and so is each product.
-  yawing = about_y(sine(rotation.yaw), cosine(rotation.yaw))
-  pitching = about_x(sine(rotation.pitch), cosine(rotation.pitch))
-  rolled = about_z(sine(rotation.roll), cosine(rotation.roll)).apply(vector)
+  yawing = about_y(rotation.yaw)
+  pitching = about_x(rotation.pitch)
+  rolled = about_z(rotation.roll).apply(vector)
   roll_is_exact(
     if rotation.pitch != 0 { yawing.times(pitching) } else { yawing },
     rotation.roll,

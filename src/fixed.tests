@@ -2,19 +2,6 @@ const right = Vector { x: 100, y: 0, z: 0 }
 const up = Vector { x: 0, y: 100, z: 0 }
 const ahead = Vector { x: 0, y: 0, z: 100 }
 
-test sine {
-  0     => 0
-  512   => 2896
-  1024  => 4096
-  -1024 => -4096
-  5120  => 4096
-}
-
-test "a sine and a cosine lie on the unit circle, for any angle" (angle: Int) {
-  squared = Int(sine(angle)).pow(2) + Int(cosine(angle)).pow(2)
-  expect (one - 1).pow(2) < squared < (one + 1).pow(2)
-}
-
 test "yaw turns right, pitch turns up and roll leans right" {
   expect Matrix.rotating(Rotation { yaw: 1024 }).apply(ahead) == right
   expect Matrix.rotating(Rotation { pitch: 1024 }).apply(ahead) == up

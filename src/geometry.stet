@@ -1,9 +1,10 @@
 // The geometry unit, which turns a model into packets.
 
+import ./angle { Rotation }
 import ./blend { Blend }
 import ./counts { count_up }
 import ./coverage { covers, halves_fill_rectangle, is_in_rectangle, is_upright }
-import ./fixed { Matrix, Rotation, Vector, identity, quarter_turns_are_exact }
+import ./fixed { Matrix, Vector, identity, quarter_turns_are_exact }
 import ./frustum { needs_cutting }
 import ./packet { Packet, PacketPaint }
 import ./picture { Side }

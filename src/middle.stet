@@ -4,12 +4,10 @@
 // how sharp it is. So it doesn't jump when a cut splits a corner in two, or puts a new one on a
 // straight edge. And a face that's barely cut has the warp that it had when it was whole.
 
+import ./angle { full_turn, half_turn, quarter_turn }
 import ./frustum { full_weight, max_corners }
 import ./packet { Point }
 import ./spot { Spot }
-
-const quarter_turn = 1024
-const half_turn = 2 * quarter_turn
 
 pub fn middle_of(outline: [Spot]) -> Spot {
   proved require 0 < outline.size <= max_corners
@@ -57,7 +55,7 @@ fn sharpness(corner: Point, outline: [Spot]) -> Int {
     if spot.point == corner {
       twins += 1
     } else {
-      turn = (heading(corner, spot.point) - start + half_turn).floor_mod(2 * half_turn) - half_turn
+      turn = (heading(corner, spot.point) - start + half_turn).floor_mod(full_turn) - half_turn
       (least, most) = (min(least, turn), max(most, turn))
     }
   }
@@ -68,7 +66,7 @@ fn sharpness(corner: Point, outline: [Spot]) -> Int {
 // This is within about 4 degrees of the true angle, and opposite ways are just a half turn apart.
 fn heading(from: Point, to: Point) -> Int {
   proved require from != to
-  claim 0 <= result <= 2 * half_turn
+  claim 0 <= result <= full_turn
 
   (right, down) = (Int(to.x) - from.x, Int(to.y) - from.y)
   across = quarter_turn * right / (right.abs() + down.abs())

@@ -1,10 +1,9 @@
 // What a caller gives the console: meshes, the models that place them, and a camera.
 // Everywhere, x is to the right, y is up and z is ahead.
 
+import ./angle { Rotation }
 import ./blend { Blend }
-import ./fixed {
-  Matrix, Rotation, Vector, is_by_quarters, quarter_turns_are_exact, turned_by_quarters,
-}
+import ./fixed { Matrix, Vector, is_by_quarters, quarter_turns_are_exact, turned_by_quarters }
 import ./packet { Paint }
 
 part scene_rules

@@ -1,21 +1,9 @@
 part of fixed
 
-const has_exact_quarters: Bool = sines[0] == 0
-  and sines[quarter_turn] == one
-  and sines[2 * quarter_turn] == 0
-  and sines[3 * quarter_turn] == -one
-
-proof fn quarter_sines(angle: Int) {
-  require angle % quarter_turn == 0
-  claim (Int(cosine(angle)), Int(sine(angle))) == turned(one, 0, angle)
-
-  prove has_exact_quarters
-}
-
 proof fn roll_is_exact(then: Matrix, angle: Int, vector: Vector) {
   require angle % quarter_turn == 0, vector.is_within(max_offset), are_within(then.rows, 3 * one)
 
-  spec turn = about_z(sine(angle), cosine(angle))
+  spec turn = about_z(angle)
   spec moved = turn.apply(vector)
   claim (moved.y, moved.x) == turned(vector.y, vector.x, angle) and moved.z == vector.z
   claim then.times(turn).apply(vector) == then.apply(moved)
@@ -33,7 +21,7 @@ proof fn roll_is_exact(then: Matrix, angle: Int, vector: Vector) {
 proof fn pitch_is_exact(then: Matrix, angle: Int, vector: Vector) {
   require angle % quarter_turn == 0, vector.is_within(max_offset), are_within(then.rows, 3 * one)
 
-  spec turn = about_x(sine(angle), cosine(angle))
+  spec turn = about_x(angle)
   spec moved = turn.apply(vector)
   claim (moved.z, moved.y) == turned(vector.z, vector.y, angle) and moved.x == vector.x
   claim then.times(turn).apply(vector) == then.apply(moved)
@@ -51,7 +39,7 @@ proof fn pitch_is_exact(then: Matrix, angle: Int, vector: Vector) {
 proof fn yaw_is_exact(angle: Int, vector: Vector) {
   require angle % quarter_turn == 0, vector.is_within(max_offset)
 
-  spec turn = about_y(sine(angle), cosine(angle))
+  spec turn = about_y(angle)
   spec moved = turn.apply(vector)
   claim (moved.z, moved.x) == turned(vector.z, vector.x, angle) and moved.y == vector.y
 

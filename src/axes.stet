@@ -2,7 +2,7 @@
 // close to the camera one unit is many pixels.
 
 import ./angle { Fine, Rotation, cosine, fine_one, sine }
-import ./fixed { Vector, max_offset, subunits }
+import ./vector { SubunitVector, Vector, max_offset, subunits }
 
 // No part of an axis is really much above one, but this limit is easy to prove.
 type Part = i32 where -2 * fine_one <= it <= 2 * fine_one
@@ -38,13 +38,13 @@ pub fn Axes.new(rotation: Rotation) -> Axes {
 
 fn times(a: Fine, b: Fine) -> Fine { i32(Int(a) * b / fine_one) }
 
-// Takes a way along the world's axes in whole units, and returns it along these in subunits.
-pub inline fn Axes.measure(self, offset: Vector) -> Vector {
+// Takes a way along the world's axes, and returns it along these.
+pub inline fn Axes.measure(self, offset: Vector) -> SubunitVector {
   proved require offset.is_within(max_offset)
   claim never panics
   claim result.is_within(6 * max_offset * subunits)
 
-  Vector { x: @right.measure(offset), y: @up.measure(offset), z: @ahead.measure(offset) }
+  SubunitVector { x: @right.measure(offset), y: @up.measure(offset), z: @ahead.measure(offset) }
 }
 
 inline fn Axis.measure(self, offset: Vector) -> Int {

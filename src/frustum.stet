@@ -1,10 +1,10 @@
 // The space in which a point can be projected onto the screen, and the cutting of triangles that
 // reach outside it.
 
-import ./fixed { Vector, max_seen, subunits }
 import ./packet { Point }
 import ./picture { Side }
 import ./scene { Camera }
+import ./vector { SubunitVector, max_seen, subunits }
 
 part cut_edges, proofs/frustum
 
@@ -55,7 +55,7 @@ pub fn Frustum.new(camera: Camera, width: Side, height: Side) -> Frustum {
   }
 }
 
-pub inline fn Frustum.clip_point(self, seen: Vector) -> ClipPoint {
+pub inline fn Frustum.clip_point(self, seen: SubunitVector) -> ClipPoint {
   proved require seen.is_within(max_seen)
 
   ClipPoint { x: seen.x * @focal_length, y: seen.y * @focal_length, z: seen.z }

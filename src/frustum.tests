@@ -1,4 +1,5 @@
 import ./scene { Vertex }
+import ./vector { Vector }
 
 const frustum = Frustum(Camera { focal_length: 100, near: 100, far: 1000 }, 320, 240)
 

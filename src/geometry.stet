@@ -4,11 +4,12 @@ import ./angle { Rotation }
 import ./blend { Blend }
 import ./counts { count_up }
 import ./coverage { covers, halves_fill_rectangle, is_in_rectangle, is_upright }
-import ./fixed { Matrix, Vector, identity, quarter_turns_are_exact }
+import ./matrix { Matrix, identity, quarter_turns_are_exact }
 import ./frustum { needs_cutting }
 import ./packet { Packet, PacketPaint }
 import ./picture { Side }
 import ./scene { Camera, Face, Model, Vertex, differ_only_in_blends }
+import ./vector { SubunitVector, Vector }
 import ./view { BucketCount, Transformed, View }
 
 part geometry_rules, sprite_rules

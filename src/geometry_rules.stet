@@ -141,8 +141,8 @@ spec fn corner_of(view: View, model: Model, vertex: Vertex) -> Transformed {
   view.transform(way_to_corner(view, model, vertex), model.depth_bias)
 }
 
-// The way from the camera to one of a model's vertices, along the camera's axes and in subunits.
-spec fn way_to_corner(view: View, model: Model, vertex: Vertex) -> Vector {
+// The way from the camera to one of a model's vertices.
+spec fn way_to_corner(view: View, model: Model, vertex: Vertex) -> SubunitVector {
   if model.is_sprite {
     way_to_place(view, model.position.vector()).plus(turned_vertex(model, vertex).in_subunits())
   } else {
@@ -150,7 +150,7 @@ spec fn way_to_corner(view: View, model: Model, vertex: Vertex) -> Vector {
   }
 }
 
-spec fn way_to_place(view: View, place: Vector) -> Vector {
+spec fn way_to_place(view: View, place: Vector) -> SubunitVector {
   require place.is_within((1 << 31) + (1 << 20))
 
   view.turn(place.minus(view.camera.position.vector()))

@@ -3,8 +3,9 @@
 
 import ./angle { Rotation }
 import ./blend { Blend }
-import ./fixed { Matrix, Vector, is_by_quarters, quarter_turns_are_exact, turned_by_quarters }
+import ./matrix { Matrix, is_by_quarters, quarter_turns_are_exact, turned_by_quarters }
 import ./packet { Paint }
+import ./vector { Vector }
 
 part scene_rules
 

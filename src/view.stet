@@ -3,13 +3,13 @@
 import ./axes { Axes }
 import ./blend { Blend }
 import ./coverage { covered_is_between_corners, covered_is_inside, covers }
-import ./fixed { Vector, max_offset, max_seen, subunits }
 import ./frustum { ClipPoint, Frustum, is_nearest, max_corners, needs_cutting }
 import ./packet { Packet, Point, doubled_area }
 import ./picture { Side }
 import ./pieces { paint_for_piece, points_of, split }
 import ./scene { Camera, Face }
 import ./spot { Spot }
+import ./vector { SubunitVector, Vector, max_offset, max_seen, subunits }
 
 part view_rules, proofs/view
 
@@ -33,16 +33,15 @@ pub fn View.new(camera: Camera, width: Side, height: Side, bucket_count: BucketC
   View { camera, axes, frustum: Frustum(camera, width, height), width, height, bucket_count }
 }
 
-// Takes the way from the camera to a place along the world's axes, and returns it along its own,
-// in subunits.
-pub inline fn View.turn(self, offset: Vector) -> Vector {
+// Takes the way from the camera to a place along the world's axes, and returns it along its own.
+pub inline fn View.turn(self, offset: Vector) -> SubunitVector {
   proved require offset.is_within(max_offset)
 
   @axes.measure(offset)
 }
 
-// `seen` is the way from the camera to a corner, along the camera's axes and in subunits.
-pub inline fn View.transform(self, seen: Vector, depth_bias: i32) -> Transformed {
+// `seen` is the way from the camera to a corner.
+pub inline fn View.transform(self, seen: SubunitVector, depth_bias: i32) -> Transformed {
   proved require seen.is_within(max_seen)
   claim never panics
   claim result.depth == @sorting_depth(seen, depth_bias)
@@ -62,7 +61,7 @@ pub inline fn View.transform(self, seen: Vector, depth_bias: i32) -> Transformed
 
 // A corner's depth in whole units, with its model's bias, and held between the camera's near and
 // far.
-pub spec fn View.sorting_depth(self, seen: Vector, depth_bias: Int) -> Int {
+pub spec fn View.sorting_depth(self, seen: SubunitVector, depth_bias: Int) -> Int {
   claim @has_depth(result)
 
   min(max(seen.z.floor_div(subunits) + depth_bias, @camera.near), @camera.far - 1)

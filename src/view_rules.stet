@@ -3,8 +3,8 @@
 
 part of view
 
-// The way from a camera to a corner, along the camera's own axes and in subunits.
-spec fn turned_to(camera: Camera, offset: Vector) -> Vector {
+// The way from a camera to a corner, along the camera's own axes.
+spec fn turned_to(camera: Camera, offset: Vector) -> SubunitVector {
   require offset.is_within(max_offset)
 
   Axes(camera.rotation).measure(offset)

@@ -6,10 +6,10 @@ import polycon {
 }
 import random
 import ../src/axes { Axes }
-import ../src/fixed { Vector }
 import ../src/frustum { Frustum }
 import ../src/geometry { GeometryUnit }
 import ../src/packet { Packet, Point }
+import ../src/vector { Vector }
 import ./helpers/chance { random_vertex }
 import ./helpers/colors { red, white }
 import ./helpers/frames { blended_again, render }

@@ -8,9 +8,10 @@ import polycon {
   Camera, Color, Face, Frame, Mapping, Mesh, Model, OutOfSpace, Paint, Picture, Settings, Vertex,
 }
 import ../../src/axes { Axes }
-import ../../src/fixed { Matrix, Vector, subunits }
+import ../../src/matrix { Matrix }
 import ../../src/geometry { GeometryUnit }
 import ../../src/packet { Coordinates, Packet, PacketMapping, PacketPaint, Point }
+import ../../src/vector { SubunitVector, Vector, subunits }
 import ./plain_painter
 
 pub data Scene {
@@ -79,8 +80,7 @@ fn Scene.offset(self, model: Model, x: Int, y: Int, z: Int) -> Vector {
   }
 }
 
-// These are along the camera's axes, and in subunits.
-fn Scene.seen_vertices(self, model: Model) -> List<Vector> {
+fn Scene.seen_vertices(self, model: Model) -> List<SubunitVector> {
   axes = Axes(@camera.rotation)
   model.mesh.vertices().map(vertex => {
     offset = @offset(model, vertex.x, vertex.y, vertex.z)
@@ -112,7 +112,7 @@ fn Scene.farness(self, model: Model) -> Int {
 type Limit = near | far | left | right | bottom | top
 
 // Each side's limit is 128 pixels past the screen.
-fn Scene.is_past(self, seen: Vector, limit: Limit) -> Bool {
+fn Scene.is_past(self, seen: SubunitVector, limit: Limit) -> Bool {
   (x, y) = (seen.x * @camera.focal_length, seen.y * @camera.focal_length)
   (max_x, max_y) = ((@settings.width / 2 + 128) * seen.z, (@settings.height / 2 + 128) * seen.z)
   match limit {
@@ -125,7 +125,7 @@ fn Scene.is_past(self, seen: Vector, limit: Limit) -> Bool {
   }
 }
 
-fn Scene.is_out_of_view(self, points: [Vector]) -> Bool {
+fn Scene.is_out_of_view(self, points: [SubunitVector]) -> Bool {
   Limit.all.any(limit => points.all(point => @is_past(point, limit)))
 }
 
@@ -176,7 +176,7 @@ fn whole_coordinates(texels: [u8]) -> Coordinates {
   Coordinates { corners: [fine[0], fine[1], fine[2]], last }
 }
 
-fn Scene.snapped(self, seen: Vector) -> Point {
+fn Scene.snapped(self, seen: SubunitVector) -> Point {
   offsets =
     [seen.x, seen.y].map(part => (2 * part * @camera.focal_length + seen.z).floor_div(2 * seen.z))
   Point { x: i16(@settings.width / 2 + offsets[0]), y: i16(@settings.height / 2 - offsets[1]) }

@@ -1,46 +1,12 @@
-// The geometry unit's arithmetic: whole-number vectors, and matrices with 12 fraction bits.
+// The matrix that turns a model's mesh, which has 12 fraction bits.
 // Products are rounded down at each step, which is what makes slowly moving models tremble.
 
 import ./angle {
   Rotation, coarse_bits, coarse_one, cosine, quarter_sines, quarter_turn, sine, turned,
 }
+import ./vector { Vector, max_offset }
 
-part proofs/fixed
-
-// x is to the right, y is up and z is ahead.
-pub data Vector { x: Int, y: Int, z: Int }
-
-// Along any axis, no corner of a model is farther than this from any camera.
-pub const max_offset = (1 << 32) + (1 << 21)
-
-// Along the camera's own axes, a unit has this many parts. With the default lens, one is a 16th of
-// a pixel at a depth of 1.
-pub const subunits = 1 << 12
-
-// Along those axes, no corner is more subunits away than this. It's loose, but is easy to prove.
-pub const max_seen = (7 << 32) * subunits
-
-pub spec fn Vector.is_within(self, limit: Int) -> Bool {
-  -limit <= @x <= limit and -limit <= @y <= limit and -limit <= @z <= limit
-}
-
-pub fn Vector.plus(self, other: Vector) -> Vector {
-  proved require @is_within(max_seen) and other.is_within(max_seen)
-
-  Vector { x: @x + other.x, y: @y + other.y, z: @z + other.z }
-}
-
-pub fn Vector.minus(self, other: Vector) -> Vector {
-  proved require @is_within(max_offset) and other.is_within(max_offset)
-
-  Vector { x: @x - other.x, y: @y - other.y, z: @z - other.z }
-}
-
-pub inline fn Vector.in_subunits(self) -> Vector {
-  proved require @is_within(max_offset)
-
-  Vector { x: @x * subunits, y: @y * subunits, z: @z * subunits }
-}
+part proofs/matrix
 
 pub spec fn is_by_quarters(rotation: Rotation) -> Bool {
   Rotation { yaw, pitch, roll } = rotation

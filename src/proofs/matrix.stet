@@ -1,4 +1,4 @@
-part of fixed
+part of matrix
 
 proof fn roll_is_exact(then: Matrix, angle: Int, vector: Vector) {
   require angle % quarter_turn == 0, vector.is_within(max_offset), are_within(then.rows, 3 * one)

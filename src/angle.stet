@@ -1,8 +1,8 @@
 // Angles, and their sines in fixed point.
 //
-// A sine has two precisions. A model's matrix (matrix.stet) uses the coarse one, which is what
-// makes a slowly turning model tremble. The camera's axes (axes.stet) use the fine one, since close
-// to the camera one unit is many pixels.
+// A sine has two precisions. A model's matrix (matrix.stet) uses the coarse one, and rounds each
+// corner to whole units. The camera's axes (axes.stet) use the fine one, and keep a corner's
+// fraction, since close to the camera one unit is many pixels.
 
 import math { tau }
 

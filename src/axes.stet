@@ -1,11 +1,13 @@
-// The camera's own axes. They're finer than a model's matrix, and keep a corner's fraction, since
-// close to the camera one unit is many pixels.
+// The camera's own axes, in the fine precision of angle.stet.
 
 import ./angle { Fine, Rotation, cosine, fine_one, sine }
 import ./vector { SubunitVector, Vector, max_offset, subunits }
 
 // No part of an axis is really much above one, but this limit is easy to prove.
 type Part = i32 where -2 * fine_one <= it <= 2 * fine_one
+
+// Measuring along an axis gives this many parts for each subunit, before it's rounded.
+pub const parts_per_subunit = fine_one / subunits
 
 // A direction in the world.
 data Axis { x: Part, y: Part, z: Part }
@@ -50,10 +52,10 @@ pub inline fn Axes.measure(self, offset: Vector) -> SubunitVector {
 inline fn Axis.measure(self, offset: Vector) -> Int {
   proved require offset.is_within(max_offset)
 
-  (@x * offset.x + @y * offset.y + @z * offset.z).floor_div(fine_one / subunits)
+  (@x * offset.x + @y * offset.y + @z * offset.z).floor_div(parts_per_subunit)
 }
 
-// The same way with no rounding, in much smaller parts.
+// The same way with no rounding, in `fine_one` parts to a unit.
 pub spec fn Axes.exact(self, offset: Vector) -> (Int, Int, Int) {
   (@right.exact(offset), @up.exact(offset), @ahead.exact(offset))
 }

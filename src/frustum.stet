@@ -9,7 +9,7 @@ import ./vector { SubunitVector, max_seen, subunits }
 part cut_edges, proofs/frustum
 
 // A triangle may reach this many pixels past the screen before it's cut, so few need to be.
-const guard_band = 128
+pub const guard_band = 128
 
 // The weight of a corner that hasn't been mixed with any other. A mapping can be nearly 2^16
 // subtexels long, and the weights' rounding has to be far less than one of those.

@@ -91,8 +91,8 @@ fn GeometryUnit.transform(edit self, model: Model) -> u8 {
       @vertices[done] == corner_of(@view, model, model.mesh.vertices()[done])
     }
 
-    // Joining the two matrices, or turning the origin by itself, would round differently for each
-    // model, and open cracks between them.
+    // The camera turns each corner's whole way from it. Turning the origin and the vertex apart
+    // would round differently for each model, and open cracks between them.
     turned = if is_turned { rotation.apply(vertex.vector()) } else { vertex.vector() }
     seen = if model.is_sprite {
       anchor.plus(turned.in_subunits())

@@ -1,27 +1,18 @@
-// The matrix that turns a model's mesh, which has 12 fraction bits.
-// Products are rounded down at each step, which is what makes slowly moving models tremble.
+// The matrix that turns a model's mesh, in the coarse precision of angle.stet.
+// Products are rounded down at each step, which is what makes slowly turning models tremble.
 
 import ./angle {
   Rotation, coarse_bits, coarse_one, cosine, quarter_sines, quarter_turn, sine, turned,
 }
-import ./vector { Vector, max_offset }
+import ./vector { Vector }
 
 part proofs/matrix
 
-pub spec fn is_by_quarters(rotation: Rotation) -> Bool {
-  Rotation { yaw, pitch, roll } = rotation
-  yaw % quarter_turn == 0 and pitch % quarter_turn == 0 and roll % quarter_turn == 0
-}
-
-// Where whole quarter turns take a vector. They only swap and negate its parts.
-pub spec fn turned_by_quarters(vector: Vector, rotation: Rotation) -> (Int, Int, Int) {
-  (rolled_y, rolled_x) = turned(vector.y, vector.x, rotation.roll)
-  (pitched_z, y) = turned(vector.z, rolled_y, rotation.pitch)
-  (z, x) = turned(pitched_z, rolled_x, rotation.yaw)
-  (x, y, z)
-}
-
 const one = coarse_one
+
+// A matrix only turns a mesh's vertex, or the sum of two to find the mesh's middle.
+const max_vertex = 1 << 15
+const max_turned = 2 * max_vertex
 
 // No entry is really much above one, but this limit is easy to prove, and rules out overflow.
 pub type Matrix { rows: [[i32; 3]; 3] }
@@ -78,27 +69,26 @@ fn row_times(row: [i32; 3], matrix: Matrix) -> [i32; 3] {
   claim is_within(result, 9 * one)
   claim if is_within(row, one) { is_within(result, 3 * one) }
 
-  ([a, b, c], vector) = (matrix.transposed().rows, Vector { x: row[0], y: row[1], z: row[2] })
+  ([a, b, c], vector) = (matrix.columns(), Vector { x: row[0], y: row[1], z: row[2] })
   [i32(dot(a, vector)), i32(dot(b, vector)), i32(dot(c, vector))]
 }
 
-// The transpose of a rotation undoes it.
-fn Matrix.transposed(self) -> Matrix {
+fn Matrix.columns(self) -> [[i32; 3]; 3] {
   [a, b, c] = @rows
-  Matrix { rows: [[a[0], b[0], c[0]], [a[1], b[1], c[1]], [a[2], b[2], c[2]]] }
+  [[a[0], b[0], c[0]], [a[1], b[1], c[1]], [a[2], b[2], c[2]]]
 }
 
 pub inline fn Matrix.apply(self, vector: Vector) -> Vector {
-  proved require vector.is_within(max_offset)
+  proved require vector.is_within(max_turned)
   claim never panics
-  claim result.is_within(27 * max_offset)
-  claim if vector.is_within(1 << 15) { result.is_within(1 << 20) }
+  claim result.is_within(27 * max_turned)
+  claim if vector.is_within(max_vertex) { result.is_within(1 << 20) }
 
   Vector { x: dot(@rows[0], vector), y: dot(@rows[1], vector), z: dot(@rows[2], vector) }
 }
 
 inline fn dot(row: [i32; 3], vector: Vector) -> Int {
-  proved require is_within(row, 9 * one) and vector.is_within(max_offset)
+  proved require is_within(row, 9 * one) and vector.is_within(max_turned)
   claim if is_within(row, one) and vector.is_within(one) { result.abs() <= 3 * one }
   claim if is_within(row, one) and vector.is_within(3 * one) { result.abs() <= 9 * one }
 
@@ -107,7 +97,7 @@ inline fn dot(row: [i32; 3], vector: Vector) -> Int {
 
 // Whole quarter turns lose nothing to rounding.
 pub proof fn quarter_turns_are_exact(rotation: Rotation, vector: Vector) {
-  require is_by_quarters(rotation), vector.is_within(max_offset)
+  require is_by_quarters(rotation), vector.is_within(max_turned)
 
   spec moved = Matrix.rotating(rotation).apply(vector)
   claim (moved.x, moved.y, moved.z) == turned_by_quarters(vector, rotation)
@@ -123,4 +113,17 @@ pub proof fn quarter_turns_are_exact(rotation: Rotation, vector: Vector) {
   )
   pitch_is_exact(yawing, rotation.pitch, rolled)
   yaw_is_exact(rotation.yaw, pitching.apply(rolled))
+}
+
+pub spec fn is_by_quarters(rotation: Rotation) -> Bool {
+  Rotation { yaw, pitch, roll } = rotation
+  yaw % quarter_turn == 0 and pitch % quarter_turn == 0 and roll % quarter_turn == 0
+}
+
+// Where whole quarter turns take a vector. They only swap and negate its parts.
+pub spec fn turned_by_quarters(vector: Vector, rotation: Rotation) -> (Int, Int, Int) {
+  (rolled_y, rolled_x) = turned(vector.y, vector.x, rotation.roll)
+  (pitched_z, y) = turned(vector.z, rolled_y, rotation.pitch)
+  (z, x) = turned(pitched_z, rolled_x, rotation.yaw)
+  (x, y, z)
 }

@@ -13,14 +13,16 @@ test "roll comes first, and yaw last" {
   expect Matrix.rotating(Rotation { pitch: 1024, roll: 1024 }).apply(up) == right
 }
 
-test "a transpose undoes a rotation, apart from rounding" (
+// Each column is where the matrix takes one of the mesh's axes.
+test "a turned mesh keeps its size and its right angles, apart from rounding" (
   rotation: Rotation,
   x: i8,
   y: i8,
   z: i8,
 ) {
   matrix = Matrix.rotating(rotation)
-  start = Vector { x, y, z }
-  error = matrix.transposed().apply(matrix.apply(start)).minus(start)
-  expect [error.x, error.y, error.z].all(part => part.abs() <= 3)
+  moved = matrix.apply(Vector { x, y, z })
+  for axis, part in [x, y, z] {
+    expect (dot(matrix.columns()[axis], moved) - part).abs() <= 3
+  }
 }

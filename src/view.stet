@@ -1,9 +1,9 @@
 // How one frame's camera sees corners and faces. It keeps nothing from one model to the next.
 
-import ./axes { Axes }
+import ./axes { Axes, parts_per_subunit }
 import ./blend { Blend }
 import ./coverage { covered_is_between_corners, covered_is_inside, covers }
-import ./frustum { ClipPoint, Frustum, is_nearest, max_corners, needs_cutting }
+import ./frustum { ClipPoint, Frustum, guard_band, is_nearest, max_corners, needs_cutting }
 import ./packet { Packet, Point, doubled_area }
 import ./picture { Side }
 import ./pieces { paint_for_piece, points_of, split }

@@ -1,7 +1,7 @@
 part of matrix
 
 proof fn roll_is_exact(then: Matrix, angle: Int, vector: Vector) {
-  require angle % quarter_turn == 0, vector.is_within(max_offset), are_within(then.rows, 3 * one)
+  require angle % quarter_turn == 0, vector.is_within(max_turned), are_within(then.rows, 3 * one)
 
   spec turn = about_z(angle)
   spec moved = turn.apply(vector)
@@ -19,7 +19,7 @@ proof fn roll_is_exact(then: Matrix, angle: Int, vector: Vector) {
 }
 
 proof fn pitch_is_exact(then: Matrix, angle: Int, vector: Vector) {
-  require angle % quarter_turn == 0, vector.is_within(max_offset), are_within(then.rows, 3 * one)
+  require angle % quarter_turn == 0, vector.is_within(max_turned), are_within(then.rows, 3 * one)
 
   spec turn = about_x(angle)
   spec moved = turn.apply(vector)
@@ -37,7 +37,7 @@ proof fn pitch_is_exact(then: Matrix, angle: Int, vector: Vector) {
 }
 
 proof fn yaw_is_exact(angle: Int, vector: Vector) {
-  require angle % quarter_turn == 0, vector.is_within(max_offset)
+  require angle % quarter_turn == 0, vector.is_within(max_turned)
 
   spec turn = about_y(angle)
   spec moved = turn.apply(vector)

@@ -216,7 +216,7 @@ pub fn Pipeline.submit(
   }
 
   var unit = GeometryUnit(camera, @settings.width, @settings.height, @settings.buckets)
-  dropped = assembly.assemble(edit @free_buffer, edit unit, camera, models)
+  dropped = assembly.assemble(edit @free_buffer, edit unit, models)
   proof kept_models_are_loaded(@free_buffer, unit.view, models, dropped, @painter.textures.size)
   stored = @free_buffer.packets.size
   geometry_cycles = geometry_time(@settings.costs, unit.work, stored, @settings.buckets)

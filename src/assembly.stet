@@ -18,58 +18,13 @@ OutOfSpace is Shown {
 }
 
 // Fills and seals a buffer, and returns the indexes of the models that it dropped, farthest first.
-//
-// It adds optional models from the nearest outward, and stops at the first that doesn't fit. That
-// leaves the same ones as dropping the farthest until the rest fit, and never transforms the rest.
-pub fn assemble(
-  edit buffer: PacketBuffer,
-  edit unit: GeometryUnit,
-  camera: Camera,
-  models: [Model],
-) -> List<Size> fails OutOfSpace {
+pub fn assemble(edit buffer: PacketBuffer, edit unit: GeometryUnit, models: [Model]) -> List<Size>
+    fails OutOfSpace {
   spec view = old unit.view
 
   proved require not buffer.is_sealed and buffer.bucket_count() == view.bucket_count
   claim buffer.bucket_count() == view.bucket_count
   claim buffer.is_sealed == succeeds and buffer.capacity == old buffer.capacity
-
-  // A model is either stored, or else it's optional, is reported and has no packet in the buffer.
-  claim before PacketBuffer.open(_, _) { PacketBuffer.add never called }
-  claim if succeeds {
-    every index in 0..models.size {
-      result.has(index) or PacketBuffer.add(model: index) returned true
-    }
-  }
-
-  claim if succeeds {
-    every index in result {
-      index < models.size and models[index].is_optional and not buffer.owners.has(index)
-    }
-  }
-
-  // No optional model stays while a nearer one goes.
-  claim if succeeds {
-    every index, model in models {
-      if model.is_optional and not result.has(index) {
-        every gone in result { camera.farness(model) <= camera.farness(models[gone]) }
-      }
-    }
-  }
-
-  // Nothing is dropped or refused while there's room.
-  claim if succeeds and result.last() is some(nearest) {
-    PacketBuffer.add(model: nearest) returned false
-  }
-
-  claim if fails {
-    any PacketBuffer.add(_, index, _) returned fits {
-      not fits and index < models.size and not models[index].is_optional
-    }
-  }
-
-  claim if fails {
-    every owner in buffer.owners { owner < models.size and not models[owner].is_optional }
-  }
 
   // The models alone decide what's refused, what's dropped and what's stored.
   claim fails == (required_packets(view, models) > buffer.capacity)
@@ -77,89 +32,81 @@ pub fn assemble(
     needed == required_packets(view, models) and capacity == buffer.capacity
   }
 
-  claim if succeeds { are_the_farthest(camera, models, result) }
+  claim if fails { has_no_optional_model(buffer, models) }
+  claim if succeeds { are_the_farthest(view.camera, models, result) }
   claim if succeeds { are_just_enough(view, models, result, buffer.capacity) }
   claim if succeeds { has_kept_models(buffer, view, models, result) }
 
   buffer.open(models.size)
-  var needed = 0, all_fit = true
-  for index, model in models {
-    invariant if all_fit {
-      every done in 0..index {
-        models[done].is_optional or PacketBuffer.add(model: done) returned true
-      }
-    } else {
-      any PacketBuffer.add(_, tried, _) returned fits {
-        not fits and tried < models.size and not models[tried].is_optional
-      }
-    }
+  needed = add_required(edit buffer, edit unit, models)
+  if needed > buffer.capacity { fail OutOfSpace { needed, capacity: buffer.capacity } }
 
-    invariant unit.view == view and buffer.spans.size == models.size
-    invariant needed == required_packets(view, models[..index])
-    invariant if all_fit { needed == buffer.packets.size } else { needed > buffer.capacity }
-    invariant if all_fit {
-      every other in 0..models.size {
-        buffer.packets_of(other)
-          == if other < index and not models[other].is_optional {
-            packets_for(view, models[other])
-          } else {
-            []
-          }
-      }
-    }
+  dropped = add_optional(edit buffer, edit unit, models)
+  buffer.seal()
+  dropped
+}
+
+// Adds each required model that fits, and returns how many packets they all take.
+fn add_required(edit buffer: PacketBuffer, edit unit: GeometryUnit, models: [Model]) -> Int {
+  proved require is_open_for(buffer, unit.view, models) and buffer.packets.is_empty()
+  claim unit.view == old unit.view and is_open_for(buffer, unit.view, models)
+  claim result == required_packets(unit.view, models) and has_no_optional_model(buffer, models)
+  claim if result <= buffer.capacity { has_required_models(buffer, unit.view, models, models.size) }
+
+  var needed = 0
+  for index, model in models {
+    invariant unit.view == old unit.view and is_open_for(buffer, unit.view, models)
+    invariant needed == required_packets(unit.view, models[..index])
+    invariant if needed <= buffer.capacity { has_required_models(buffer, unit.view, models, index) }
 
     if model.is_optional { continue }
     unit.process(model)
     count_up(edit needed, unit.packets.size)
-    if not buffer.add(index, unit.packets) { all_fit = false }
+    _ = buffer.add(index, unit.packets)
   }
 
-  if not all_fit { fail OutOfSpace { needed, capacity: buffer.capacity } }
+  needed
+}
 
-  var waiting = farthest_first(camera, models)
-  spec ranked = waiting
+// Adds optional models from the nearest outward, and returns the rest once one doesn't fit. That
+// leaves the same ones as dropping the farthest until the others fit, and transforms fewer.
+fn add_optional(edit buffer: PacketBuffer, edit unit: GeometryUnit, models: [Model]) -> List<Size> {
+  spec view = old unit.view
+
+  proved require is_open_for(buffer, view, models) and has_no_optional_model(buffer, models)
+  proved require has_required_models(buffer, view, models, models.size)
+  claim is_open_for(buffer, view, models) and has_kept_models(buffer, view, models, result)
+  claim are_the_farthest(view.camera, models, result)
+  claim are_just_enough(view, models, result, buffer.capacity)
+
+  var left_out = farthest_first(unit.view.camera, models)
+  spec ranked = left_out
 
   // So far, just the required models are kept.
   prove every count in 0..=models.size {
-    kept_among(view, models, waiting, count) == required_packets(view, models[..count])
+    kept_among(view, models, left_out, count) == required_packets(view, models[..count])
   }
 
-  while waiting.last() is some(nearest) {
-    invariant waiting.size <= ranked.size and waiting == ranked[..waiting.size]
-    invariant every index in waiting { not buffer.owners.has(index) }
-
-    // A model only stops waiting once it has been stored.
-    invariant every index in 0..models.size {
-      waiting.has(index) or PacketBuffer.add(model: index) returned true
-    }
-
-    invariant unit.view == view and has_kept_models(buffer, view, models, waiting)
-    decreases waiting.size
+  while left_out.last() is some(nearest) {
+    invariant left_out.size <= ranked.size and left_out == ranked[..left_out.size]
+    invariant unit.view == view and has_kept_models(buffer, view, models, left_out)
+    decreases left_out.size
 
     unit.process(models[nearest])
     if not buffer.add(nearest, unit.packets) { break }
-    proof keeping_adds_packets(view, models, waiting, waiting[..waiting.size - 1], nearest)
-    _ = waiting.pop()
+    proof keeping_adds_packets(view, models, left_out, left_out[..left_out.size - 1], nearest)
+    _ = left_out.pop()
   }
 
-  buffer.seal()
-  waiting
+  left_out
 }
 
 data Rank { farness: i128, index: Size }
 
 // Returns the indexes of the optional models. Of two at one distance, the later counts as farther.
 fn farthest_first(camera: Camera, models: [Model]) -> List<Size> {
-  claim every index in result { index < models.size and models[index].is_optional }
   claim every index, model in models {
     if model.is_optional { result.has(index) }
-  }
-
-  claim every j in 0..result.size {
-    every i in 0..j {
-      result[i] != result[j]
-        and camera.farness(models[result[i]]) >= camera.farness(models[result[j]])
-    }
   }
 
   claim are_the_farthest(camera, models, result)

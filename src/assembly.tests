@@ -12,7 +12,7 @@ fn costing(packets: Size, z: i32, is_optional: Bool = true) -> Model {
 // Returns the models that were dropped, and the number of packets that were stored.
 fn assembled(capacity: Size, models: [Model]) -> (List<Size>, Int) {
   var buffer = PacketBuffer(capacity, 16), unit = GeometryUnit(Camera {}, 320, 240, 16)
-  dropped = assemble(edit buffer, edit unit, Camera {}, models)
+  dropped = assemble(edit buffer, edit unit, models)
   (dropped, buffer.packets.size)
 }
 

@@ -71,6 +71,27 @@ pub spec fn has_kept_models(
     }
 }
 
+// Whether it has just the packets of the required models, among the first few.
+spec fn has_required_models(buffer: PacketBuffer, view: View, models: [Model], count: Int) -> Bool {
+  require 0 <= count <= models.size
+
+  buffer.packets.size == required_packets(view, models[..count]) and every index, model in models {
+    buffer.packets_of(index)
+      == if index < count and not model.is_optional { packets_for(view, model) } else { [] }
+  }
+}
+
+spec fn has_no_optional_model(buffer: PacketBuffer, models: [Model]) -> Bool {
+  every owner in buffer.owners { owner < models.size and not models[owner].is_optional }
+}
+
+// Whether it can take these models' packets.
+spec fn is_open_for(buffer: PacketBuffer, view: View, models: [Model]) -> Bool {
+  not buffer.is_sealed
+    and buffer.bucket_count() == view.bucket_count
+    and buffer.spans.size == models.size
+}
+
 proof fn keeping_adds_packets(
   view: View,
   models: [Model],

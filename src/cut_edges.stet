@@ -42,11 +42,11 @@ spec fn Frustum.cut_edge_by(self, plane: Int, edge: Edge) -> Edge? {
 }
 
 // An edge that was wholly cut away asks nothing of the polygon.
-pub spec fn has_edge(polygon: [Corner], edge: Edge?) -> Bool {
+pub spec fn has_edge(polygon: [ClipCorner], edge: Edge?) -> Bool {
   edge is none or any at in 0..polygon.size { edge_at(polygon, at) == edge }
 }
 
-spec fn edge_at(polygon: [Corner], at: Int) -> Edge {
+spec fn edge_at(polygon: [ClipCorner], at: Int) -> Edge {
   require 0 <= at < polygon.size
 
   (polygon[at].point, polygon[if at + 1 < polygon.size { at + 1 } else { 0 }].point)

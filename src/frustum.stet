@@ -42,8 +42,9 @@ pub type Frustum {
 pub type ClipPoint { x: Int, y: Int, pub readonly z: Int }
   claim @x.abs() <= max_seen << 16 and @y.abs() <= max_seen << 16 and @z.abs() <= max_seen
 
-// A corner of a cut triangle. Its weights say how much it has of each original corner.
-pub data Corner { point: ClipPoint, weights: [Int; 3] }
+// A corner of a triangle that's being cut, before it's projected. Its weights say how much it has
+// of each original corner.
+pub data ClipCorner { point: ClipPoint, weights: [Int; 3] }
 
 pub fn Frustum.new(camera: Camera, width: Side, height: Side) -> Frustum {
   Frustum {
@@ -101,7 +102,7 @@ pub inline fn Frustum.project(self, point: ClipPoint) -> Point {
 }
 
 // Returns the polygon that's left of a triangle inside the five planes, which may be empty.
-pub fn Frustum.cut(self, a: ClipPoint, b: ClipPoint, c: ClipPoint) -> List<Corner> {
+pub fn Frustum.cut(self, a: ClipPoint, b: ClipPoint, c: ClipPoint) -> List<ClipCorner> {
   claim never panics
   claim result.size <= max_corners
   claim every corner in result { @can_project(corner.point) and are_weights(corner.weights) }
@@ -111,10 +112,10 @@ pub fn Frustum.cut(self, a: ClipPoint, b: ClipPoint, c: ClipPoint) -> List<Corne
   claim has_edge(result, @cut_edge(b, c))
   claim has_edge(result, @cut_edge(c, a))
 
-  var polygon: List<Corner> = [
-    Corner { point: a, weights: [full_weight, 0, 0] },
-    Corner { point: b, weights: [0, full_weight, 0] },
-    Corner { point: c, weights: [0, 0, full_weight] },
+  var polygon: List<ClipCorner> = [
+    ClipCorner { point: a, weights: [full_weight, 0, 0] },
+    ClipCorner { point: b, weights: [0, full_weight, 0] },
+    ClipCorner { point: c, weights: [0, 0, full_weight] },
   ]
 
   for plane in 0..plane_count {
@@ -143,7 +144,7 @@ pub fn Frustum.cut(self, a: ClipPoint, b: ClipPoint, c: ClipPoint) -> List<Corne
   polygon
 }
 
-fn Frustum.cut_by(self, plane: Size, polygon: [Corner]) -> List<Corner> {
+fn Frustum.cut_by(self, plane: Size, polygon: [ClipCorner]) -> List<ClipCorner> {
   proved require plane < plane_count and polygon.size <= max_corners
   proved require every corner in polygon { @is_cut(corner.point, plane) and corner.is_mixed(plane) }
   claim result.size <= 2 * polygon.size
@@ -153,7 +154,7 @@ fn Frustum.cut_by(self, plane: Size, polygon: [Corner]) -> List<Corner> {
 
   claim every at in 0..polygon.size { has_edge(result, @cut_edge_by(plane, edge_at(polygon, at))) }
 
-  var kept = List<Corner>()
+  var kept = List<ClipCorner>()
   for at, corner in polygon {
     invariant if at > 0 and @margins(polygon[0].point)[plane] >= 0 { kept.first() == polygon[0] }
     invariant every done in 0..at {
@@ -186,12 +187,12 @@ fn Frustum.cut_by(self, plane: Size, polygon: [Corner]) -> List<Corner> {
   kept
 }
 
-fn Corner.mixed(self, other: Corner, shares: (Int, Int)) -> Corner {
+fn ClipCorner.mixed(self, other: ClipCorner, shares: (Int, Int)) -> ClipCorner {
   proved require are_shares(shares)
 
   ([a, b, c], [other_a, other_b, other_c]) = (@weights, other.weights)
   weights = [mix(a, other_a, shares), mix(b, other_b, shares), mix(c, other_c, shares)]
-  Corner { point: @point.mixed(other.point, shares), weights }
+  ClipCorner { point: @point.mixed(other.point, shares), weights }
 }
 
 fn ClipPoint.mixed(self, other: ClipPoint, shares: (Int, Int)) -> ClipPoint {
@@ -256,7 +257,7 @@ spec fn Frustum.is_cut(self, point: ClipPoint, cuts: Int) -> Bool {
 }
 
 // Whether its weights make a whole, but for the rounding of this many cuts.
-spec fn Corner.is_mixed(self, cuts: Int) -> Bool {
+spec fn ClipCorner.is_mixed(self, cuts: Int) -> Bool {
   [a, b, c] = @weights
   a >= 0 and b >= 0 and c >= 0 and full_weight - 3 * cuts <= a + b + c <= full_weight
 }

@@ -44,7 +44,7 @@ test "what's left of any triangle lands near the screen" (
   }
 }
 
-// Its colors and texels are blended by those weights, so this keeps them in place on any face.
+// Its colors and texels are interpolated by those weights, so this keeps them in place on any face.
 test "a cut corner's weights lead to where it is on its face" (vertices: [Vertex; 3]) {
   points = vertices.map(vertex => frustum.clip_point(vertex.vector().in_subunits()))
   for corner in frustum.cut(points[0], points[1], points[2]) {

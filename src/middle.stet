@@ -7,35 +7,35 @@
 import ./angle { full_turn, half_turn, quarter_turn }
 import ./frustum { full_weight, max_corners }
 import ./packet { Point }
-import ./spot { Spot }
+import ./screen_corner { ScreenCorner }
 
-pub fn middle_of(outline: [Spot]) -> Spot {
+pub fn middle_of(outline: [ScreenCorner]) -> ScreenCorner {
   proved require 0 < outline.size <= max_corners
 
   var whole = 0, x = 0, y = 0, a = 0, b = 0, c = 0
-  for at, spot in outline {
+  for at, corner in outline {
     invariant at <= whole <= at * (half_turn + 1)
     invariant -32_768 * whole <= x <= 32_767 * whole and -32_768 * whole <= y <= 32_767 * whole
     invariant 0 <= min(a, min(b, c)) and max(a, max(b, c)) <= full_weight * whole
     invariant a + b + c >= whole
 
     // Every corner counts a little, so that the whole is never 0.
-    share = sharpness(spot.point, outline) + 1
+    share = sharpness(corner.point, outline) + 1
     whole += share
-    x += share * spot.point.x
-    y += share * spot.point.y
-    a += share * spot.weights[0]
-    b += share * spot.weights[1]
-    c += share * spot.weights[2]
+    x += share * corner.point.x
+    y += share * corner.point.y
+    a += share * corner.weights[0]
+    b += share * corner.weights[1]
+    c += share * corner.weights[2]
   }
 
-  Spot(
+  ScreenCorner(
     Point { x: i16((x + whole / 2).floor_div(whole)), y: i16((y + whole / 2).floor_div(whole)) },
     [mean_weight(a, whole), mean_weight(b, whole), mean_weight(c, whole)],
   )
 }
 
-// This rounds up, so that a spot is never left with no weight at all.
+// This rounds up, so that the middle is never left with no weight at all.
 fn mean_weight(total: Int, whole: Int) -> Int {
   proved require 0 < whole <= 1 << 20 and 0 <= total <= full_weight * whole
   claim 0 <= result <= full_weight and (result > 0) == (total > 0)
@@ -45,17 +45,17 @@ fn mean_weight(total: Int, whole: Int) -> Int {
 
 // Returns how far the outline turns at a corner. That's a half turn, less the angle that the other
 // corners take up as seen from it, so a corner in a dent gets 0. Those at one point share it.
-fn sharpness(corner: Point, outline: [Spot]) -> Int {
+fn sharpness(point: Point, outline: [ScreenCorner]) -> Int {
   claim 0 <= result <= half_turn
 
-  other = outline.first_where(spot => spot.point != corner) else return 0
-  start = heading(corner, other.point)
+  other = outline.first_where(corner => corner.point != point) else return 0
+  start = heading(point, other.point)
   var least = 0, most = 0, twins = 0
-  for spot in outline {
-    if spot.point == corner {
+  for corner in outline {
+    if corner.point == point {
       twins += 1
     } else {
-      turn = (heading(corner, spot.point) - start + half_turn).floor_mod(full_turn) - half_turn
+      turn = (heading(point, corner.point) - start + half_turn).floor_mod(full_turn) - half_turn
       (least, most) = (min(least, turn), max(most, turn))
     }
   }

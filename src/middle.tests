@@ -1,7 +1,7 @@
 // The weights are those of a face that's all at one depth, from (0, 0) to (400, 0) and (0, 400).
-fn outline_of(points: [(i16, i16)]) -> List<Spot> {
+fn outline_of(points: [(i16, i16)]) -> List<ScreenCorner> {
   points.map(((x, y)) => {
-    Spot(Point { x, y }, [(400 - x - y) * 1000, x * 1000, y * 1000])
+    ScreenCorner(Point { x, y }, [(400 - x - y) * 1000, x * 1000, y * 1000])
   })
 }
 
@@ -16,7 +16,7 @@ test "the middle stays where it is as a corner is split, or added on an edge" {
 
   middle = middle_of(outline_of(outlines[each(0..5)]))
   expect middle.point == Point { x: 150, y: 150 }
-  expect (middle.blend([0, 400, 0]), middle.blend([0, 0, 400])) == (150, 150)
+  expect (middle.interpolate([0, 400, 0]), middle.interpolate([0, 0, 400])) == (150, 150)
 }
 
 test "corners that are all at one point are their own middle" {

@@ -5,18 +5,18 @@ import ./frustum { max_corners }
 import ./middle { middle_of }
 import ./packet { Coordinates, PacketMapping, PacketPaint, Paint, Point, doubled_area }
 import ./picture { Color }
-import ./spot { Spot }
+import ./screen_corner { ScreenCorner }
 
 part proofs/pieces
 
-pub type Piece = [Spot; 3]
+pub type Piece = [ScreenCorner; 3]
 
 pub fn points_of(piece: Piece) -> [Point; 3] { map_corners(piece, corner => corner.point) }
 
 // Splits an outline into triangles. If its paint warps, each way to do that gives another warp.
 // Then they're joined to its middle, which moves gradually, since a choice among its corners has
 // to leap from one to the next.
-pub fn split(outline: [Spot], does_warp: Bool) -> List<Piece> {
+pub fn split(outline: [ScreenCorner], does_warp: Bool) -> List<Piece> {
   proved require outline.size <= max_corners
   claim never panics
   claim result.size == outline.size
@@ -24,32 +24,32 @@ pub fn split(outline: [Spot], does_warp: Bool) -> List<Piece> {
 
   // Snapping can dent the outline, and then a fan from the wrong hub folds over, onto itself or
   // the next face. A fold only adds area, so the smallest fan is the one to use.
-  corner = outline.min_by(spot => fan_area(spot.point, outline)) else return []
+  best = outline.min_by(corner => fan_area(corner.point, outline)) else return []
   if does_warp and outline.size > 3 {
     var pieces = fan(middle_of(outline), outline)
     unfold_pairs(edit pieces)
 
     // Only a sliver can be too thin to hold its own middle.
-    if pieces.sum(piece => area(piece)) <= fan_area(corner.point, outline) { return pieces }
+    if pieces.sum(piece => area(piece)) <= fan_area(best.point, outline) { return pieces }
   }
 
-  fan(corner, outline)
+  fan(best, outline)
 }
 
 // Joins a hub to each edge of an outline.
-fn fan(hub: Spot, outline: [Spot]) -> List<Piece> {
+fn fan(hub: ScreenCorner, outline: [ScreenCorner]) -> List<Piece> {
   claim result.size == outline.size
   claim fills(result, outline)
 
   var pieces = List<Piece>()
-  for at, spot in outline {
+  for at, corner in outline {
     invariant pieces.size == at
 
     // Once the last spoke is the first again, only the outline bounds the fan.
     invariant every x: Int, y: Int { is_fan_so_far(pieces, hub.point, outline, x, y) }
 
     spec before = pieces
-    pieces.push([hub, spot, outline[(at + 1) % outline.size]])
+    pieces.push([hub, corner, outline[(at + 1) % outline.size]])
     prove every x: Int, y: Int { is_fan_so_far(pieces, hub.point, outline, x, y) } by {
       fan_grows(before, hub, outline, x, y)
     }
@@ -87,12 +87,12 @@ fn unfold_pairs(edit pieces: [Piece]) {
 fn area(piece: Piece) -> Int { doubled_area(points_of(piece)).abs() }
 
 // Returns the area that a fan from this hub would have.
-fn fan_area(hub: Point, outline: [Spot]) -> Int {
+fn fan_area(hub: Point, outline: [ScreenCorner]) -> Int {
   proved require outline.size <= max_corners
 
   var total = 0
-  for at, spot in outline {
-    total += doubled_area([hub, spot.point, outline[(at + 1) % outline.size].point]).abs()
+  for at, corner in outline {
+    total += doubled_area([hub, corner.point, outline[(at + 1) % outline.size].point]).abs()
   }
 
   total
@@ -100,7 +100,7 @@ fn fan_area(hub: Point, outline: [Spot]) -> Int {
 
 // Whether the pieces leave no gap in an outline. Each pixel inside it is in an odd number of them,
 // and any other is in an even number.
-spec fn fills(pieces: [Piece], outline: [Spot]) -> Bool {
+spec fn fills(pieces: [Piece], outline: [ScreenCorner]) -> Bool {
   every x: Int, y: Int {
     is_oddly_covered(pieces, x, y) == is_inside(outline, outline.size, x, y)
   }
@@ -111,7 +111,7 @@ spec fn is_oddly_covered(pieces: [Piece], x: Int, y: Int) -> Bool {
 }
 
 // Whether an odd number of an outline's first few edges pass to the left of a pixel's center.
-spec fn is_inside(outline: [Spot], edges: Int, x: Int, y: Int) -> Bool {
+spec fn is_inside(outline: [ScreenCorner], edges: Int, x: Int, y: Int) -> Bool {
   if not (0 < edges <= outline.size) { return false }
   passes_left(outline[edges - 1].point, outline[edges % outline.size].point, x, y)
     != is_inside(outline, edges - 1, x, y)
@@ -135,8 +135,8 @@ pub fn paint_for_piece(whole: Paint, piece: Piece) -> PacketPaint {
   }
 }
 
-fn level_at(corner: Spot, levels: [u8; 3]) -> u8 {
-  u8(corner.blend([levels[0], levels[1], levels[2]]))
+fn level_at(corner: ScreenCorner, levels: [u8; 3]) -> u8 {
+  u8(corner.interpolate([levels[0], levels[1], levels[2]]))
 }
 
 fn coordinates_for_piece(whole: Coordinates, piece: Piece) -> Coordinates {
@@ -144,9 +144,9 @@ fn coordinates_for_piece(whole: Coordinates, piece: Piece) -> Coordinates {
     if result.has_texel(texel) { whole.has_texel(texel) }
   }
 
-  Coordinates { ..whole, corners: map_corners(piece, corner => corner.blend(whole.corners)) }
+  Coordinates { ..whole, corners: map_corners(piece, corner => corner.interpolate(whole.corners)) }
 }
 
-inline fn map_corners<T: Plain>(piece: Piece, convert: fn(Spot) -> T) -> [T; 3] {
+inline fn map_corners<T: Plain>(piece: Piece, convert: fn(ScreenCorner) -> T) -> [T; 3] {
   [convert(piece[0]), convert(piece[1]), convert(piece[2])]
 }

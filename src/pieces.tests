@@ -3,7 +3,7 @@ import ./packet { Mapping }
 import ./scene { Camera, Vertex }
 
 // A half rounds up.
-fn weighted_mean(corner: Spot, values: [u8], scale: Int = 1) -> Int {
+fn weighted_mean(corner: ScreenCorner, values: [u8], scale: Int = 1) -> Int {
   total = [0, 1, 2].sum(i => corner.weights[i] * values[i] * scale)
   (F64(total) / F64(corner.weights.sum())).round().to_int() else panic("it's finite")
 }
@@ -25,7 +25,7 @@ test "each corner of a piece gets the nearest color and subtexel to its mix of t
   frustum = Frustum(Camera { near: 1 }, 320, 240)
   points = vertices.map(vertex => frustum.clip_point(vertex.vector().in_subunits()))
   polygon = frustum.cut(points[0], points[1], points[2])
-  outline = polygon.map(corner => Spot(frustum.project(corner.point), corner.weights))
+  outline = polygon.map(corner => ScreenCorner(frustum.project(corner.point), corner.weights))
   for piece in split(outline, does_warp: each(false, true)) {
     expect paint_for_piece(:smooth(colors), piece) == :smooth(
       map_corners(
@@ -45,8 +45,8 @@ test "each corner of a piece gets the nearest color and subtexel to its mix of t
   }
 }
 
-fn outline_of(points: [(i16, i16)]) -> List<Spot> {
-  points.map(((x, y)) => Spot(Point { x, y }, [1, 1, 1]))
+fn outline_of(points: [(i16, i16)]) -> List<ScreenCorner> {
+  points.map(((x, y)) => ScreenCorner(Point { x, y }, [1, 1, 1]))
 }
 
 fn is_folded(pieces: [Piece]) -> Bool { pieces.any(piece => doubled_area(points_of(piece)) < 0) }

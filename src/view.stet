@@ -8,7 +8,7 @@ import ./packet { Packet, Point, doubled_area }
 import ./picture { Side }
 import ./pieces { paint_for_piece, points_of, split }
 import ./scene { Camera, Face }
-import ./spot { Spot }
+import ./screen_corner { ScreenCorner }
 import ./vector { SubunitVector, Vector, max_offset, max_seen, subunits }
 
 part view_rules, proofs/view
@@ -109,7 +109,7 @@ pub fn View.cut_face(
 }
 
 // Returns the corners of what's left of a face, on the screen.
-fn View.outline(self, points: [ClipPoint; 3]) -> List<Spot> {
+fn View.outline(self, points: [ClipPoint; 3]) -> List<ScreenCorner> {
   claim never panics
   claim result.size <= max_corners
 
@@ -118,7 +118,7 @@ fn View.outline(self, points: [ClipPoint; 3]) -> List<Spot> {
   claim every at, corner in left { result[at].point == @frustum.project(corner.point) }
 
   polygon = @frustum.cut(points[0], points[1], points[2])
-  polygon.map(corner => Spot(@frustum.project(corner.point), corner.weights))
+  polygon.map(corner => ScreenCorner(@frustum.project(corner.point), corner.weights))
 }
 
 // A face that's flat, or all at one depth, looks the same however it's split.

@@ -6,7 +6,7 @@ proof fn snaps_near_screen(x: Int, z: Int, reach: Int) {
   claim -2400 <= (x + z / 2).floor_div(z) <= 2400
 }
 
-proof fn mixing_keeps_weight(a: Corner, b: Corner, shares: (Int, Int), cuts: Int) {
+proof fn mixing_keeps_weight(a: ClipCorner, b: ClipCorner, shares: (Int, Int), cuts: Int) {
   require are_shares(shares), a.is_mixed(cuts), b.is_mixed(cuts)
   claim a.mixed(b, shares).is_mixed(cuts + 1)
 
@@ -18,7 +18,9 @@ proof fn mixing_keeps_weight(a: Corner, b: Corner, shares: (Int, Int), cuts: Int
     < (weight(mixed) + 3) * whole
 }
 
-spec fn weight(corner: Corner) -> Int { corner.weights[0] + corner.weights[1] + corner.weights[2] }
+spec fn weight(corner: ClipCorner) -> Int {
+  corner.weights[0] + corner.weights[1] + corner.weights[2]
+}
 
 // A margin is linear, so a mix of two points has nearly that mix of their margins.
 proof fn margin_mixes(
@@ -111,13 +113,13 @@ proof fn cut_ignores_direction(frustum: Frustum, plane: Int, a: ClipPoint, b: Cl
 }
 
 // The corners that a cut has kept so far, with the next one if it's going to keep that too.
-spec fn Frustum.continued(self, kept: [Corner], plane: Int, next: Corner) -> [Corner] {
+spec fn Frustum.continued(self, kept: [ClipCorner], plane: Int, next: ClipCorner) -> [ClipCorner] {
   require 0 <= plane < plane_count
 
   if @margins(next.point)[plane] >= 0 { kept + [next] } else { kept }
 }
 
-spec fn has_step(path: [Corner], edge: Edge?) -> Bool {
+spec fn has_step(path: [ClipCorner], edge: Edge?) -> Bool {
   if edge is some(ends) {
     any at in 0..path.size { is_step(path, at, ends) }
   } else {
@@ -125,15 +127,15 @@ spec fn has_step(path: [Corner], edge: Edge?) -> Bool {
   }
 }
 
-spec fn is_step(path: [Corner], at: Int, edge: Edge) -> Bool {
+spec fn is_step(path: [ClipCorner], at: Int, edge: Edge) -> Bool {
   0 <= at < path.size - 1 and (path[at].point, path[at + 1].point) == edge
 }
 
 proof fn edge_follows_cut(
   frustum: Frustum,
   plane: Int,
-  before: [Corner],
-  after: [Corner],
+  before: [ClipCorner],
+  after: [ClipCorner],
   a: ClipPoint,
   b: ClipPoint,
 ) {

@@ -1,7 +1,13 @@
 part of pieces
 
 // A fan so far is bounded by the edges that it has, and by its first and last spokes.
-spec fn is_fan_so_far(pieces: [Piece], hub: Point, outline: [Spot], x: Int, y: Int) -> Bool {
+spec fn is_fan_so_far(
+  pieces: [Piece],
+  hub: Point,
+  outline: [ScreenCorner],
+  x: Int,
+  y: Int,
+) -> Bool {
   if pieces.is_empty() { return true }
   if pieces.size > outline.size { return false }
   first_spoke = passes_left(hub, outline[0].point, x, y)
@@ -11,7 +17,7 @@ spec fn is_fan_so_far(pieces: [Piece], hub: Point, outline: [Spot], x: Int, y: I
 }
 
 // The new piece shares a spoke with the one before it, so that spoke no longer bounds the fan.
-proof fn fan_grows(pieces: [Piece], hub: Spot, outline: [Spot], x: Int, y: Int) {
+proof fn fan_grows(pieces: [Piece], hub: ScreenCorner, outline: [ScreenCorner], x: Int, y: Int) {
   require pieces.size < outline.size, is_fan_so_far(pieces, hub.point, outline, x, y)
 
   spec piece = [hub, outline[pieces.size], outline[(pieces.size + 1) % outline.size]]

@@ -1,5 +1,5 @@
 // The space in which a point can be projected onto the screen, and the cutting of triangles that
-// reach outside it.
+// reach outside it. cut_face.stet says what then becomes of them.
 
 import ./packet { Point }
 import ./picture { Side }

@@ -1,4 +1,4 @@
-// The middle of what's left of a cut face, to which its pieces are joined.
+// The middle of what's left of a cut face, to which its pieces are joined (see cut_face.stet).
 //
 // It's the mean of the corners, in both its place on the screen and its paint, and each counts by
 // how sharp it is. So it doesn't jump when a cut splits a corner in two, or puts a new one on a

@@ -1,4 +1,4 @@
-// The triangles that are left of a face that's cut.
+// The triangles that are left of a face that's cut. cut_face.stet has the whole route.
 
 import ./coverage { covers, passes_left }
 import ./frustum { max_corners }
@@ -16,6 +16,9 @@ pub fn points_of(piece: Piece) -> [Point; 3] { map_corners(piece, corner => corn
 // Splits an outline into triangles. If its paint warps, each way to do that gives another warp.
 // Then they're joined to its middle, which moves gradually, since a choice among its corners has
 // to leap from one to the next.
+//
+// There's a piece for each edge, and the caller has to discard those with no area. A fan from a
+// corner has two, on the edges that meet there, and snapping can flatten any other.
 pub fn split(outline: [ScreenCorner], does_warp: Bool) -> List<Piece> {
   proved require outline.size <= max_corners
   claim never panics
@@ -24,13 +27,13 @@ pub fn split(outline: [ScreenCorner], does_warp: Bool) -> List<Piece> {
 
   // Snapping can dent the outline, and then a fan from the wrong hub folds over, onto itself or
   // the next face. A fold only adds area, so the smallest fan is the one to use.
-  best = outline.min_by(corner => fan_area(corner.point, outline)) else return []
+  best = outline.min_by(corner => fan_area(corner, outline)) else return []
   if does_warp and outline.size > 3 {
     var pieces = fan(middle_of(outline), outline)
     unfold_pairs(edit pieces)
 
     // Only a sliver can be too thin to hold its own middle.
-    if pieces.sum(piece => area(piece)) <= fan_area(best.point, outline) { return pieces }
+    if pieces.sum(piece => area(piece)) <= fan_area(best, outline) { return pieces }
   }
 
   fan(best, outline)
@@ -42,14 +45,14 @@ fn fan(hub: ScreenCorner, outline: [ScreenCorner]) -> List<Piece> {
   claim fills(result, outline)
 
   var pieces = List<Piece>()
-  for at, corner in outline {
+  for at in 0..outline.size {
     invariant pieces.size == at
 
     // Once the last spoke is the first again, only the outline bounds the fan.
     invariant every x: Int, y: Int { is_fan_so_far(pieces, hub.point, outline, x, y) }
 
     spec before = pieces
-    pieces.push([hub, corner, outline[(at + 1) % outline.size]])
+    pieces.push(fan_piece(hub, outline, at))
     prove every x: Int, y: Int { is_fan_so_far(pieces, hub.point, outline, x, y) } by {
       fan_grows(before, hub, outline, x, y)
     }
@@ -58,9 +61,26 @@ fn fan(hub: ScreenCorner, outline: [ScreenCorner]) -> List<Piece> {
   pieces
 }
 
+// Returns the area that `fan` would have. It's tried from every corner, so this builds no list.
+fn fan_area(hub: ScreenCorner, outline: [ScreenCorner]) -> Int {
+  proved require outline.size <= max_corners
+
+  var total = 0
+  for at in 0..outline.size { total += area(fan_piece(hub, outline, at)) }
+  total
+}
+
+// Returns the piece of a fan on the edge that starts at this corner.
+inline fn fan_piece(hub: ScreenCorner, outline: [ScreenCorner], at: Size) -> Piece {
+  proved require at < outline.size
+
+  [hub, outline[at], outline[(at + 1) % outline.size]]
+}
+
 // A very short edge can snap so that its piece of a fan folds over the next. Such a pair is split
 // along its other diagonal. That only trims a sliver off the rim, so the warp stays as it was.
 fn unfold_pairs(edit pieces: [Piece]) {
+  proved require pieces.size > 1
   claim every x: Int, y: Int {
     is_oddly_covered(pieces, x, y) == is_oddly_covered(old pieces, x, y)
   }
@@ -68,7 +88,10 @@ fn unfold_pairs(edit pieces: [Piece]) {
   for at in 0..pieces.size {
     next = (at + 1) % pieces.size
     ([hub, a, b], [other_hub, other_b, c]) = (pieces[at], pieces[next])
-    if at == next or hub.point != other_hub.point or b.point != other_b.point { continue }
+
+    // Only two pieces that share a spoke have another diagonal. The last and the first may not,
+    // since the first may already have been split away from the hub.
+    if hub.point != other_hub.point or b.point != other_b.point { continue }
     if area([a, b, c]) + area([hub, a, c]) < area(pieces[at]) + area(pieces[next]) {
       spec before = pieces
       spec four = [hub.point, a.point, b.point, c.point]
@@ -84,19 +107,7 @@ fn unfold_pairs(edit pieces: [Piece]) {
 }
 
 // This is doubled, and is never negative.
-fn area(piece: Piece) -> Int { doubled_area(points_of(piece)).abs() }
-
-// Returns the area that a fan from this hub would have.
-fn fan_area(hub: Point, outline: [ScreenCorner]) -> Int {
-  proved require outline.size <= max_corners
-
-  var total = 0
-  for at, corner in outline {
-    total += doubled_area([hub, corner.point, outline[(at + 1) % outline.size].point]).abs()
-  }
-
-  total
-}
+inline fn area(piece: Piece) -> Int { doubled_area(points_of(piece)).abs() }
 
 // Whether the pieces leave no gap in an outline. Each pixel inside it is in an odd number of them,
 // and any other is in an even number.

@@ -67,3 +67,8 @@ test "a sliver whose middle snaps to outside it doesn't fold" {
   expect is_folded(fan(middle_of(outline), outline))
   expect not is_folded(split(outline, does_warp: true))
 }
+
+test "a fan from a corner has no area on the two edges that meet there" {
+  pieces = split(outline_of([(0, 0), (10, 0), (10, 10), (0, 10)]), does_warp: false)
+  expect pieces.map(area) == [0, 100, 100, 0]
+}

@@ -11,7 +11,7 @@ import ./scene { Camera, Face }
 import ./screen_corner { ScreenCorner }
 import ./vector { SubunitVector, Vector, max_offset, max_seen, subunits }
 
-part view_rules, proofs/view
+part cut_face, view_rules, proofs/view
 
 // A packet holds its bucket in 16 bits.
 pub type BucketCount = Int where 1 <= it <= 1 << 16
@@ -73,63 +73,6 @@ pub spec fn View.is_bucket_for(self, bucket: Int, total_depth: Int) -> Bool {
 }
 
 pub spec fn View.has_depth(self, depth: Int) -> Bool { @camera.near <= depth < @camera.far }
-
-// The pieces share one bucket, so that nothing is drawn between them.
-pub fn View.cut_face(
-  self,
-  face: Face,
-  blend: Blend,
-  points: [ClipPoint; 3],
-  bucket: u16,
-) -> List<Packet> {
-  claim never panics
-  claim result.size <= max_corners
-  claim result.size == @piece_count(face.as_solid(), points)
-  claim every packet in result {
-    packet.bucket == bucket
-      and packet.paint.is_part_of(face.paint)
-      and packet.blend == blend
-      and @can_see(packet.corners, face)
-  }
-
-  // What's left of the face is split into pieces, and each that can be seen gets a packet.
-  spec all = split(@outline(points), does_warp(face, points))
-  claim result.map(packet => packet.corners)
-    == all.map(piece => points_of(piece)).filter(corners => @can_see(corners, face))
-
-  var packets = List<Packet>()
-  for piece in split(@outline(points), does_warp(face, points)) {
-    corners = points_of(piece)
-    if @can_see(corners, face) {
-      packets.push(Packet { bucket, corners, paint: paint_for_piece(face.paint, piece), blend })
-    }
-  }
-
-  packets
-}
-
-// Returns the corners of what's left of a face, on the screen.
-fn View.outline(self, points: [ClipPoint; 3]) -> List<ScreenCorner> {
-  claim never panics
-  claim result.size <= max_corners
-
-  spec left = @frustum.cut(points[0], points[1], points[2])
-  claim result.size == left.size
-  claim every at, corner in left { result[at].point == @frustum.project(corner.point) }
-
-  polygon = @frustum.cut(points[0], points[1], points[2])
-  polygon.map(corner => ScreenCorner(@frustum.project(corner.point), corner.weights))
-}
-
-// A face that's flat, or all at one depth, looks the same however it's split.
-fn does_warp(face: Face, points: [ClipPoint; 3]) -> Bool {
-  face.paint is not :flat(_) and not (points[0].z == points[1].z and points[1].z == points[2].z)
-}
-
-spec fn View.piece_count(self, face: Face, points: [ClipPoint; 3]) -> Int {
-  opaque
-  split(@outline(points), does_warp(face, points)).count(piece => @can_see(points_of(piece), face))
-}
 
 // A face's bucket comes from the mean depth of its three corners.
 pub fn View.bucket_for(self, total_depth: Int) -> u16 {

@@ -26,6 +26,8 @@ import ./src/texture
 import ./src/timeline { geometry_time, is_after_round, painting_time, run_round }
 import ./src/view { View }
 
+part src/painting_stage, src/pipeline_rules
+
 pub type Camera = scene.Camera
 pub type Model = scene.Model
 pub type Position = scene.Position
@@ -94,45 +96,27 @@ pub data Frame {
   geometry_stall: Size,  // The geometry unit waited this long to get the frame's buffer back.
 }
 
-// What's known of a frame that's waiting for the painter.
-type Assembled {
-  submission: ProofOnly<Submission>,
-  background: Color,
-  dropped: List<Size>,
-  geometry_cycles: Size,
-  painter_stall: Size,
-}
-
-// The painter's end of the pipeline.
-type Painter {
-  textures: List<Texture>,  // These are as they were when the last frame was accepted.
-  buffer: PacketBuffer,
-  waiting: Assembled? = none,
-  frames_painted: Int = 0,
-}
-  claim @buffer.is_sealed == (@waiting is not none)
-  claim if @buffer.is_sealed { @buffer.is_loaded(@textures.size) }
-
+// A console. `submit` gives it frames, which it returns a frame later, or in a `flush`.
 pub type Pipeline {
   pub readonly settings: Settings,
   pub readonly timeline: Timeline = Timeline(),
   free_buffer: PacketBuffer,
-  painter: Painter,
+  stage: PaintingStage,
 
   // The painter gets these with the next frame, so nothing changes under one that's waiting.
   replacements: Map<Int, Texture> = Map(),
 }
   claim not @free_buffer.is_sealed
   claim @free_buffer.capacity == @settings.packets_per_buffer
-  claim @painter.buffer.capacity == @settings.packets_per_buffer
+  claim @stage.buffer.capacity == @settings.packets_per_buffer
   claim @free_buffer.bucket_count() == @settings.buckets
-  claim @painter.buffer.bucket_count() == @settings.buckets
-  claim @painter.has_its_frame(@settings)
-  claim every index, _ in @replacements { 0 <= index < @painter.textures.size }
+  claim @stage.buffer.bucket_count() == @settings.buckets
+  claim @stage.has_its_frame(@settings)
+  claim every index, _ in @replacements { 0 <= index < @stage.textures.size }
   claim every pub method {
-    @settings == old @settings and @painter.textures.size == old @painter.textures.size
+    @settings == old @settings and @stage.textures.size == old @stage.textures.size
   }
-  claim every pub method except [submit] { identical(@painter.textures, old @painter.textures) }
+  claim every pub method except [submit] { identical(@stage.textures, old @stage.textures) }
   claim every pub method except [replace_texture] {
     every index: Int {
       identical(@next_texture(index), (old self).next_texture(index))
@@ -144,12 +128,12 @@ pub fn Pipeline.new(
   take textures: List<Texture> = [],
 ) -> Pipeline {
   claim never panics
-  claim result.settings == settings and identical(result.painter.textures, textures)
-  claim result.painter.waiting is none and result.painter.frames_painted == 0
+  claim result.settings == settings and identical(result.stage.textures, textures)
+  claim result.stage.waiting is none and result.stage.frames_painted == 0
   claim every index: Int { identical(result.next_texture(index), textures.get(index)) }
 
   empty = PacketBuffer(settings.packets_per_buffer, settings.buckets)
-  Pipeline { settings, free_buffer: empty, painter: Painter { textures, buffer: empty } }
+  Pipeline { settings, free_buffer: empty, stage: PaintingStage { textures, buffer: empty } }
 }
 
 // Assembles a frame while the one before it is painted, and returns that earlier one, if any.
@@ -162,9 +146,9 @@ pub fn Pipeline.submit(
 ) -> Frame? fails OutOfSpace | MissingTexture {
   claim never panics except [count_is_full]
   claim terminates
-  claim before PacketBuffer.paint(buffer, _, _) { identical(buffer, old @painter.buffer) }
+  claim before PacketBuffer.paint(buffer, _, _) { identical(buffer, old @stage.buffer) }
   claim if succeeds {
-    @painter.waiting is not none and (result is none) == (old @painter.waiting is none)
+    @stage.waiting is not none and (result is none) == (old @stage.waiting is none)
   }
 
   claim if succeeds and result is some(frame) { frame.packets <= @settings.packets_per_buffer }
@@ -175,11 +159,11 @@ pub fn Pipeline.submit(
 
   // A frame is refused for these two reasons, and no other.
   claim (fails MissingTexture)
-    == any model in models { not model.mesh.is_loaded(@painter.textures.size) }
+    == any model in models { not model.mesh.is_loaded(@stage.textures.size) }
   claim if fails MissingTexture { model, texture } {
     model < models.size
       and models[model].mesh.last_texture() == texture
-      and texture >= @painter.textures.size
+      and texture >= @stage.textures.size
   }
 
   claim if fails OutOfSpace { needed, capacity } {
@@ -189,11 +173,11 @@ pub fn Pipeline.submit(
   }
 
   // This frame now waits, and the one that was waiting comes back as it was submitted.
-  claim if succeeds and @painter.waiting is some(next) {
+  claim if succeeds and @stage.waiting is some(next) {
     identical(next.submission, Submission { view: view_of(@settings, camera), models, background })
       and next.painter_stall == max(next.geometry_cycles - (result?.painter_cycles else 0), 0)
-      and (old @painter).gives(result, @settings, next.geometry_cycles)
-      and @painter.frames_painted == old @painter.frames_painted + Int(result is not none)
+      and (old @stage).gives(result, @settings, next.geometry_cycles)
+      and @stage.frames_painted == old @stage.frames_painted + Int(result is not none)
       and is_after_round(
         @timeline,
         old @timeline,
@@ -205,26 +189,26 @@ pub fn Pipeline.submit(
   // It will be painted with the textures that the pipeline has now.
   claim if succeeds {
     every index: Int {
-      identical(@painter.textures.get(index), (old self).next_texture(index))
+      identical(@stage.textures.get(index), (old self).next_texture(index))
     }
   }
 
   for index, model in models {
-    if model.mesh.last_texture() is some(highest) and highest >= @painter.textures.size {
+    if model.mesh.last_texture() is some(highest) and highest >= @stage.textures.size {
       fail MissingTexture { model: index, texture: highest }
     }
   }
 
   var unit = GeometryUnit(camera, @settings.width, @settings.height, @settings.buckets)
   dropped = assembly.assemble(edit @free_buffer, edit unit, models)
-  proof kept_models_are_loaded(@free_buffer, unit.view, models, dropped, @painter.textures.size)
+  proof kept_models_are_loaded(@free_buffer, unit.view, models, dropped, @stage.textures.size)
   stored = @free_buffer.packets.size
   geometry_cycles = geometry_time(@settings.costs, unit.work, stored, @settings.buckets)
-  (frame, painter_stall) = @painter.run(edit @timeline, @settings, geometry_cycles)
+  Round { painted, painter_stall } = @stage.run(edit @timeline, @settings, geometry_cycles)
 
-  load_replacements(edit @painter.textures, edit @replacements)
-  swap(edit @free_buffer, edit @painter.buffer)
-  @painter.waiting = Assembled {
+  load_replacements(edit @stage.textures, edit @replacements)
+  swap(edit @free_buffer, edit @stage.buffer)
+  @stage.waiting = WaitingFrame {
     submission: proof_only(Submission { view: unit.view, models, background }),
     background,
     dropped,
@@ -232,22 +216,22 @@ pub fn Pipeline.submit(
     painter_stall,
   }
 
-  frame
+  painted
 }
 
 // Paints the frame that's waiting, if any, while the geometry unit stalls.
 pub fn Pipeline.flush(edit self) -> Frame? {
   claim never panics except [count_is_full]
   claim terminates
-  claim before PacketBuffer.paint(buffer, _, _) { identical(buffer, old @painter.buffer) }
-  claim @painter.waiting is none and (result is none) == (old @painter.waiting is none)
+  claim before PacketBuffer.paint(buffer, _, _) { identical(buffer, old @stage.buffer) }
+  claim @stage.waiting is none and (result is none) == (old @stage.waiting is none)
   claim PacketBuffer.paint.calls.size == Int(result is not none)
   claim if result is some(frame) { frame.packets <= @settings.packets_per_buffer }
-  claim (old @painter).gives(result, @settings, 0)
-  claim @painter.frames_painted == old @painter.frames_painted + Int(result is not none)
+  claim (old @stage).gives(result, @settings, 0)
+  claim @stage.frames_painted == old @stage.frames_painted + Int(result is not none)
   claim is_after_round(@timeline, old @timeline, 0, result?.painter_cycles else 0)
 
-  @painter.run(edit @timeline, @settings, 0).0
+  @stage.run(edit @timeline, @settings, 0).painted
 }
 
 // Replaces a texture in the frames that are submitted from now on. One that's already waiting keeps
@@ -255,9 +239,9 @@ pub fn Pipeline.flush(edit self) -> Frame? {
 pub fn Pipeline.replace_texture(edit self, index: Int, take texture: Texture) fails NoSuchTexture {
   claim never panics
   claim terminates
-  claim succeeds == (0 <= index < @painter.textures.size)
+  claim succeeds == (0 <= index < @stage.textures.size)
   claim if fails NoSuchTexture(refusal) {
-    refusal.index == index and refusal.count == @painter.textures.size
+    refusal.index == index and refusal.count == @stage.textures.size
   }
 
   claim if succeeds { identical(@next_texture(index), texture) } else { identical(self, old self) }
@@ -269,125 +253,7 @@ pub fn Pipeline.replace_texture(edit self, index: Int, take texture: Texture) fa
 
   claim identical(self, Pipeline { ..old self, replacements: @replacements })
 
-  count = @painter.textures.size
+  count = @stage.textures.size
   if not (0 <= index < count) { fail NoSuchTexture { index, count } }
   @replacements[index] = texture
-}
-
-// Moves each replacement into its place.
-fn load_replacements(edit textures: [Texture], edit replacements: Map<Int, Texture>) {
-  proved require every index, _ in replacements { 0 <= index < textures.size }
-  claim replacements.is_empty()
-  claim every index, texture in textures {
-    identical(texture, (old replacements).get(index) else (old textures)[index])
-  }
-
-  for index, edit texture in replacements { swap(edit textures[index], edit texture) }
-
-  replacements.clear()
-}
-
-// Runs a round in which the geometry unit is busy for this long. Returns the frame that was painted
-// in it, and the cycles for which the painter then stalled.
-fn Painter.run(
-  edit self,
-  edit time: Timeline,
-  settings: Settings,
-  geometry_cycles: Size,
-) -> (Frame?, Size) {
-  proved require @has_its_frame(settings)
-  claim (old self).gives(result.0, settings, geometry_cycles)
-  claim result.1 == max(geometry_cycles - (result.0?.painter_cycles else 0), 0)
-  claim is_after_round(time, old time, geometry_cycles, result.0?.painter_cycles else 0)
-
-  assembled = @waiting.take() else return (none, run_round(edit time, geometry_cycles, 0).painter)
-
-  var canvas = Canvas(settings.width, settings.height, assembled.background)
-  packets = @buffer.packets.size
-  @buffer.paint(edit canvas, @textures)
-  prove every at in 0..settings.width * settings.height {
-    assembled.submission.shows(
-      assembled.dropped,
-      @textures,
-      at % settings.width,
-      at / settings.width,
-      canvas.pixels[at],
-    )
-  } by {
-    buffer_shows_submission(
-      old @buffer,
-      assembled.submission,
-      assembled.dropped,
-      @textures,
-      at % settings.width,
-      at / settings.width,
-      canvas.pixels[at],
-    )
-  }
-
-  painter_cycles = painting_time(settings.costs, canvas.work, settings.buckets, settings.height)
-  stalls = run_round(edit time, geometry_cycles, painter_cycles)
-
-  frame = Frame {
-    number: @frames_painted,
-    picture: canvas.into_picture(),
-    packets,
-    dropped: assembled.dropped,
-    geometry_cycles: assembled.geometry_cycles,
-    painter_cycles,
-    painter_stall: assembled.painter_stall,
-    geometry_stall: stalls.geometry,
-  }
-
-  count_up(edit @frames_painted, 1)
-  (frame, stalls.painter)
-}
-
-// The texture that the next frame to be submitted will have at this index, if there is one.
-spec fn Pipeline.next_texture(self, index: Int) -> Texture? {
-  @replacements.get(index) else @painter.textures.get(index)
-}
-
-// Whether this is the frame that's waiting, painted while the geometry unit is busy for this long.
-spec fn Painter.gives(self, painted: Frame?, settings: Settings, geometry_cycles: Int) -> Bool {
-  waiting = @waiting else return painted is none
-  frame = painted else return false
-  frame.number == @frames_painted
-    and frame.dropped == waiting.dropped
-    and drops_rightly(waiting.submission, frame.dropped, settings)
-    and frame.packets
-      == kept_packets(waiting.submission.view, waiting.submission.models, frame.dropped)
-    and frame.geometry_cycles == waiting.geometry_cycles
-    and frame.painter_stall == waiting.painter_stall
-    and frame.geometry_stall == max(frame.painter_cycles - geometry_cycles, 0)
-    and (frame.picture.width, frame.picture.height) == (settings.width, settings.height)
-    and every at, pixel in frame.picture.pixels {
-      waiting.submission.shows(
-        frame.dropped,
-        @textures,
-        at % settings.width,
-        at / settings.width,
-        pixel,
-      )
-    }
-}
-
-// Whether the painter's buffer has the frame that's waiting, just as it was submitted.
-spec fn Painter.has_its_frame(self, settings: Settings) -> Bool {
-  waiting = @waiting else return true
-  waiting.background == waiting.submission.background
-    and drops_rightly(waiting.submission, waiting.dropped, settings)
-    and has_kept_models(
-      @buffer, waiting.submission.view, waiting.submission.models, waiting.dropped,
-    )
-}
-
-spec fn drops_rightly(submission: Submission, dropped: [Size], settings: Settings) -> Bool {
-  opaque
-  are_the_farthest(submission.view.camera, submission.models, dropped)
-    and are_just_enough(submission.view, submission.models, dropped, settings.packets_per_buffer)
-}
-
-spec fn view_of(settings: Settings, camera: Camera) -> View {
-  View(camera, settings.width, settings.height, settings.buckets)
 }

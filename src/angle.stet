@@ -26,18 +26,22 @@ pub type Fine = i32 where -fine_one <= it <= fine_one
 // Each is rounded from the true sine, and not from the other.
 pub data Sine { coarse: Coarse, fine: Fine }
 
-// This table is worked out at build time, so no float is used at run time.
-const sines: List<Sine> = List.filled_by(full_turn, angle => Sine {
-  coarse: i16(rounded_sine(angle, coarse_one)),
-  fine: i32(rounded_sine(angle, fine_one)),
-})
+// These are worked out at build time, so no float is used at run time. They're kept apart because
+// every model reads the coarse one, which then takes a third as much of the cache.
+const coarse_sines: List<Coarse> =
+  List.filled_by(full_turn, at => i16(rounded_sine(at, coarse_one)))
+
+const fine_sines: List<Fine> = List.filled_by(full_turn, at => i32(rounded_sine(at, fine_one)))
 
 fn rounded_sine(angle: Int, one: u32) -> Int {
   exact = (F64(angle) * tau / F64(full_turn)).sin() * F64(one)
   exact.round().to_int(-Int(one), one) else panic("a sine is from -1 to 1")
 }
 
-pub fn sine(angle: Int) -> Sine { sines[angle.floor_mod(full_turn)] }
+pub fn sine(angle: Int) -> Sine {
+  wrapped = angle.floor_mod(full_turn)
+  Sine { coarse: coarse_sines[wrapped], fine: fine_sines[wrapped] }
+}
 
 pub fn cosine(angle: Int) -> Sine { sine(angle.floor_mod(full_turn) + quarter_turn) }
 
@@ -53,10 +57,10 @@ pub spec fn turned(a: Int, b: Int, angle: Int) -> (Int, Int) {
 
 spec fn quarters(angle: Int) -> Int { angle.floor_mod(full_turn) / quarter_turn }
 
-const has_exact_quarters: Bool = sines[0].coarse == 0
-  and sines[quarter_turn].coarse == coarse_one
-  and sines[2 * quarter_turn].coarse == 0
-  and sines[3 * quarter_turn].coarse == -coarse_one
+const has_exact_quarters: Bool = coarse_sines[0] == 0
+  and coarse_sines[quarter_turn] == coarse_one
+  and coarse_sines[2 * quarter_turn] == 0
+  and coarse_sines[3 * quarter_turn] == -coarse_one
 
 pub proof fn quarter_sines(angle: Int) {
   require angle % quarter_turn == 0

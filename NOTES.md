@@ -34,5 +34,4 @@ None.
 - The coordinates of the corners that a cut makes snap to 256ths of a texel. That shows only where a texel is over 500 pixels wide, however long the mapping is.
 - What's left of a cut face takes the fewest triangles that fill it, or two more if it's textured or smooth, isn't all at one depth and has over three corners.
 - A pixel on a clear texel costs what a textured pixel does.
-- The number formats set these limits: 16 bits for a mesh's coordinates and vertex indexes, 32 bits for a position, 4,096 pixels for a side of the screen, and 65,536 buckets.
 - A record may gain a field that has a default, even though a pattern that lists every field then needs changing.

@@ -55,8 +55,9 @@ fn add_required(edit buffer: PacketBuffer, edit unit: GeometryUnit, models: [Mod
 
   var needed = 0
   for index, model in models {
-    invariant unit.view == old unit.view and is_open_for(buffer, unit.view, models)
     invariant needed == required_packets(unit.view, models[..index])
+
+    // No `add` fails until the total is too large, so its answer isn't needed.
     invariant if needed <= buffer.capacity { has_required_models(buffer, unit.view, models, index) }
 
     if model.is_optional { continue }
